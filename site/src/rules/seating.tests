@@ -1,0 +1,102 @@
+import random
+
+fn seated(wishes: [Gift], gifts: [Gift], sleep: Sleep = :nobody) -> Seating {
+  Seating.of(wishes, gifts, sleep) else panic("that isn't a seating")
+}
+
+const five: List<Gift> = [:tortoise, :duckling, :kitten, :robot, :puppy]
+
+test "the boxes change hands, the faster gift runs, and then the slower" {
+  exchange = seated(five, five).exchange(Pair { clockwise: 0, counterclockwise: 1 })
+  expect exchange.swapped == [:duckling, :tortoise, :kitten, :robot, :puppy]
+  expect exchange.first == Run { gift: :duckling, direction: :counterclockwise, path: [0, 4, 3] }
+  expect exchange.halfway == [:puppy, :tortoise, :kitten, :duckling, :robot]
+  expect exchange.second == Run { gift: :tortoise, direction: :clockwise, path: [1, 2] }
+  expect exchange.after.gifts == [:puppy, :kitten, :tortoise, :duckling, :robot]
+}
+
+test "the slower gift starts from where it was shuffled to, and can shuffle the faster" {
+  exchange = seated(five, five).exchange(Pair { clockwise: 4, counterclockwise: 2 })
+  expect exchange.first.path == [2, 3, 4, 0, 1]
+  expect exchange.halfway == [:duckling, :puppy, :robot, :kitten, :tortoise]
+  expect exchange.second.path == [3, 2, 1, 0]
+  expect exchange.after.gifts == [:kitten, :duckling, :puppy, :robot, :tortoise]
+}
+
+test "with equal numbers, the wind-up toy goes first whichever was chosen first" {
+  pair = Pair { clockwise: 0, counterclockwise: 3 }
+  expect seated(five, five).exchange(pair).first.gift == :robot
+  expect seated(five, five).exchange(pair.reversed()).first.gift == :robot
+}
+
+test "after bedtime, a gift that ends an exchange at home falls asleep" {
+  start = seated([:puppy, :kitten, :robot, :tortoise, :duckling], five, sleep: :bedtime)
+  after = start.exchange(Pair { clockwise: 0, counterclockwise: 1 }).after
+  expect after.asleep == [true, true, false, false, false]
+  expect after.happy_count() == 2
+}
+
+test "an exchange needs two different guests whose gifts are awake" {
+  seating = seated(five, five, sleep: :nappers([2]))
+  expect seating.allows(Pair { clockwise: 0, counterclockwise: 4 })
+  for (a, b) in [(1, 1), (2, 0), (0, 2), (0, 5)] {
+    expect not seating.allows(Pair { clockwise: a, counterclockwise: b })
+  }
+}
+
+test "a seating that could never come right is refused" {
+  expect Seating.of([:hare, :robot], [:hare], :nobody) is none
+  expect Seating.of([:hare, :robot], [:hare, :puppy], :nobody) is none
+  expect Seating.of([:hare, :hare], [:hare, :hare], :nobody) is none
+  expect Seating.of([:hare, :robot], [:robot, :hare], :nappers([0])) is none
+}
+
+// The model takes the sleepers away altogether, and turns the rest so that the runner is in front.
+// Passing a gift then just sends that gift to the back of the line.
+fn model_run(awake: [Gift], runner: Gift, is_clockwise: Bool) -> List<Gift> {
+  line: List<Gift> = if is_clockwise { awake } else { awake.reversed() }
+  start = line.find(runner) else panic("no runner")
+  var others = line[start + 1..] + line[..start]
+  for _ in 0..runner.seats { others.push(others.remove(0)) }
+  from_runner = [runner] + others
+  finish = start + runner.seats
+  result = List.filled_by(line.size, at => from_runner[(at - finish).floor_mod(line.size)])
+  if is_clockwise { result } else { result.reversed() }
+}
+
+fn model_exchange(seating: Seating, pair: Pair) -> List<Gift> {
+  (a, b) = (seating.gifts[pair.clockwise], seating.gifts[pair.counterclockwise])
+  var awake = List<Gift>()
+  for seat, gift in seating.gifts {
+    if not seating.asleep[seat] {
+      awake.push(if gift == a { b } else if gift == b { a } else { gift })
+    }
+  }
+
+  for runner in [a, b].sorted_by(gift => (-gift.seats, not gift.is_toy)) {
+    awake = model_run(awake, runner, runner == a)
+  }
+
+  var gifts = List<Gift>()
+  for seat, gift in seating.gifts {
+    gifts.push(if seating.asleep[seat] { gift } else { awake.remove(0) })
+  }
+
+  gifts
+}
+
+test "every exchange matches a plain model" (seed: u32) {
+  var rng = random.new(seed)
+  seat_count = 2 + rng.below(9)
+  gifts = rng.sample(Gift.all, seat_count)
+  nappers = List.filled_by(rng.below(seat_count), _ => Size(rng.below(seat_count)))
+  seating = seated(gifts, gifts, sleep: :nappers(nappers))
+  for a in 0..seat_count {
+    for b in 0..seat_count {
+      pair = Pair { clockwise: a, counterclockwise: b }
+      if seating.allows(pair) {
+        expect seating.exchange(pair).after.gifts == model_exchange(seating, pair)
+      }
+    }
+  }
+}

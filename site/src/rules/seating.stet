@@ -139,7 +139,7 @@ pub fn Seating.exchange(self, pair: Pair) -> Exchange {
     (counterclockwise, clockwise, Direction.counterclockwise, Direction.clockwise)
   }
 
-  var gifts = @gifts
+  var gifts = copy @gifts
   gifts.swap(pair.clockwise, pair.counterclockwise)
   swapped = gifts
   first = let_loose(edit gifts, @asleep, seat_of(faster, gifts), fast_way)
@@ -164,5 +164,5 @@ fn Seating.settled(self, take gifts: List<Gift>) -> Seating {
     gifts.size,
     seat => @asleep[seat] or (@is_bedtime and gifts[seat] == @wishes[seat]),
   )
-  Seating { wishes: @wishes, gifts, asleep, is_bedtime: @is_bedtime }
+  Seating { wishes: copy @wishes, gifts, asleep, is_bedtime: @is_bedtime }
 }

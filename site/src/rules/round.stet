@@ -1,0 +1,44 @@
+// One attempt at a party: where the gifts are, how many exchanges that took, and any hint.
+import ./seating { Pair, Seating }
+import ./solver { solve, solves }
+
+pub type Hint = unasked | solution(plan: List<Pair>) | none_found
+
+pub type Round {
+  pub readonly seating: Seating,
+  pub readonly exchange_count: Int = 0,
+  pub readonly hint: Hint = :unasked,
+}
+  // A hint is always for the seating that it's kept with, so it can't go stale.
+  claim if @hint is :solution(plan) { plan.size > 0 and solves(@seating, plan) }
+
+pub fn Round.new(seating: Seating) -> Round { Round { seating } }
+
+pub fn Round.play(edit self, pair: Pair) {
+  require @seating.allows(pair)
+  claim @seating == (old @seating).exchange(pair).after
+  claim @exchange_count == old @exchange_count + 1
+
+  self = Round { seating: @seating.exchange(pair).after, exchange_count: @exchange_count + 1 }
+}
+
+pub fn Round.ask_for_hint(edit self) {
+  require not @seating.is_solved()
+  claim @seating == old @seating and @exchange_count == old @exchange_count
+  claim @hint != :unasked
+
+  @hint = match solve(@seating) {
+    some(plan) => :solution(plan)
+    none => :none_found
+  }
+}
+
+test "a hint is dropped as soon as the gifts move" {
+  seating = Seating.of([:robot, :kitten], [:kitten, :robot], :nobody) else panic("no seating")
+  pair = Pair { clockwise: 0, counterclockwise: 1 }
+  var round = Round(seating)
+  round.ask_for_hint()
+  expect round.hint == :solution([pair])
+  round.play(pair)
+  expect round.hint == :unasked and round.exchange_count == 1 and round.seating.is_solved()
+}

@@ -1,12 +1,8 @@
 import random
-import ./seating { Sleep }
-
-fn seated(wishes: [Gift], gifts: [Gift], sleep: Sleep = :nobody) -> Seating {
-  Seating.of(wishes, gifts, sleep) else panic("that isn't a seating")
-}
+import ./party { arrange }
 
 test "a plan is checked to its end" {
-  seating = seated(
+  seating = arrange(
     [:puppy, :kitten, :tortoise, :duckling, :robot],
     [:tortoise, :duckling, :kitten, :robot, :puppy],
   )
@@ -20,8 +16,8 @@ test "a plan is checked to its end" {
 
 // With two gifts left awake, every hop swaps them back, so only the total number of hops matters.
 test "the last two gifts can be a dead end" {
-  expect solve(seated([:robot, :duckling], [:duckling, :robot], sleep: :bedtime)) is none
-  expect solve(seated([:robot, :kitten], [:kitten, :robot], sleep: :bedtime))?.size == 1
+  expect solve(arrange([:robot, :duckling], [:duckling, :robot], sleep: :bedtime)) is none
+  expect solve(arrange([:robot, :kitten], [:kitten, :robot], sleep: :bedtime))?.size == 1
 }
 
 fn is_solvable_within(seating: Seating, exchanges: Int) -> Bool {
@@ -35,7 +31,7 @@ test "no plan is shorter than the one that's found" (seed: u32, is_bedtime: Bool
   var rng = random.new(seed)
   wishes = rng.sample(Gift.all, 4)
   gifts = rng.sample(wishes, 4)
-  seating = seated(wishes, gifts, sleep: if is_bedtime { :bedtime } else { :nobody })
+  seating = arrange(wishes, gifts, sleep: if is_bedtime { :bedtime } else { :nobody })
   match solve(seating) {
     some(plan) => expect plan.is_empty() or not is_solvable_within(seating, plan.size - 1)
     none => expect not is_solvable_within(seating, 3)

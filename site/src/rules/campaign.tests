@@ -1,0 +1,25 @@
+import ./solver { solve }
+
+expect parties.size == Chapter.all.size * parties_per_chapter
+
+test "each party can be solved at par, and no faster" {
+  set_time_limit(120s)
+  for party in parties { expect solve(party.start())?.size == party.par }
+}
+
+test "each party has the sleepers that its chapter promises" {
+  for index, party in parties {
+    chapter = chapter_of(index + 1)
+    expect party.start().is_bedtime == (chapter == :bedtime)
+    if chapter != :bedtime {
+      expect party.start().asleep.has(true) == (chapter == :nap_time)
+    }
+  }
+}
+
+// A hint searches every seating that can be reached, and seven gifts have 5,040 at the most.
+test "no party has more than seven gifts awake" {
+  for party in parties {
+    expect party.start().asleep.count(is_asleep => not is_asleep) <= 7
+  }
+}

@@ -1,6 +1,10 @@
 import test_tabs { css, open_tab }
 
-test "each gift is drawn with its number" with test_tabs {
+test "the first party shows each guest's gift and wish" with test_tabs {
   tab = open_tab("/")
-  expect tab.texts(css(".number-tag")) == ["1", "1", "2", "2", "3", "3", "4", "4", "5", "5"]
+  expect tab.attribute(css("#seat-0"), "aria-label")
+    == "Ada has the kitten, which runs 3, and wants the tortoise"
+  expect tab.attribute(css("#seat-0 .wish"), "data-gift") == "tortoise"
+  expect tab.attribute(css(".present[data-gift=kitten]"), "transform") == "translate(0 -194)"
+  expect tab.texts(css(".number-tag")) == ["3", "1", "4", "1", "2"]
 }

@@ -1,9 +1,9 @@
-import ./board/board { Board }
+import ./room { Room }
 import ./rules/campaign { parties }
 
 view Page() {
-  <main class="room light">
-    <h1>"The Gifts Got Loose"</h1>
-    <Board seating={parties[0].start()}/>
-  </main>
+  <div class="room light">
+    <header class="top-bar"><h1>"The Gifts Got Loose"</h1></header>
+    <Room party={parties[0]}/>
+  </div>
 }

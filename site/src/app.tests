@@ -1,10 +1,63 @@
 import test_tabs { css, open_tab }
+import ./playing { coach, exchange, gifts_drawn, pick, picked, score }
 
-test "the first party shows each guest's gift and wish" with test_tabs {
+with test_tabs
+
+test "the first party shows each guest's gift and wish" {
   tab = open_tab("/")
   expect tab.attribute(css("#seat-0"), "aria-label")
     == "Ada has the kitten, which runs 3, and wants the tortoise"
   expect tab.attribute(css("#seat-0 .wish"), "data-gift") == "tortoise"
-  expect tab.attribute(css(".present[data-gift=kitten]"), "transform") == "translate(0 -194)"
+  expect gifts_drawn(tab) == [:kitten, :robot, :puppy, :tortoise, :duckling]
   expect tab.texts(css(".number-tag")) == ["3", "1", "4", "1", "2"]
+  expect score(tab) == ["0", "1", "0 of 5"]
+}
+
+test "the right exchange makes everyone happy, and then nobody can be picked" {
+  tab = open_tab("/")
+  exchange(tab, 3, 4)
+  expect gifts_drawn(tab) == [:tortoise, :duckling, :robot, :puppy, :kitten]
+  expect score(tab) == ["1", "1", "5 of 5"]
+  expect tab.is_visible("Everyone’s happy!")
+  tab.press_in(css("#seat-0"), "enter")
+  expect picked(tab) == []
+}
+
+test "picks can be changed and taken back" {
+  tab = open_tab("/")
+  pick(tab, 1)
+  expect coach(tab)[0] == "Who will Bo exchange with?" and not tab.is_visible("Go!")
+  pick(tab, 2)
+  pick(tab, 4)
+  expect picked(tab) == ["Bo", "Esme"] and tab.is_visible("Go!")
+  pick(tab, 4)
+  expect picked(tab) == ["Bo"]
+  pick(tab, 1)
+  expect picked(tab) == []
+}
+
+test "Reverse sends each gift the other way" {
+  tab = open_tab("/")
+  pick(tab, 4)
+  pick(tab, 3)
+  tab.click("Reverse")
+  expect coach(tab)[0] == "Dev and Esme exchange boxes"
+  tab.click("Let them loose")
+  expect score(tab) == ["1", "1", "5 of 5"]
+}
+
+test "an exchange can be undone and redone, and the party restarted" {
+  tab = open_tab("/")
+  start = gifts_drawn(tab)
+  expect tab.is_disabled("Undo") and tab.is_disabled("Redo") and tab.is_disabled("Restart")
+  exchange(tab, 4, 3)
+  expect gifts_drawn(tab) == [:duckling, :robot, :tortoise, :puppy, :kitten]
+  expect score(tab) == ["1", "1", "2 of 5"]
+  pick(tab, 0)
+  tab.click("Undo")
+  expect gifts_drawn(tab) == start and score(tab)[0] == "0" and picked(tab) == []
+  tab.click("Redo")
+  expect score(tab) == ["1", "1", "2 of 5"]
+  tab.click("Restart")
+  expect gifts_drawn(tab) == start and score(tab)[0] == "0" and tab.is_disabled("Redo")
 }

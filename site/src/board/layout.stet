@@ -19,10 +19,12 @@ pub fn Point.toward(self, other: Point, share: F64) -> Point {
   Point { x: @x + (other.x - @x) * share, y: @y + (other.y - @y) * share }
 }
 
-// A wish floats just clockwise of its guest, at the same distance however many are at the table.
+// A wish floats just clockwise of its guest. On the right that's below them, so it needs more room
+// to clear their name, but it always stays nearer to them than to their neighbor.
 pub fn wish_point(seat: Size, seat_count: Size) -> Point {
-  beside = point_at(F64(seat) + 0.045 * F64(seat_count), seat_count, guest_radius + 12.0)
-  Point { ..beside, y: beside.y + 4.0 }
+  rightward = max(point_at(F64(seat), seat_count, 1.0).x, 0.0)
+  offset = min((0.045 + 0.008 * rightward) * F64(seat_count), 0.43)
+  point_at(F64(seat) + offset, seat_count, guest_radius + 14.0)
 }
 
 expect point_at(1.0, 4, 100.0).text() == "100 0"

@@ -1,3 +1,16 @@
+.place {
+  outline: none;
+}
+
+.place[aria-disabled="false"] {
+  cursor: pointer;
+}
+
+.reach {
+  stroke: transparent;
+  stroke-width: 110;
+}
+
 .mat {
   fill-opacity: 0.16;
   stroke-width: 4;
@@ -10,10 +23,31 @@
   stroke-dasharray: none;
 }
 
+.thought {
+  fill: white;
+  stroke-width: 3;
+}
+
 .chair {
   fill: white;
   fill-opacity: 0.16;
   transition: fill-opacity 0.15s;
+}
+
+@media (hover: hover) {
+  .place[aria-disabled="false"][aria-pressed="false"]:hover .chair {
+    fill-opacity: 0.45;
+  }
+}
+
+.place[aria-pressed="true"] .chair {
+  fill: var(--gold);
+  fill-opacity: 1;
+}
+
+.place:focus-visible .chair {
+  stroke: white;
+  stroke-width: 6;
 }
 
 .happy .portrait {

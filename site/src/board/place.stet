@@ -1,9 +1,11 @@
 // One place at the table: its mat, its guest and what they're wishing for.
+import ../art/directions { WayBadge }
 import ../art/gift_art { Creature, color_of }
 import ../art/guest_art { Mood, Portrait }
 import ../art/parts { ink }
 import ../guests { guest_at, name_at }
 import ../rules/gifts { Gift }
+import ../rules/ring { Direction }
 import ../rules/seating { Seating }
 import ./layout { Point, gift_radius, guest_radius, point_at, wish_point }
 
@@ -22,16 +24,43 @@ fn description(seating: Seating, seat: Size) -> Text {
   }
 }
 
-pub view Place(seating: Seating, seat: Size, mood: Mood, ...g) {
+pub view Place(seating: Seating, seat: Size, mood: Mood, direction: Direction?, on.pick, ...g) {
   count = seating.seat_count()
   wish = seating.wishes[seat]
   mat = point_at(F64(seat), count, gift_radius)
   chair = point_at(F64(seat), count, guest_radius)
+  bubble = wish_point(seat, count)
 
-  <g class="place {mood.name}" id="seat-{seat}" aria-label={description(seating, seat)} ...>
-    <circle class="mat" cx={mat.x} cy={mat.y} r="59" fill={color_of(wish)} stroke={color_of(wish)}/>
+  <g
+    class="place {mood.name}"
+    id="seat-{seat}"
+    role="button"
+    tabindex="0"
+    aria-label={description(seating, seat)}
+    aria-pressed={direction is not none}
+    aria-disabled={seating.asleep[seat] or seating.is_solved()}
+    on.click={on.pick()}
+    on.keydown.enter.prevent={on.pick()}
+    on.keydown.space.prevent={on.pick()}
+    ...
+  >
+    // This joins the guest to the mat, so that a click between the two still counts.
+    <path class="reach" d="M{mat.text()} L{chair.text()}"/>
+    <circle
+      class="mat"
+      transform="translate({mat.text()})"
+      r="59"
+      fill={color_of(wish)}
+      stroke={color_of(wish)}
+    />
+    <circle class="chair" transform="translate({chair.text()})" r="63"/>
+    <circle
+      class="thought"
+      transform="translate({bubble.toward(chair, 0.5).text()})"
+      r="7"
+      stroke={color_of(wish)}
+    />
     <g transform="translate({chair.text()})">
-      <circle class="chair" r="63"/>
       <g class="portrait"><Portrait guest={guest_at(seat)} mood={mood}/></g>
       <rect
         x="-43"
@@ -47,19 +76,18 @@ pub view Place(seating: Seating, seat: Size, mood: Mood, ...g) {
         {name_at(seat)}
       </text>
     </g>
-    <Wish gift={wish} at={wish_point(seat, count)} from={chair} is_granted={mood == :happy}/>
+    <Wish gift={wish} at={bubble} is_granted={mood == :happy}/>
+    if direction is some(way) {
+      <g transform="translate({bubble.toward(chair, 1.62).text()})"><WayBadge direction={way}/></g>
+    }
   </g>
 }
 
-// A thought bubble, whose trail leads back to the guest.
-view Wish(gift: Gift, at: Point, from: Point, is_granted: Bool) {
-  <g fill="white" stroke={color_of(gift)} stroke-width="5">
-    <circle transform="translate({at.toward(from, 0.52).text()})" r="7" stroke-width="3"/>
-    <g class="wish" data-gift={gift.name} transform="translate({at.text()})">
-      <circle r="42"/>
-      <g transform="translate(0 4) scale(0.7)"><Creature gift={gift}/></g>
-      if is_granted { <g transform="translate(29 -29)"><Tick/></g> }
-    </g>
+view Wish(gift: Gift, at: Point, is_granted: Bool) {
+  <g class="wish" data-gift={gift.name} transform="translate({at.text()})">
+    <circle r="42" fill="white" stroke={color_of(gift)} stroke-width="5"/>
+    <g transform="translate(0 4) scale(0.7)"><Creature gift={gift}/></g>
+    if is_granted { <g transform="translate(29 -29)"><Tick/></g> }
   </g>
 }
 

@@ -1,0 +1,57 @@
+// The state of the party that's being played, and all that the player can do to it.
+import extra/undo
+import ./rules/choice { Choice }
+import ./rules/party { Party }
+import ./rules/round { Round }
+
+pub helper game(party: Party) {
+  pub var round = Round(party.start())
+  pub var choice = Choice.nobody
+
+  // A guest who was just picked in vain, because their gift is asleep.
+  pub var disturbed: Size? = none
+  var history = undo.History<Round>.new()
+
+  pub live seating = @round.seating
+  pub live is_won = @seating.is_solved()
+  pub live can_undo = @history.can_undo()
+  pub live can_redo = @history.can_redo()
+
+  pub fn pick(seat: Size) {
+    if @is_won { return }
+    @disturbed = if @seating.is_awake(seat) { none } else { seat }
+    @choice = @choice.picking(seat, @seating)
+  }
+
+  pub fn reverse_choice() {
+    if @choice is :two(pair) { @choice = :two(pair.reversed()) }
+  }
+
+  pub fn clear_choice() {
+    @choice = :nobody
+    @disturbed = none
+  }
+
+  pub fn exchange() {
+    pair = @choice.pair() else return
+    clear_choice()
+    @history.record(@round)
+    @round.play(pair)
+  }
+
+  pub fn undo_exchange() {
+    clear_choice()
+    @history.undo(edit @round)
+  }
+
+  pub fn redo_exchange() {
+    clear_choice()
+    @history.redo(edit @round)
+  }
+
+  pub fn start_over() {
+    clear_choice()
+    @history.clear()
+    @round = Round(party.start())
+  }
+}

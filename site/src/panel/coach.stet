@@ -1,0 +1,43 @@
+// Tells the player what to do next.
+import ../art/directions { Way }
+import ../game { game }
+import ../guests { name_at }
+
+pub view Coach(play: game) {
+  <section class="coach">
+    <div role="status">
+      if play.is_won {
+        <h3>"Everyone’s happy!"</h3>
+      } else if play.disturbed is some(seat) {
+        <h3>"Shh!"</h3>
+        <p>
+          "{name_at(seat)}’s {play.seating.gifts[seat].label} is asleep, and sleeping gifts never move. Pick someone else."
+        </p>
+      } else {
+        <NextStep play={play}/>
+      }
+    </div>
+    if play.choice is :two(_) {
+      <div class="row">
+        <button class="primary" on.click={play.exchange()}>"Let them loose"</button>
+        <button on.click={play.reverse_choice()}>"Reverse"</button>
+      </div>
+    }
+  </section>
+}
+
+view NextStep(play: game) {
+  match play.choice {
+    :nobody => {
+      <h3>"Pick two guests to exchange boxes"</h3>
+      <p>"The first one’s gift will run " <Way direction={:clockwise}/> "."</p>
+    }
+    :one(seat) => {
+      <h3>"Who will {name_at(seat)} exchange with?"</h3>
+      <p>"That guest’s gift will run " <Way direction={:counterclockwise}/> "."</p>
+    }
+    :two(pair) => <h3>
+      "{name_at(pair.clockwise)} and {name_at(pair.counterclockwise)} exchange boxes"
+    </h3>
+  }
+}

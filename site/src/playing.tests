@@ -1,0 +1,26 @@
+// Steps and questions that the page tests share.
+import test_tabs { BrowserTab, css }
+import ./rules/gifts { Gift }
+
+pub fn pick(tab: BrowserTab, seat: Int) { tab.click(css("#seat-{seat} .portrait")) }
+
+pub fn exchange(tab: BrowserTab, first: Int, second: Int) {
+  pick(tab, first)
+  pick(tab, second)
+  tab.click("Go!")
+}
+
+pub fn picked(tab: BrowserTab) -> List<Text> { tab.texts(css(".place[aria-pressed=true]")) }
+
+pub fn score(tab: BrowserTab) -> List<Text> { tab.texts(css(".score dd")) }
+
+pub fn coach(tab: BrowserTab) -> List<Text> { tab.texts(css(".coach :is(h3, p, li)")) }
+
+// The gift that's drawn on each seat's mat.
+pub fn gifts_drawn(tab: BrowserTab) -> List<Gift> {
+  List.filled_by(tab.count(css(".place")), seat => {
+    mat = tab.attribute(css("#seat-{seat} .mat"), "transform") else panic("no mat")
+    name = tab.attribute(css(".present[transform='{mat}']"), "data-gift") else panic("no gift")
+    Gift.from_name(name) else panic("no such gift")
+  })
+}

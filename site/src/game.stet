@@ -10,6 +10,9 @@ pub helper game(party: Party) {
 
   // A guest who was just picked in vain, because their gift is asleep.
   pub var disturbed: Size? = none
+
+  // The guest under the pointer or the keyboard's focus.
+  var considered: Size? = none
   var history = undo.History<Round>.new()
 
   pub live seating = @round.seating
@@ -17,8 +20,21 @@ pub helper game(party: Party) {
   pub live can_undo = @history.can_undo()
   pub live can_redo = @history.can_redo()
 
+  // What the picked pair would do. With one guest picked, the one being considered makes the pair.
+  pub live forecast = {
+    pair = match (@choice, @considered) {
+      (:one(_), some(seat)) => @choice.picking(seat, @seating).pair()
+      else => @choice.pair()
+    }
+
+    pair.map(it => @seating.exchange(it))
+  }
+
+  pub fn consider(seat: Size?) { @considered = seat }
+
   pub fn pick(seat: Size) {
     if @is_won { return }
+    @considered = none
     @disturbed = if @seating.is_awake(seat) { none } else { seat }
     @choice = @choice.picking(seat, @seating)
   }

@@ -78,7 +78,12 @@ pub view Place(seating: Seating, seat: Size, mood: Mood, direction: Direction?, 
     </g>
     <Wish gift={wish} at={bubble} is_granted={mood == :happy}/>
     if direction is some(way) {
-      <g transform="translate({bubble.toward(chair, 1.62).text()})"><WayBadge direction={way}/></g>
+      // The badge goes on the side that the wish leaves free.
+      badge = Point {
+        x: chair.x + if bubble.x > chair.x { -52.0 } else { 52.0 },
+        y: chair.y - 22.0,
+      }
+      <g transform="translate({badge.text()})"><WayBadge direction={way}/></g>
     }
   </g>
 }

@@ -2,6 +2,7 @@
 import ../art/directions { Way }
 import ../game { game }
 import ../guests { name_at }
+import ./story { Story }
 
 pub view Coach(play: game) {
   <section class="coach">
@@ -27,17 +28,17 @@ pub view Coach(play: game) {
 }
 
 view NextStep(play: game) {
-  match play.choice {
-    :nobody => {
-      <h3>"Pick two guests to exchange boxes"</h3>
-      <p>"The first one’s gift will run " <Way direction={:clockwise}/> "."</p>
-    }
-    :one(seat) => {
-      <h3>"Who will {name_at(seat)} exchange with?"</h3>
-      <p>"That guest’s gift will run " <Way direction={:counterclockwise}/> "."</p>
-    }
-    :two(pair) => <h3>
-      "{name_at(pair.clockwise)} and {name_at(pair.counterclockwise)} exchange boxes"
-    </h3>
+  if play.forecast is some(exchange) {
+    <Story exchange={exchange}/>
+  } else if play.choice is :one(seat) {
+    <h3>"Who will {name_at(seat)} exchange with?"</h3>
+    <p>"That guest’s gift will run " <Way direction={:counterclockwise}/> "."</p>
+  } else {
+    <h3>"Pick two guests to exchange boxes"</h3>
+    <p>
+      "Both gifts will bolt. The first guest’s runs "
+      <Way direction={:clockwise}/>
+      ", and the second’s runs the other way."
+    </p>
   }
 }

@@ -1,0 +1,72 @@
+// Shows on the table what an exchange would do: where the two gifts run, and who ends up with what.
+import ../art/directions { color_of_way }
+import ../art/gift_art { Creature }
+import ../rules/run { Run }
+import ../rules/seating { Exchange, Seating }
+import ./layout { point_at }
+import ./place { Tick }
+import ./route { counts_by_seat, place_in_hop, route_line }
+
+pub view Forecast(before: Seating, exchange: Exchange) {
+  count = before.seat_count()
+
+  <g class="forecast" aria-hidden="true" pointer-events="none">
+    <Route run={exchange.first} seat_count={count} radius={120.0}/>
+    <Route run={exchange.second} seat_count={count} radius={91.0}/>
+    for seat in 0..count if exchange.after.gifts[seat] != before.gifts[seat] {
+      <Arrival after={exchange.after} seat={seat}/>
+    }
+  </g>
+}
+
+view Route(run: Run, seat_count: Size, radius: F64) {
+  color = color_of_way(run.direction)
+  start = point_at(F64(run.start()), seat_count, radius)
+
+  <g class="route {run.direction.name}" fill={color}>
+    <path d={route_line(run, seat_count, radius)} fill="none" stroke={color} stroke-width="5"/>
+    for hop in 0..run.path.size - 1 {
+      degrees = 360.0 * place_in_hop(run, hop, 0.5, seat_count) / F64(seat_count)
+      facing = if run.direction == :clockwise { 1 } else { -1 }
+      <path
+        d="M-8 -10 L11 0 L-8 10Z"
+        transform="rotate({degrees}) translate(0 {-radius}) scale({facing} 1)"
+      />
+    }
+    <g transform="translate({start.text()})">
+      <circle r="19" fill="white" stroke={color} stroke-width="3.5"/>
+      <g transform="translate(0 2) scale(0.33)"><Creature gift={run.gift}/></g>
+    </g>
+    for seat, counts in counts_by_seat(run) key seat {
+      width = 6 + 20 * counts.size
+      <g
+        class="count"
+        data-seat={seat}
+        transform="translate({point_at(F64(seat), seat_count, radius).text()})"
+      >
+        <rect x={-width / 2} y="-13" width={width} height="26" rx="13"/>
+        <text y="7" text-anchor="middle" font-size="19" font-weight="700" fill="white">
+          {counts.map(count => "{count}").join(",")}
+        </text>
+      </g>
+    }
+  </g>
+}
+
+// A small picture, on the edge of a mat, of the gift that's coming to it.
+view Arrival(after: Seating, seat: Size) {
+  count = after.seat_count()
+  at = point_at(F64(seat) - 0.03 * F64(count), count, 256.0)
+  edge: Literal = if after.is_happy(seat) { "#1f9d55" } else { "#8d80a3" }
+
+  <g
+    class="arrival"
+    data-seat={seat}
+    data-gift={after.gifts[seat].name}
+    transform="translate({at.text()})"
+  >
+    <circle r="32" fill="white" stroke={edge} stroke-width="4"/>
+    <g transform="translate(0 3) scale(0.54)"><Creature gift={after.gifts[seat]}/></g>
+    if after.is_happy(seat) { <g transform="translate(-24 -22) scale(0.8)"><Tick/></g> }
+  </g>
+}

@@ -43,6 +43,7 @@ test "Reverse sends each gift the other way" {
   tab.click("Reverse")
   expect coach(tab)[0] == "Dev and Esme exchange boxes"
   tab.click("Let them loose")
+  tab.click("Skip")
   expect score(tab) == ["1", "1", "5 of 5"]
 }
 

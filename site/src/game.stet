@@ -1,5 +1,6 @@
 // The state of the party that's being played, and all that the player can do to it.
 import extra/undo
+import ./playback { playback }
 import ./rules/choice { Choice }
 import ./rules/party { Party }
 import ./rules/round { Round }
@@ -15,7 +16,13 @@ pub helper game(party: Party) {
   var considered: Size? = none
   var history = undo.History<Round>.new()
 
-  pub live seating = @round.seating
+  live player = playback()
+
+  pub live scene = @player.scene
+  pub live scene_share = @player.share
+
+  // The seating that's on show, which is still the old one while the gifts are running.
+  pub live seating = if @scene is some(scene) { scene.before } else { @round.seating }
   pub live is_won = @seating.is_solved()
   pub live can_undo = @history.can_undo()
   pub live can_redo = @history.can_redo()
@@ -33,6 +40,7 @@ pub helper game(party: Party) {
   pub fn consider(seat: Size?) { @considered = seat }
 
   pub fn pick(seat: Size) {
+    @player.skip()
     if @is_won { return }
     @considered = none
     @disturbed = if @seating.is_awake(seat) { none } else { seat }
@@ -43,30 +51,33 @@ pub helper game(party: Party) {
     if @choice is :two(pair) { @choice = :two(pair.reversed()) }
   }
 
-  pub fn clear_choice() {
+  // Ends any running about, and drops the picks.
+  pub fn calm_down() {
+    @player.skip()
     @choice = :nobody
     @disturbed = none
   }
 
   pub fn exchange() {
     pair = @choice.pair() else return
-    clear_choice()
+    calm_down()
+    @player.show(@round.seating, @round.seating.exchange(pair))
     @history.record(@round)
     @round.play(pair)
   }
 
   pub fn undo_exchange() {
-    clear_choice()
+    calm_down()
     @history.undo(edit @round)
   }
 
   pub fn redo_exchange() {
-    clear_choice()
+    calm_down()
     @history.redo(edit @round)
   }
 
   pub fn start_over() {
-    clear_choice()
+    calm_down()
     @history.clear()
     @round = Round(party.start())
   }

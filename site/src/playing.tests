@@ -4,10 +4,15 @@ import ./rules/gifts { Gift }
 
 pub fn pick(tab: BrowserTab, seat: Int) { tab.click(css("#seat-{seat} .portrait")) }
 
-pub fn exchange(tab: BrowserTab, first: Int, second: Int) {
+pub fn start_exchange(tab: BrowserTab, first: Int, second: Int) {
   pick(tab, first)
   pick(tab, second)
   tab.click("Go!")
+}
+
+pub fn exchange(tab: BrowserTab, first: Int, second: Int) {
+  start_exchange(tab, first, second)
+  tab.click("Skip")
 }
 
 pub fn picked(tab: BrowserTab) -> List<Text> { tab.texts(css(".place[aria-pressed=true]")) }

@@ -1,6 +1,7 @@
 .board {
   position: relative;
   container-type: inline-size;
+  outline: none;
   user-select: none;
   -webkit-tap-highlight-color: transparent;
   touch-action: manipulation;

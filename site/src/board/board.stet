@@ -1,15 +1,22 @@
 // The picture of the party, in which the player picks guests.
+import ../art/guest_art { Mood }
 import ../game { game }
+import ../rules/seating { Seating }
 import ./forecast { Forecast }
 import ./furniture { Cake, Tablecloth }
-import ./layout { gift_radius, point_at }
 import ./place { Place }
+import ./poses { poses_in, resting_poses }
 import ./present { Present }
+
+fn mood_at(seating: Seating, seat: Size, are_gifts_loose: Bool) -> Mood {
+  if are_gifts_loose and seating.is_awake(seat) { return :startled }
+  if seating.is_happy(seat) { :happy } else { :hoping }
+}
 
 pub view Board(play: game) {
   seating = play.seating
 
-  <div class="board">
+  <div class="board" tabindex="-1">
     <svg viewBox="-440 -440 880 880" role="group" aria-label="The party table">
       <Tablecloth/>
       if play.forecast is none { <Cake/> }
@@ -17,7 +24,7 @@ pub view Board(play: game) {
         <Place
           seating={seating}
           seat={seat}
-          mood={if seating.is_happy(seat) { :happy } else { :hoping }}
+          mood={mood_at(seating, seat, play.scene is not none)}
           direction={play.choice.direction_of(seat)}
           on.pick={play.pick(seat)}
           on.pointerenter={if not event.touch { play.consider(seat) }}
@@ -26,19 +33,28 @@ pub view Board(play: game) {
           on.blur={play.consider(none)}
         />
       }
-      <g aria-hidden="true">
-        for seat, gift in seating.gifts key gift.name {
-          <Present
-            gift={gift}
-            at={point_at(F64(seat), seating.seat_count(), gift_radius)}
-            is_asleep={seating.asleep[seat]}
-          />
-        }
-      </g>
+      <Presents play={play}/>
       if play.forecast is some(exchange) { <Forecast before={seating} exchange={exchange}/> }
     </svg>
     if play.choice is :two(_) {
       <button class="plain go" on.click={play.exchange()}>"Go!"</button>
     }
   </div>
+}
+
+view Presents(play: game) {
+  seating = play.seating
+  poses = if play.scene is some(scene) {
+    poses_in(scene.beat, play.scene_share)
+  } else {
+    resting_poses(seating.gifts)
+  }
+
+  <g aria-hidden="true">
+    // A gift that's loose is drawn last, so that it passes in front of the others.
+    for pose in poses.sorted_by(it => it.freedom > 0.0) key pose.gift.name {
+      is_asleep = seating.gifts.find(pose.gift) is some(seat) and seating.asleep[seat]
+      <Present pose={pose} is_asleep={is_asleep}/>
+    }
+  </g>
 }

@@ -11,6 +11,15 @@
   transform: translateY(6px);
 }
 
+.loose .creature {
+  animation: scamper 0.13s ease-in-out infinite alternate;
+}
+
+.dust {
+  fill: #e2cfb4;
+  animation: drift 0.39s linear infinite;
+}
+
 .snore {
   animation: snore 1.8s ease-in-out infinite alternate;
 }
@@ -18,6 +27,15 @@
 @keyframes fidget {
   from { transform: translateY(1px) rotate(-2deg); }
   to { transform: translateY(-2px) rotate(2deg); }
+}
+
+@keyframes scamper {
+  from { transform: rotate(5deg); }
+  to { transform: translateY(-8px) rotate(-6deg); }
+}
+
+@keyframes drift {
+  to { transform: translate(-46px, -8px); opacity: 0; }
 }
 
 @keyframes snore {

@@ -1,28 +1,48 @@
 // A gift on the table.
 import ../art/gift_art { Creature, NumberTag, OpenBox }
 import ../art/parts { ink }
-import ../rules/gifts { Gift }
-import ./layout { Point }
+import ./poses { Pose }
 
-pub view Present(gift: Gift, at: Point, is_asleep: Bool) {
+pub view Present(pose: Pose, is_asleep: Bool) {
+  gift = pose.gift
+  size = 1.0 + 0.22 * pose.freedom
+
   <g
     class="present"
     class.asleep={is_asleep}
+    class.loose={pose.freedom > 0.0}
     data-gift={gift.name}
-    transform="translate({at.text()})"
+    transform="translate({pose.at.text()})"
   >
-    <g transform="translate(0 -12)">
+    <g transform="translate(0 -12) scale({if pose.faces_left { -size } else { size }} {size})">
+      if pose.freedom > 0.5 { <Dust/> }
       <g class="creature" style.animation-delay="{-370 * Int(gift)}ms">
         <Creature gift={gift} is_asleep={is_asleep}/>
       </g>
     </g>
-    <OpenBox gift={gift}/>
+    <g opacity={1.0 - pose.freedom} transform="scale({1.0 + 0.5 * pose.freedom})">
+      <OpenBox gift={gift}/>
+    </g>
     if is_asleep {
       <Blanket/>
     } else {
-      <g transform="translate(0 34)"><NumberTag gift={gift} number={gift.seats}/></g>
+      <g transform="translate(0 {34.0 + 14.0 * pose.freedom})">
+        <NumberTag gift={gift} number={pose.to_go}/>
+      </g>
     }
   </g>
+}
+
+view Dust() {
+  for puff in 0..3 {
+    <circle
+      class="dust"
+      cx="-30"
+      cy={26 - 5 * puff}
+      r="11"
+      style.animation-delay="{-130 * puff}ms"
+    />
+  }
 }
 
 view Blanket() {

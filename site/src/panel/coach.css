@@ -4,6 +4,7 @@
   align-content: start;
   padding: 1rem 1.1rem;
   border-radius: 1.1rem;
+  outline: none;
   color: var(--ink);
   background: var(--cream);
   box-shadow: 0 0.3rem 0 #0003;
@@ -16,6 +17,10 @@
 
 .coach :global(p) {
   margin: 0;
+}
+
+.skip {
+  justify-self: end;
 }
 
 .row button {

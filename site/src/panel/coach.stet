@@ -2,12 +2,15 @@
 import ../art/directions { Way }
 import ../game { game }
 import ../guests { name_at }
-import ./story { Story }
+import ./story { Runs, Story }
 
 pub view Coach(play: game) {
-  <section class="coach">
+  <section class="coach" tabindex="-1">
     <div role="status">
-      if play.is_won {
+      if play.scene is some(scene) {
+        <h3>"They’re loose!"</h3>
+        <Runs exchange={scene.exchange}/>
+      } else if play.is_won {
         <h3>"Everyone’s happy!"</h3>
       } else if play.disturbed is some(seat) {
         <h3>"Shh!"</h3>
@@ -18,7 +21,9 @@ pub view Coach(play: game) {
         <NextStep play={play}/>
       }
     </div>
-    if play.choice is :two(_) {
+    if play.scene is not none {
+      <button class="skip" on.click={play.calm_down()}>"Skip"</button>
+    } else if play.choice is :two(_) {
       <div class="row">
         <button class="primary" on.click={play.exchange()}>"Let them loose"</button>
         <button on.click={play.reverse_choice()}>"Reverse"</button>

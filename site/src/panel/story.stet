@@ -9,10 +9,7 @@ pub view Story(exchange: Exchange) {
   (pair, after) = (exchange.pair, exchange.after)
 
   <h3>"{name_at(pair.clockwise)} and {name_at(pair.counterclockwise)} exchange boxes"</h3>
-  <ol>
-    <Leg run={exchange.first} opening="First"/>
-    <Leg run={exchange.second} opening="Then"/>
-  </ol>
+  <Runs exchange={exchange}/>
   <p class="outcome" class.perfect={after.is_solved()}>
     if after.is_solved() {
       "That would make everyone happy!"
@@ -20,6 +17,13 @@ pub view Story(exchange: Exchange) {
       "That would leave {after.happy_count()} of {after.seat_count()} guests happy."
     }
   </p>
+}
+
+pub view Runs(exchange: Exchange) {
+  <ol>
+    <Leg run={exchange.first} opening="First"/>
+    <Leg run={exchange.second} opening="Then"/>
+  </ol>
 }
 
 view Leg(run: Run, opening: Str) {

@@ -1,0 +1,44 @@
+import test_tabs { becomes_true, css, open_tab, wait }
+import ./playing { gifts_drawn, pick, picked, score, start_exchange }
+
+with test_tabs
+
+test "both gifts break loose, and the faster is back in its box first" {
+  tab = open_tab("/")
+  start_exchange(tab, 3, 4)
+  expect becomes_true(2s, () => tab.count(css(".loose")) == 2)
+  expect becomes_true(3s, () => tab.count(css(".loose")) == 1)
+  expect tab.attribute(css(".loose"), "data-gift") == "tortoise"
+
+  // The ending isn't given away while they're still running.
+  expect score(tab) == ["1", "1", "0 of 5"] and not tab.is_visible("Everyone’s happy!")
+  expect becomes_true(2s, () => tab.is_visible("Everyone’s happy!"))
+  expect tab.count(css(".loose")) == 0
+}
+
+test "Undo in the middle of a run puts everything back for good" {
+  tab = open_tab("/")
+  start = gifts_drawn(tab)
+  start_exchange(tab, 2, 0)
+  wait(1500ms)
+  tab.click("Undo")
+  expect gifts_drawn(tab) == start
+  wait(5s)
+  expect gifts_drawn(tab) == start and score(tab)[0] == "0"
+}
+
+test "picking a guest in the middle of a run settles the gifts at once" {
+  tab = open_tab("/")
+  start_exchange(tab, 4, 3)
+  wait(1s)
+  pick(tab, 0)
+  expect gifts_drawn(tab) == [:duckling, :robot, :tortoise, :puppy, :kitten]
+  expect picked(tab) == ["Ada"]
+}
+
+test "with reduced motion, the gifts arrive without running" {
+  tab = open_tab("/")
+  tab.set_reduced_motion(true)
+  start_exchange(tab, 3, 4)
+  expect tab.is_visible("Everyone’s happy!")
+}

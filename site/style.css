@@ -11,10 +11,26 @@
   --gold: #ffcf4a;
 }
 
-.room {
+/* Each time of day has its own colors. */
+.tea_time {
   --wall: #8a2f66;
   --wall-edge: #4a1747;
   --trim: #ffa9c0;
+}
+
+.nap_time {
+  --wall: #1d7479;
+  --wall-edge: #123c4d;
+  --trim: #9be3c9;
+}
+
+.bedtime {
+  --wall: #383c8f;
+  --wall-edge: #14153a;
+  --trim: #bcb8ff;
+}
+
+.room {
   min-height: 100dvh;
   color: var(--cream);
   background: radial-gradient(circle at 38% 52%, var(--wall) 25%, var(--wall-edge) 95%);

@@ -2,10 +2,10 @@
 import extra/undo
 import ./playback { playback }
 import ./rules/choice { Choice }
-import ./rules/party { Party }
+import ./rules/party { Party, Stars, stars_for }
 import ./rules/round { Round }
 
-pub helper game(party: Party) {
+pub helper game(party: Party, on.win: Stars) {
   pub var round = Round(party.start())
   pub var choice = Choice.nobody
 
@@ -24,6 +24,7 @@ pub helper game(party: Party) {
   // The seating that's on show, which is still the old one while the gifts are running.
   pub live seating = if @scene is some(scene) { scene.before } else { @round.seating }
   pub live is_won = @seating.is_solved()
+  pub live stars = stars_for(@round.exchange_count, party.par, false)
   pub live can_undo = @history.can_undo()
   pub live can_redo = @history.can_redo()
 
@@ -64,6 +65,7 @@ pub helper game(party: Party) {
     @player.show(@round.seating, @round.seating.exchange(pair))
     @history.record(@round)
     @round.play(pair)
+    if @round.seating.is_solved() { on.win(@stars) }
   }
 
   pub fn undo_exchange() {

@@ -29,3 +29,7 @@ pub fn gifts_drawn(tab: BrowserTab) -> List<Gift> {
     Gift.from_name(name) else panic("no such gift")
   })
 }
+
+pub fn stars_shown(tab: BrowserTab, within: Str) -> Text? {
+  tab.attribute(css("{within} svg[role=img]"), "aria-label")
+}

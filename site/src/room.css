@@ -12,6 +12,11 @@ header,
   padding-inline: 0.9rem;
 }
 
+small {
+  color: var(--trim);
+  font-weight: 700;
+}
+
 h2 {
   margin: 0;
   font-size: 1.5rem;

@@ -3,13 +3,16 @@ import ./board/board { Board }
 import ./game { game }
 import ./panel/coach { Coach }
 import ./panel/controls { Score, Tools }
+import ./rules/invitation { Invitation }
 import ./rules/party { Party }
+import ./saved
 
-pub view Room(party: Party) {
-  live play = game(party)
+pub view Room(invitation: Invitation, party: Party) {
+  live play = game(party, on.win: saved.record_stars(invitation.code(), value))
 
   <main>
     <header>
+      <small>{invitation.caption()}</small>
       <h2>{party.title}</h2>
       <p>{party.tip}</p>
     </header>
@@ -17,7 +20,7 @@ pub view Room(party: Party) {
     <div class="panel">
       <Score play={@play} par={party.par}/>
       <Tools play={@play}/>
-      <Coach play={@play}/>
+      <Coach play={@play} invitation={invitation} par={party.par}/>
     </div>
   </main>
 }

@@ -2,6 +2,7 @@
 import ../art/guest_art { Mood }
 import ../game { game }
 import ../rules/seating { Seating }
+import ./confetti { Confetti }
 import ./forecast { Forecast }
 import ./furniture { Cake, Tablecloth }
 import ./place { Place }
@@ -35,6 +36,7 @@ pub view Board(play: game) {
       }
       <Presents play={play}/>
       if play.forecast is some(exchange) { <Forecast before={seating} exchange={exchange}/> }
+      if play.is_won { <Confetti/> }
     </svg>
     if play.choice is :two(_) {
       <button class="plain go" on.click={play.exchange()}>"Go!"</button>

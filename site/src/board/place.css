@@ -1,5 +1,8 @@
 .place {
   outline: none;
+  /* The look would fade a guest who can't be picked, but those are the happy ones. */
+  opacity: 1;
+  cursor: default;
 }
 
 .place[aria-disabled="false"] {

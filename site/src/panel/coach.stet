@@ -2,16 +2,18 @@
 import ../art/directions { Way }
 import ../game { game }
 import ../guests { name_at }
+import ../rules/invitation { Invitation }
 import ./story { Runs, Story }
+import ./victory { Onward, Verdict }
 
-pub view Coach(play: game) {
+pub view Coach(play: game, invitation: Invitation, par: Int) {
   <section class="coach" tabindex="-1">
     <div role="status">
       if play.scene is some(scene) {
         <h3>"They’re loose!"</h3>
         <Runs exchange={scene.exchange}/>
       } else if play.is_won {
-        <h3>"Everyone’s happy!"</h3>
+        <Verdict stars={play.stars} exchange_count={play.round.exchange_count} par={par}/>
       } else if play.disturbed is some(seat) {
         <h3>"Shh!"</h3>
         <p>
@@ -23,6 +25,8 @@ pub view Coach(play: game) {
     </div>
     if play.scene is not none {
       <button class="skip" on.click={play.calm_down()}>"Skip"</button>
+    } else if play.is_won {
+      <Onward invitation={invitation}/>
     } else if play.choice is :two(_) {
       <div class="row">
         <button class="primary" on.click={play.exchange()}>"Let them loose"</button>

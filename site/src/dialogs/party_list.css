@@ -1,0 +1,61 @@
+p {
+  margin: 0;
+}
+
+section {
+  margin: 1rem 0 0;
+}
+
+h3 {
+  margin: 0 0 0.4rem;
+  font-size: 1.05rem;
+}
+
+h3 small {
+  margin-inline-start: 0.3rem;
+  font-weight: 400;
+}
+
+.tiles {
+  display: grid;
+  grid-template-columns: repeat(3, 1fr);
+  gap: 0.5rem;
+}
+
+@media (min-width: 46rem) {
+  .tiles {
+    grid-template-columns: repeat(6, 1fr);
+  }
+}
+
+.tile {
+  display: grid;
+  grid-template-rows: auto 1fr auto;
+  gap: 0.15rem;
+  justify-items: center;
+  padding: 0.45rem 0.3rem;
+  border: 2px solid transparent;
+  border-radius: 0.8rem;
+  color: var(--ink);
+  background: color-mix(in srgb, var(--trim) 45%, white);
+  font-size: 0.8rem;
+  line-height: 1.2;
+  text-align: center;
+  text-decoration: none;
+}
+
+.tile b {
+  font-size: 1.2rem;
+}
+
+.tile:hover {
+  background: var(--trim);
+}
+
+.tile[aria-current] {
+  border-color: var(--ink);
+}
+
+.stars {
+  width: 3.4rem;
+}

@@ -1,0 +1,36 @@
+// Every party that there is to go to, with the stars earned at each.
+import ../art/stars { StarRow }
+import ../rules/campaign { Chapter, PartyNumber, chapter_of, parties }
+import ../rules/invitation { Invitation }
+import ../saved
+import ./frame { Frame }
+
+pub view PartyList(current: Invitation, on.close) {
+  <Frame title="Parties" on.close={on.close()}>
+    <p id="star-total">"You have {saved.progress.campaign_stars()} of {3 * parties.size} stars."</p>
+    for chapter in Chapter.all {
+      <section class="{chapter.name}">
+        <h3>{chapter.title} " " <small>{chapter.summary}</small></h3>
+        <div class="tiles">
+          for number in 1..=parties.size if chapter_of(number) == chapter {
+            <Tile number={number} is_current={current == :numbered(number)} on.click={on.close()}/>
+          }
+        </div>
+      </section>
+    }
+  </Frame>
+}
+
+view Tile(number: PartyNumber, is_current: Bool, ...a) {
+  <a
+    class="tile"
+    id="party-{number}"
+    href="?party={number}"
+    aria-current={if is_current { "page" }}
+    ...
+  >
+    <b>"{number}"</b>
+    <span>{parties[number - 1].title}</span>
+    <StarRow stars={saved.progress.stars_for_number(number)} class="stars"/>
+  </a>
+}

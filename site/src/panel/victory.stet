@@ -1,0 +1,28 @@
+// What the coach says once everyone is happy.
+import icons { Icon }
+import ../art/stars { StarRow }
+import ../rules/campaign { PartyNumber }
+import ../rules/invitation { Invitation }
+import ../rules/party { Stars }
+
+pub view Verdict(stars: Stars, exchange_count: Int, par: Int) {
+  exchanges = exchange_count.with_noun("exchange", "exchanges")
+
+  <div class="verdict">
+    <StarRow stars={stars} class="earned"/>
+    <h3>"Everyone’s happy!"</h3>
+    if exchange_count > par {
+      <p>"That took {exchanges}. It can be done in {par}."</p>
+    } else {
+      <p>"That took {exchanges}, and it can’t be done in fewer."</p>
+    }
+  </div>
+}
+
+pub view Onward(invitation: Invitation) {
+  if invitation is :numbered(number) and PartyNumber.of(number + 1) is some(next) {
+    <a class="button primary" href="?party={next}" autofocus>
+      "Next party"<Icon name={icons.arrow_right}/>
+    </a>
+  }
+}

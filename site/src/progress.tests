@@ -1,0 +1,69 @@
+import test_tabs { css, open_tab }
+import ./playing { coach, exchange, gifts_drawn, pick, picked, score, start_exchange, stars_shown }
+
+with test_tabs
+
+test "par earns three stars, and the next party starts afresh" {
+  tab = open_tab("/")
+  exchange(tab, 3, 4)
+  expect coach(tab) == ["Everyone’s happy!", "That took 1 exchange, and it can’t be done in fewer."]
+  expect stars_shown(tab, ".coach") == "3 of 3 stars"
+  tab.click("Next party")
+  expect tab.texts(css("h2")) == ["Mind the rush"] and tab.is_visible("Tea time · Party 2 of 18")
+  expect score(tab) == ["0", "1", "0 of 6"] and tab.is_disabled("Undo")
+  tab.back()
+  expect tab.texts(css("h2")) == ["Just one swap"]
+}
+
+test "stars are saved even if the player leaves before the gifts settle" {
+  tab = open_tab("/")
+  start_exchange(tab, 3, 4)
+  tab.reload()
+  expect tab.texts(css("h2")) == ["Mind the rush"]
+  tab.click("Parties")
+  expect stars_shown(tab, "#party-1") == "3 of 3 stars"
+    and stars_shown(tab, "#party-2") == "0 of 3 stars"
+  expect tab.is_visible("You have 3 of 54 stars.")
+}
+
+test "two tabs keep each other's stars" {
+  (one, other) = (open_tab("/?party=1"), open_tab("/?party=2"))
+  exchange(one, 3, 4)
+  exchange(other, 0, 5)
+  one.click("Parties")
+  expect one.is_visible("You have 6 of 54 stars.")
+}
+
+test "any party can be chosen from the list, even in the middle of a run" {
+  tab = open_tab("/")
+  start_exchange(tab, 0, 1)
+  tab.click("Parties")
+  tab.click(css("#party-7"))
+  expect not tab.is_visible(css("dialog")) and tab.address() == "/?party=7"
+  expect gifts_drawn(tab) == [:kitten, :hare, :tortoise, :puppy, :duckling, :teeth]
+}
+
+test "a sleeper can't be picked, and the page says why" {
+  tab = open_tab("/?party=7")
+  pick(tab, 0)
+  tab.press_in(css("#seat-2"), "enter")
+  expect picked(tab) == ["Ada"]
+  expect coach(tab)[1]
+    == "Cleo’s tortoise is asleep, and sleeping gifts never move. Pick someone else."
+  expect tab.attribute(css(".asleep"), "data-gift") == "tortoise"
+}
+
+test "after bedtime, gifts that get home fall asleep, and Undo wakes them" {
+  tab = open_tab("/?party=13")
+  exchange(tab, 4, 3)
+  expect tab.count(css(".asleep")) == 2 and score(tab)[2] == "2 of 5"
+  tab.click("Undo")
+  expect tab.count(css(".asleep")) == 0
+}
+
+test "a bad address or a damaged save still gives a party" {
+  tab = open_tab("/")
+  tab.store(:local, "gifts-got-loose.progress", `{"stars":{"1":99}}`)
+  tab.visit("/?party=400")
+  expect tab.texts(css("h2")) == ["Just one swap"]
+}

@@ -14,6 +14,9 @@ pub helper game(party: Party, on.win: Stars) {
 
   // The guest under the pointer or the keyboard's focus.
   var considered: Size? = none
+
+  // This isn't in the round, so that Undo and Restart don't clear it.
+  var was_hinted = false
   var history = undo.History<Round>.new()
 
   live player = playback()
@@ -24,7 +27,7 @@ pub helper game(party: Party, on.win: Stars) {
   // The seating that's on show, which is still the old one while the gifts are running.
   pub live seating = if @scene is some(scene) { scene.before } else { @round.seating }
   pub live is_won = @seating.is_solved()
-  pub live stars = stars_for(@round.exchange_count, party.par, false)
+  pub live stars = stars_for(@round.exchange_count, party.par, @was_hinted)
   pub live can_undo = @history.can_undo()
   pub live can_redo = @history.can_redo()
 
@@ -66,6 +69,19 @@ pub helper game(party: Party, on.win: Stars) {
     @history.record(@round)
     @round.play(pair)
     if @round.seating.is_solved() { on.win(@stars) }
+  }
+
+  // The first hint picks one guest, and asking again picks both.
+  pub fn ask_for_hint() {
+    calm_down()
+    if @round.seating.is_solved() { return }
+
+    is_first_ask = @round.hint == :unasked
+    if is_first_ask { @round.ask_for_hint() }
+    if @round.hint is :solution(plan) {
+      @was_hinted = true
+      @choice = if is_first_ask { :one(plan[0].clockwise) } else { :two(plan[0]) }
+    }
   }
 
   pub fn undo_exchange() {

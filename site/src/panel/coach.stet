@@ -3,6 +3,7 @@ import ../art/directions { Way }
 import ../game { game }
 import ../guests { name_at }
 import ../rules/invitation { Invitation }
+import ./hint_note { HintNote }
 import ./story { Runs, Story }
 import ./victory { Onward, Verdict }
 
@@ -20,6 +21,7 @@ pub view Coach(play: game, invitation: Invitation, par: Int) {
           "{name_at(seat)}’s {play.seating.gifts[seat].label} is asleep, and sleeping gifts never move. Pick someone else."
         </p>
       } else {
+        <HintNote play={play}/>
         <NextStep play={play}/>
       }
     </div>

@@ -24,5 +24,8 @@ pub view Tools(play: game) {
     <button class="on-wall" disabled={not play.can_undo} on.click={play.start_over()}>
       <Icon name={icons.skip_back}/>"Restart"
     </button>
+    <button class="on-wall" disabled={play.is_won} on.click={play.ask_for_hint()}>
+      <Icon name={icons.lightbulb}/>"Hint"
+    </button>
   </div>
 }

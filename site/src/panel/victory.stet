@@ -13,6 +13,8 @@ pub view Verdict(stars: Stars, exchange_count: Int, par: Int) {
     <h3>"Everyone’s happy!"</h3>
     if exchange_count > par {
       <p>"That took {exchanges}. It can be done in {par}."</p>
+    } else if stars < 3 {
+      <p>"That took {exchanges}, which is par. The third star is for doing it without a hint."</p>
     } else {
       <p>"That took {exchanges}, and it can’t be done in fewer."</p>
     }

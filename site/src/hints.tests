@@ -1,0 +1,85 @@
+import test_tabs { css, open_tab }
+import ./playing { coach, exchange, picked, score, stars_shown, start_exchange }
+import ./rules/campaign { parties }
+
+with test_tabs
+
+test "a hint names one guest and then the other, and costs the third star" {
+  tab = open_tab("/")
+  tab.click("Hint")
+  expect tab.texts(css(".hint"))
+    == ["From here it can be done in 1 exchange. Pick Dev first. And then who?"]
+  expect picked(tab) == ["Dev"]
+  tab.click("And then who?")
+  expect tab.texts(css(".hint"))
+    == ["From here it can be done in 1 exchange. Pick Dev first, and then Esme."]
+  tab.click("Go!")
+  tab.click("Skip")
+  expect stars_shown(tab, ".coach") == "2 of 3 stars" and tab.is_disabled("Hint")
+  expect coach(tab)[1]
+    == "That took 1 exchange, which is par. The third star is for doing it without a hint."
+}
+
+test "following the hints solves every party at par" {
+  set_time_limit(120s)
+  for index, party in parties {
+    tab = open_tab("/?party={index + 1}")
+    for _ in 0..party.par {
+      for label in ["Hint", "Hint", "Go!", "Skip"] { tab.click(label) }
+    }
+
+    expect tab.is_visible("Everyone’s happy!") and score(tab)[0] == "{party.par}"
+    tab.close()
+  }
+}
+
+test "a hint goes when the player does something else, and the next is for the new seating" {
+  tab = open_tab("/")
+  tab.click("Hint")
+  expect tab.count(css(".hint")) == 1
+  tab.click(css("#seat-0 .portrait"))
+  tab.click("Go!")
+  expect tab.count(css(".hint")) == 0
+
+  // This one is asked for while the gifts are still running.
+  tab.click("Hint")
+  for _ in 0..4 {
+    if tab.is_visible("Everyone’s happy!") { break }
+    for label in ["Hint", "Hint", "Go!", "Skip"] { tab.click(label) }
+  }
+
+  expect tab.is_visible("Everyone’s happy!")
+}
+
+test "asking for a hint during the winning run just ends the run" {
+  tab = open_tab("/")
+  start_exchange(tab, 3, 4)
+  tab.click("Hint")
+  expect stars_shown(tab, ".coach") == "3 of 3 stars"
+}
+
+test "neither Undo nor Restart wins back the star that a hint cost" {
+  tab = open_tab("/")
+  exchange(tab, 4, 3)
+  tab.click("Hint")
+  tab.click("Undo")
+  exchange(tab, 3, 4)
+  expect stars_shown(tab, ".coach") == "2 of 3 stars"
+  tab.click("Restart")
+  exchange(tab, 3, 4)
+  expect stars_shown(tab, ".coach") == "2 of 3 stars"
+}
+
+test "at a dead end the page says that it found no solution, and that costs nothing" {
+  tab = open_tab("/?party=13")
+  exchange(tab, 1, 0)
+  expect score(tab)[2] == "3 of 5"
+  tab.click("Hint")
+  expect tab.texts(css(".hint"))
+    == ["No solution was found from this seating. Undo an exchange, or restart."]
+  expect picked(tab) == []
+  tab.click("Restart")
+  exchange(tab, 4, 3)
+  exchange(tab, 1, 3)
+  expect stars_shown(tab, ".coach") == "3 of 3 stars"
+}

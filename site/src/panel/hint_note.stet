@@ -1,0 +1,29 @@
+// The hint for the seating on show, or the news that there isn't one.
+import icons { Icon }
+import ../game { game }
+import ../guests { name_at }
+
+pub view HintNote(play: game) {
+  match play.round.hint {
+    :unasked => {}
+    :none_found => {
+      <Note>"No solution was found from this seating. Undo an exchange, or restart."</Note>
+    }
+    :solution(plan) => {
+      (first, second) = (name_at(plan[0].clockwise), name_at(plan[0].counterclockwise))
+      <Note>
+        "From here it can be done in {plan.size.with_noun("exchange", "exchanges")}. "
+        if play.choice == :two(plan[0]) {
+          "Pick {first} first, and then {second}."
+        } else {
+          "Pick {first} first. "
+          <button class="link" on.click={play.ask_for_hint()}>"And then who?"</button>
+        }
+      </Note>
+    }
+  }
+}
+
+view Note(children: view()) {
+  <div class="hint"><Icon name={icons.lightbulb}/><p>children()</p></div>
+}

@@ -3,7 +3,6 @@ import icons { Icon }
 import router
 import ./dialogs/party_list { PartyList }
 import ./room { Room }
-import ./rules/campaign { chapter_for }
 import ./rules/invitation { Invitation }
 import ./saved
 
@@ -14,7 +13,7 @@ view Page() {
   live invitation = Invitation.from_code(router.query("party") else "") else @usual
   live party = @invitation.party()
 
-  <div class="room light {chapter_for(@party.sleep).name}">
+  <div class="room light {@invitation.chapter().name}">
     <header class="top-bar">
       <h1>"The Gifts Got Loose"</h1>
       <button class="on-wall" aria-label="Parties" on.click={@is_listing = true}>

@@ -1,5 +1,5 @@
 import test_tabs { css, open_tab }
-import ./playing { coach, exchange, picked, score, stars_shown, start_exchange }
+import ./playing { coach, exchange, picked, score, solve_by_hints, stars_shown, start_exchange }
 import ./rules/campaign { parties }
 
 with test_tabs
@@ -24,11 +24,8 @@ test "following the hints solves every party at par" {
   set_time_limit(120s)
   for index, party in parties {
     tab = open_tab("/?party={index + 1}")
-    for _ in 0..party.par {
-      for label in ["Hint", "Hint", "Go!", "Skip"] { tab.click(label) }
-    }
-
-    expect tab.is_visible("Everyone’s happy!") and score(tab)[0] == "{party.par}"
+    solve_by_hints(tab, party.par)
+    expect score(tab)[0] == "{party.par}"
     tab.close()
   }
 }

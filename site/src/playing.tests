@@ -33,3 +33,11 @@ pub fn gifts_drawn(tab: BrowserTab) -> List<Gift> {
 pub fn stars_shown(tab: BrowserTab, within: Str) -> Text? {
   tab.attribute(css("{within} svg[role=img]"), "aria-label")
 }
+
+pub fn solve_by_hints(tab: BrowserTab, exchange_count: Int) {
+  for _ in 0..exchange_count {
+    for label in ["Hint", "Hint", "Go!", "Skip"] { tab.click(label) }
+  }
+
+  expect tab.is_visible("Everyone’s happy!")
+}

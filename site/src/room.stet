@@ -8,7 +8,7 @@ import ./rules/party { Party }
 import ./saved
 
 pub view Room(invitation: Invitation, party: Party) {
-  live play = game(party, on.win: saved.record_stars(invitation.code(), value))
+  live play = game(party, on.win: saved.record_stars(invitation, value))
 
   <main>
     <header>

@@ -1,5 +1,6 @@
 // What the browser remembers from one visit to the next.
 import storage
+import ./rules/invitation { Invitation }
 import ./rules/party { Stars }
 import ./rules/progress { Progress }
 
@@ -7,4 +8,10 @@ live progress_slot = storage.slot("gifts-got-loose.progress", Progress())
 
 pub live progress = @progress_slot.value
 
-pub fn record_stars(code: Str, stars: Stars) { @progress_slot.change(it => it.record(code, stars)) }
+pub fn record_stars(invitation: Invitation, stars: Stars) {
+  // Surprise parties never run out, and no list shows their stars.
+  if invitation is :surprise(_, _) { return }
+
+  code = invitation.code()
+  @progress_slot.change(it => it.record(code, stars))
+}

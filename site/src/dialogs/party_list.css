@@ -6,13 +6,42 @@ section {
   margin: 1rem 0 0;
 }
 
+.daily {
+  display: grid;
+  grid-template-columns: auto 1fr auto;
+  gap: 0.8rem;
+  align-items: center;
+  margin-top: 0.6rem;
+  padding: 0.55rem 1rem;
+  border-radius: 0.8rem;
+  color: var(--ink);
+  background: #ffe9a8;
+  text-decoration: none;
+}
+
+.daily:hover {
+  background: #ffdf7e;
+}
+
+header {
+  display: flex;
+  gap: 0.5rem;
+  align-items: center;
+  justify-content: space-between;
+  margin-bottom: 0.3rem;
+}
+
+header button {
+  flex: none;
+}
+
 h3 {
-  margin: 0 0 0.4rem;
+  margin: 0;
   font-size: 1.05rem;
 }
 
 h3 small {
-  margin-inline-start: 0.3rem;
+  display: inline-block;
   font-weight: 400;
 }
 

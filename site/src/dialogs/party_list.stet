@@ -1,16 +1,37 @@
 // Every party that there is to go to, with the stars earned at each.
+import icons { Icon }
 import ../art/stars { StarRow }
 import ../rules/campaign { Chapter, PartyNumber, chapter_of, parties }
 import ../rules/invitation { Invitation }
 import ../saved
+import ../travel { go_to_surprise, party_of_the_day }
 import ./frame { Frame }
 
 pub view PartyList(current: Invitation, on.close) {
+  var today = party_of_the_day()
+
   <Frame title="Parties" on.close={on.close()}>
     <p id="star-total">"You have {saved.progress.campaign_stars()} of {3 * parties.size} stars."</p>
+    <a class="daily" id="daily" href="?party={@today.code()}" on.click={on.close()}>
+      <Icon name={icons.calendar_heart}/>
+      <span><b>"Party of the day"</b><br/>{@today.caption()}</span>
+      <StarRow stars={saved.progress.stars_at(@today.code())} class="stars"/>
+    </a>
     for chapter in Chapter.all {
       <section class="{chapter.name}">
-        <h3>{chapter.title} " " <small>{chapter.summary}</small></h3>
+        <header>
+          <h3>{chapter.title} " " <small>{chapter.summary}</small></h3>
+          <button
+            class="ghost small"
+            aria-label="Surprise me at {chapter.title.lower_ascii()}"
+            on.click={
+              go_to_surprise(chapter)
+              on.close()
+            }
+          >
+            <Icon name={icons.dices}/>"Surprise me"
+          </button>
+        </header>
         <div class="tiles">
           for number in 1..=parties.size if chapter_of(number) == chapter {
             <Tile number={number} is_current={current == :numbered(number)} on.click={on.close()}/>

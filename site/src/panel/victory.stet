@@ -4,6 +4,7 @@ import ../art/stars { StarRow }
 import ../rules/campaign { PartyNumber }
 import ../rules/invitation { Invitation }
 import ../rules/party { Stars }
+import ../travel { go_to_surprise }
 
 pub view Verdict(stars: Stars, exchange_count: Int, par: Int) {
   exchanges = exchange_count.with_noun("exchange", "exchanges")
@@ -26,5 +27,10 @@ pub view Onward(invitation: Invitation) {
     <a class="button primary" href="?party={next}" autofocus>
       "Next party"<Icon name={icons.arrow_right}/>
     </a>
+  } else {
+    <button class="primary" autofocus on.click={go_to_surprise(invitation.chapter())}>
+      <Icon name={icons.dices}/>
+      if invitation is :surprise(_, _) { "Another surprise" } else { "Try a surprise party" }
+    </button>
   }
 }

@@ -1,6 +1,5 @@
 // The eighteen parties that teach the game, in order. A test checks each par against the solver.
 import ./party { Party }
-import ./seating { Sleep }
 
 pub const parties_per_chapter = 6
 
@@ -8,12 +7,6 @@ pub table Chapter | title: Str | summary: Str {
   tea_time        | "Tea time" | "Every gift is wide awake."
   nap_time        | "Nap time" | "Runners skip the sleepers."
   bedtime         | "Bedtime"  | "Gifts nod off as they get home."
-}
-
-pub table chapter_for(sleep: Sleep) -> Chapter {
-  :nobody     => :tea_time
-  :nappers(_) => :nap_time
-  :bedtime    => :bedtime
 }
 
 pub const parties: List<Party> = [

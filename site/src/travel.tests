@@ -1,0 +1,44 @@
+import test_tabs { css, open_tab }
+import ./playing { gifts_drawn, solve_by_hints, stars_shown }
+
+with test_tabs
+
+test "a surprise party's address gives a friend the same party" {
+  tab = open_tab("/")
+  tab.click("Parties")
+  tab.click("Surprise me at nap time")
+  expect tab.texts(css("h2")) == ["Surprise party"] and tab.count(css(".asleep")) == 2
+  friend = open_tab(tab.address(), browser: "friend")
+  expect gifts_drawn(friend) == gifts_drawn(tab)
+}
+
+test "one surprise leads to another, and adds no stars to the total" {
+  tab = open_tab("/?party=tea_time-42")
+  expect tab.is_visible("Tea time · No. 42")
+  solve_by_hints(tab, 2)
+  tab.click("Another surprise")
+  expect tab.address().starts_with("/?party=tea_time-") and not tab.is_visible("Tea time · No. 42")
+  tab.click("Parties")
+  expect tab.is_visible("You have 0 of 54 stars.")
+}
+
+test "the last numbered party leads on to a surprise" {
+  tab = open_tab("/?party=18")
+  solve_by_hints(tab, 3)
+  tab.click("Try a surprise party")
+  expect tab.address().starts_with("/?party=bedtime-")
+}
+
+test "the party of the day keeps its stars" {
+  tab = open_tab("/")
+  tab.click("Parties")
+  expect stars_shown(tab, "#daily") == "0 of 3 stars"
+  tab.click(css("#daily"))
+  solve_by_hints(tab, tab.texts(css("#par"))[0].to_int() else panic("no par"))
+  tab.click("Parties")
+  expect stars_shown(tab, "#daily") == "2 of 3 stars"
+}
+
+test "a daily party is named for its date" {
+  expect open_tab("/?party=2027-01-09").is_visible("Nap time · 9 January 2027")
+}

@@ -36,22 +36,6 @@
   background: radial-gradient(circle at 38% 52%, var(--wall) 25%, var(--wall-edge) 95%);
 }
 
-.top-bar {
-  display: flex;
-  gap: 0.4rem;
-  align-items: center;
-  height: 3.5rem;
-  padding-inline: clamp(0.9rem, 2vw, 2rem);
-}
-
-.top-bar h1 {
-  margin: 0 auto 0 0;
-  color: var(--gold);
-  font-size: clamp(1rem, 4.4vw, 1.6rem);
-  font-weight: 800;
-  text-shadow: 0 2px 0 #0005;
-}
-
 /* A button that sits straight on the wall, and not on a card. */
 .on-wall {
   border: none;

@@ -1,26 +1,61 @@
-// One party's screen: the table, and the panel beside it.
+// One party's screen: the table, the panel beside it, and the dialogs that open over them.
+import widgets/shortcuts
 import ./board/board { Board }
+import ./dialogs/help { Help }
+import ./dialogs/party_list { PartyList }
 import ./game { game }
+import ./keys { Key, commands_for }
 import ./panel/coach { Coach }
 import ./panel/controls { Score, Tools }
 import ./rules/invitation { Invitation }
-import ./rules/party { Party }
 import ./saved
+import ./top_bar { TopBar }
 
-pub view Room(invitation: Invitation, party: Party) {
-  live play = game(party, on.win: saved.record_stars(invitation, value))
+type Dialog = parties | help
 
-  <main>
-    <header>
-      <small>{invitation.caption()}</small>
-      <h2>{party.title}</h2>
-      <p>{party.tip}</p>
-    </header>
-    <div class="table"><Board play={@play}/></div>
-    <div class="panel">
-      <Score play={@play} par={party.par}/>
-      <Tools play={@play}/>
-      <Coach play={@play} invitation={invitation} par={party.par}/>
-    </div>
-  </main>
+pub view Room(invitation: Invitation) {
+  var open_dialog: Dialog? = none
+  var listener = shortcuts.Listener()
+  live party = invitation.party()
+  live play = game(@party, on.win: saved.record_stars(invitation, value))
+  live commands = commands_for(@party.wishes.size)
+
+  fn obey(pressed: Key) {
+    match pressed {
+      :pick(seat) => @play.pick(seat)
+      :exchange => @play.exchange()
+      :reverse => @play.reverse_choice()
+      :drop_picks => @play.calm_down()
+      :undo => @play.undo_exchange()
+      :redo => @play.redo_exchange()
+      :hint => @play.ask_for_hint()
+      :parties => @open_dialog = :parties
+      :help => @open_dialog = :help
+    }
+  }
+
+  <div
+    class="room light {invitation.chapter().name}"
+    on.keydown={if @listener.press(event, @commands) is some(pressed) { obey(pressed) }}
+  >
+    <TopBar on.parties={@open_dialog = :parties} on.help={@open_dialog = :help}/>
+    <main>
+      <header>
+        <small>{invitation.caption()}</small>
+        <h2>{@party.title}</h2>
+        <p>{@party.tip}</p>
+      </header>
+      <div class="table"><Board play={@play}/></div>
+      <div class="panel">
+        <Score play={@play} par={@party.par}/>
+        <Tools play={@play}/>
+        <Coach play={@play} invitation={invitation} par={@party.par}/>
+      </div>
+    </main>
+    match @open_dialog {
+      some(:parties) => <PartyList current={invitation} on.close={@open_dialog = none}/>
+      some(:help) => <Help on.close={@open_dialog = none}/>
+      none => {}
+    }
+  </div>
 }

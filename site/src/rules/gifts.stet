@@ -25,6 +25,9 @@ claim every a: Gift {
   every b: Gift { a == b or a.is_faster_than(b) != b.is_faster_than(a) }
 }
 
+// The rules that the player reads list the gifts in this order, as slowest to fastest.
+claim every at in 1..Gift.all.size { Gift.all[at].is_faster_than(Gift.all[at - 1]) }
+
 expect Gift.hare.is_faster_than(:train)
 expect Gift.mouse.is_faster_than(:kitten)
 expect not Gift.robot.is_faster_than(:duckling)

@@ -1,10 +1,10 @@
-import test_tabs { css, open_tab }
-import ./playing { coach, exchange, gifts_drawn, pick, picked, score }
+import test_tabs { css, open_tab, wait }
+import ./playing { coach, exchange, gifts_drawn, open_quietly, pick, picked, score, start_exchange }
 
 with test_tabs
 
 test "the first party shows each guest's gift and wish" {
-  tab = open_tab("/")
+  tab = open_quietly("/")
   expect tab.attribute(css("#seat-0"), "aria-label")
     == "Ada has the kitten, which runs 3, and wants the tortoise"
   expect tab.attribute(css("#seat-0 .wish"), "data-gift") == "tortoise"
@@ -14,7 +14,7 @@ test "the first party shows each guest's gift and wish" {
 }
 
 test "the right exchange makes everyone happy, and then nobody can be picked" {
-  tab = open_tab("/")
+  tab = open_quietly("/")
   exchange(tab, 3, 4)
   expect gifts_drawn(tab) == [:tortoise, :duckling, :robot, :puppy, :kitten]
   expect score(tab) == ["1", "1", "5 of 5"]
@@ -24,7 +24,7 @@ test "the right exchange makes everyone happy, and then nobody can be picked" {
 }
 
 test "picks can be changed and taken back" {
-  tab = open_tab("/")
+  tab = open_quietly("/")
   pick(tab, 1)
   expect coach(tab)[0] == "Who will Bo exchange with?" and not tab.is_visible("Go!")
   pick(tab, 2)
@@ -37,7 +37,7 @@ test "picks can be changed and taken back" {
 }
 
 test "Reverse sends each gift the other way" {
-  tab = open_tab("/")
+  tab = open_quietly("/")
   pick(tab, 4)
   pick(tab, 3)
   tab.click("Reverse")
@@ -48,7 +48,7 @@ test "Reverse sends each gift the other way" {
 }
 
 test "an exchange can be undone and redone, and the party restarted" {
-  tab = open_tab("/")
+  tab = open_quietly("/")
   start = gifts_drawn(tab)
   expect tab.is_disabled("Undo") and tab.is_disabled("Redo") and tab.is_disabled("Restart")
   exchange(tab, 4, 3)
@@ -61,4 +61,15 @@ test "an exchange can be undone and redone, and the party restarted" {
   expect score(tab) == ["1", "1", "2 of 5"]
   tab.click("Restart")
   expect gifts_drawn(tab) == start and score(tab)[0] == "0" and tab.is_disabled("Redo")
+}
+
+test "a party plays through with sound, and turning that off is remembered" {
+  tab = open_tab("/")
+  start_exchange(tab, 3, 4)
+  wait(4s)
+  expect tab.is_visible("Everyone’s happy!")
+  tab.click("Turn sound off")
+  tab.reload()
+  tab.click("Turn sound on")
+  expect tab.is_visible("Turn sound off")
 }

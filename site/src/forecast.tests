@@ -1,10 +1,10 @@
-import test_tabs { css, open_tab }
-import ./playing { coach, pick, score }
+import test_tabs { css }
+import ./playing { coach, open_quietly, pick, score }
 
 with test_tabs
 
 test "the forecast tells both runs, the faster first" {
-  tab = open_tab("/")
+  tab = open_quietly("/")
   pick(tab, 4)
   pick(tab, 0)
   expect coach(tab) == [
@@ -20,7 +20,7 @@ test "the forecast tells both runs, the faster first" {
 }
 
 test "the table shows each gift that would arrive, with a tick if it's wished for" {
-  tab = open_tab("/")
+  tab = open_quietly("/")
   pick(tab, 4)
   pick(tab, 3)
   expect coach(tab)[3] == "That would leave 2 of 5 guests happy."
@@ -35,7 +35,7 @@ test "the table shows each gift that would arrive, with a tick if it's wished fo
 }
 
 test "pointing at a second guest gives a forecast, until the pointer leaves" {
-  tab = open_tab("/")
+  tab = open_quietly("/")
   pick(tab, 3)
   expect tab.count(css(".forecast")) == 0
   tab.hover(css("#seat-4 .portrait"))

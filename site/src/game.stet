@@ -4,6 +4,8 @@ import ./playback { playback }
 import ./rules/choice { Choice }
 import ./rules/party { Party, Stars, stars_for }
 import ./rules/round { Round }
+import ./sound
+import ./tunes
 
 pub helper game(party: Party, on.win: Stars) {
   pub var round = Round(party.start())
@@ -41,6 +43,12 @@ pub helper game(party: Party, on.win: Stars) {
     pair.map(it => @seating.exchange(it))
   }
 
+  task celebrate {
+    run while @is_won
+
+    sound.play(tunes.fanfare)
+  }
+
   pub fn consider(seat: Size?) { @considered = seat }
 
   pub fn pick(seat: Size) {
@@ -49,6 +57,7 @@ pub helper game(party: Party, on.win: Stars) {
     @considered = none
     @disturbed = if @seating.is_awake(seat) { none } else { seat }
     @choice = @choice.picking(seat, @seating)
+    sound.play(if @disturbed is none { tunes.tune_for_pick(seat) } else { tunes.yawn })
   }
 
   pub fn reverse_choice() {

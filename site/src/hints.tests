@@ -1,11 +1,13 @@
-import test_tabs { css, open_tab }
-import ./playing { coach, exchange, picked, score, solve_by_hints, stars_shown, start_exchange }
+import test_tabs { css }
+import ./playing {
+  coach, exchange, open_quietly, picked, score, solve_by_hints, stars_shown, start_exchange,
+}
 import ./rules/campaign { parties }
 
 with test_tabs
 
 test "a hint names one guest and then the other, and costs the third star" {
-  tab = open_tab("/")
+  tab = open_quietly("/")
   tab.click("Hint")
   expect tab.texts(css(".hint"))
     == ["From here it can be done in 1 exchange. Pick Dev first. And then who?"]
@@ -23,7 +25,7 @@ test "a hint names one guest and then the other, and costs the third star" {
 test "following the hints solves every party at par" {
   set_time_limit(120s)
   for index, party in parties {
-    tab = open_tab("/?party={index + 1}")
+    tab = open_quietly("/?party={index + 1}")
     solve_by_hints(tab, party.par)
     expect score(tab)[0] == "{party.par}"
     tab.close()
@@ -31,7 +33,7 @@ test "following the hints solves every party at par" {
 }
 
 test "a hint goes when the player does something else, and the next is for the new seating" {
-  tab = open_tab("/")
+  tab = open_quietly("/")
   tab.click("Hint")
   expect tab.count(css(".hint")) == 1
   tab.click(css("#seat-0 .portrait"))
@@ -49,14 +51,14 @@ test "a hint goes when the player does something else, and the next is for the n
 }
 
 test "asking for a hint during the winning run just ends the run" {
-  tab = open_tab("/")
+  tab = open_quietly("/")
   start_exchange(tab, 3, 4)
   tab.click("Hint")
   expect stars_shown(tab, ".coach") == "3 of 3 stars"
 }
 
 test "neither Undo nor Restart wins back the star that a hint cost" {
-  tab = open_tab("/")
+  tab = open_quietly("/")
   exchange(tab, 4, 3)
   tab.click("Hint")
   tab.click("Undo")
@@ -68,7 +70,7 @@ test "neither Undo nor Restart wins back the star that a hint cost" {
 }
 
 test "at a dead end the page says that it found no solution, and that costs nothing" {
-  tab = open_tab("/?party=13")
+  tab = open_quietly("/?party=13")
   exchange(tab, 1, 0)
   expect score(tab)[2] == "3 of 5"
   tab.click("Hint")

@@ -1,10 +1,10 @@
-import test_tabs { css, open_tab }
-import ./playing { picked, score }
+import test_tabs { css }
+import ./playing { open_quietly, picked, score }
 
 with test_tabs
 
 test "a party can be played by its keys, and so can the next" {
-  tab = open_tab("/")
+  tab = open_quietly("/")
   for pressed in ["e", "d", "r", "l", "escape"] { tab.press(pressed) }
   expect score(tab) == ["1", "1", "5 of 5"]
   tab.press("ctrl+z")
@@ -17,20 +17,20 @@ test "a party can be played by its keys, and so can the next" {
 }
 
 test "keys that don't apply do nothing" {
-  tab = open_tab("/")
+  tab = open_quietly("/")
   for pressed in ["f", "l", "r", "ctrl+z", "a", "l"] { tab.press(pressed) }
   expect score(tab)[0] == "0" and picked(tab) == ["Ada"]
 }
 
 test "the focus gives a forecast, as the pointer does" {
-  tab = open_tab("/")
+  tab = open_quietly("/")
   tab.press_in(css("#seat-3"), "space")
   tab.focus(css("#seat-4"))
   expect tab.is_visible("That would make everyone happy!")
 }
 
 test "keys don't reach the table through a dialog" {
-  tab = open_tab("/")
+  tab = open_quietly("/")
   tab.press("?")
   expect tab.is_visible("From slowest to fastest")
   tab.press("a")

@@ -2,6 +2,8 @@
 // any moment and nothing is lost.
 import ./board/beats { Beat, beats_of }
 import ./rules/seating { Exchange, Seating }
+import ./sound
+import ./tunes { tune_for_step }
 
 pub data Scene { before: Seating, exchange: Exchange, beat: Beat }
 
@@ -19,6 +21,7 @@ pub helper playback() {
     for beat in beats_of(before.gifts, exchange) {
       @scene = Scene { before, exchange, beat }
       @share = 0.0
+      sound.play(tune_for_step(beat.step))
       while @share < 1.0 {
         now = await Window.next_frame()
         @share = min(@share + (now - (last_frame else now)) / beat.milliseconds(), 1.0)

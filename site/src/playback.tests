@@ -1,10 +1,10 @@
-import test_tabs { becomes_true, css, open_tab, wait }
-import ./playing { gifts_drawn, pick, picked, score, start_exchange }
+import test_tabs { becomes_true, css, wait }
+import ./playing { gifts_drawn, open_quietly, pick, picked, score, start_exchange }
 
 with test_tabs
 
 test "both gifts break loose, and the faster is back in its box first" {
-  tab = open_tab("/")
+  tab = open_quietly("/")
   start_exchange(tab, 3, 4)
   expect becomes_true(2s, () => tab.count(css(".loose")) == 2)
   expect becomes_true(3s, () => tab.count(css(".loose")) == 1)
@@ -17,7 +17,7 @@ test "both gifts break loose, and the faster is back in its box first" {
 }
 
 test "Undo in the middle of a run puts everything back for good" {
-  tab = open_tab("/")
+  tab = open_quietly("/")
   start = gifts_drawn(tab)
   start_exchange(tab, 2, 0)
   wait(1500ms)
@@ -28,7 +28,7 @@ test "Undo in the middle of a run puts everything back for good" {
 }
 
 test "picking a guest in the middle of a run settles the gifts at once" {
-  tab = open_tab("/")
+  tab = open_quietly("/")
   start_exchange(tab, 4, 3)
   wait(1s)
   pick(tab, 0)
@@ -37,7 +37,7 @@ test "picking a guest in the middle of a run settles the gifts at once" {
 }
 
 test "with reduced motion, the gifts arrive without running" {
-  tab = open_tab("/")
+  tab = open_quietly("/")
   tab.set_reduced_motion(true)
   start_exchange(tab, 3, 4)
   expect tab.is_visible("Everyone’s happy!")

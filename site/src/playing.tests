@@ -1,6 +1,14 @@
 // Steps and questions that the page tests share.
-import test_tabs { BrowserTab, css }
+import test_tabs { BrowserTab, css, open_blank_tab }
 import ./rules/gifts { Gift }
+
+// Sound would move a test to Chromium, which is much slower, so most tests play with it off.
+pub fn open_quietly(address: Str, browser: Str = "tab") -> BrowserTab {
+  tab = open_blank_tab(browser: browser)
+  tab.store(:local, "gifts-got-loose.muted", "true")
+  tab.visit(address)
+  tab
+}
 
 pub fn pick(tab: BrowserTab, seat: Int) { tab.click(css("#seat-{seat} .portrait")) }
 

@@ -1,10 +1,12 @@
-import test_tabs { css, open_tab }
-import ./playing { coach, exchange, gifts_drawn, pick, picked, score, start_exchange, stars_shown }
+import test_tabs { css }
+import ./playing {
+  coach, exchange, gifts_drawn, open_quietly, pick, picked, score, stars_shown, start_exchange,
+}
 
 with test_tabs
 
 test "par earns three stars, and the next party starts afresh" {
-  tab = open_tab("/")
+  tab = open_quietly("/")
   exchange(tab, 3, 4)
   expect coach(tab) == ["Everyone’s happy!", "That took 1 exchange, and it can’t be done in fewer."]
   expect stars_shown(tab, ".coach") == "3 of 3 stars"
@@ -16,7 +18,7 @@ test "par earns three stars, and the next party starts afresh" {
 }
 
 test "stars are saved even if the player leaves before the gifts settle" {
-  tab = open_tab("/")
+  tab = open_quietly("/")
   start_exchange(tab, 3, 4)
   tab.reload()
   expect tab.texts(css("h2")) == ["Mind the rush"]
@@ -27,7 +29,7 @@ test "stars are saved even if the player leaves before the gifts settle" {
 }
 
 test "two tabs keep each other's stars" {
-  (one, other) = (open_tab("/?party=1"), open_tab("/?party=2"))
+  (one, other) = (open_quietly("/?party=1"), open_quietly("/?party=2"))
   exchange(one, 3, 4)
   exchange(other, 0, 5)
   one.click("Parties")
@@ -35,7 +37,7 @@ test "two tabs keep each other's stars" {
 }
 
 test "any party can be chosen from the list, even in the middle of a run" {
-  tab = open_tab("/")
+  tab = open_quietly("/")
   start_exchange(tab, 0, 1)
   tab.click("Parties")
   tab.click(css("#party-7"))
@@ -44,7 +46,7 @@ test "any party can be chosen from the list, even in the middle of a run" {
 }
 
 test "a sleeper can't be picked, and the page says why" {
-  tab = open_tab("/?party=7")
+  tab = open_quietly("/?party=7")
   pick(tab, 0)
   tab.press_in(css("#seat-2"), "enter")
   expect picked(tab) == ["Ada"]
@@ -54,7 +56,7 @@ test "a sleeper can't be picked, and the page says why" {
 }
 
 test "after bedtime, gifts that get home fall asleep, and Undo wakes them" {
-  tab = open_tab("/?party=13")
+  tab = open_quietly("/?party=13")
   exchange(tab, 4, 3)
   expect tab.count(css(".asleep")) == 2 and score(tab)[2] == "2 of 5"
   tab.click("Undo")
@@ -62,7 +64,7 @@ test "after bedtime, gifts that get home fall asleep, and Undo wakes them" {
 }
 
 test "a bad address or a damaged save still gives a party" {
-  tab = open_tab("/")
+  tab = open_quietly("/")
   tab.store(:local, "gifts-got-loose.progress", `{"stars":{"1":99}}`)
   tab.visit("/?party=400")
   expect tab.texts(css("h2")) == ["Just one swap"]

@@ -1,19 +1,19 @@
-import test_tabs { css, open_tab }
-import ./playing { gifts_drawn, solve_by_hints, stars_shown }
+import test_tabs { css }
+import ./playing { gifts_drawn, open_quietly, solve_by_hints, stars_shown }
 
 with test_tabs
 
 test "a surprise party's address gives a friend the same party" {
-  tab = open_tab("/")
+  tab = open_quietly("/")
   tab.click("Parties")
   tab.click("Surprise me at nap time")
   expect tab.texts(css("h2")) == ["Surprise party"] and tab.count(css(".asleep")) == 2
-  friend = open_tab(tab.address(), browser: "friend")
+  friend = open_quietly(tab.address(), browser: "friend")
   expect gifts_drawn(friend) == gifts_drawn(tab)
 }
 
 test "one surprise leads to another, and adds no stars to the total" {
-  tab = open_tab("/?party=tea_time-42")
+  tab = open_quietly("/?party=tea_time-42")
   expect tab.is_visible("Tea time · No. 42")
   solve_by_hints(tab, 2)
   tab.click("Another surprise")
@@ -23,14 +23,14 @@ test "one surprise leads to another, and adds no stars to the total" {
 }
 
 test "the last numbered party leads on to a surprise" {
-  tab = open_tab("/?party=18")
+  tab = open_quietly("/?party=18")
   solve_by_hints(tab, 3)
   tab.click("Try a surprise party")
   expect tab.address().starts_with("/?party=bedtime-")
 }
 
 test "the party of the day keeps its stars" {
-  tab = open_tab("/")
+  tab = open_quietly("/")
   tab.click("Parties")
   expect stars_shown(tab, "#daily") == "0 of 3 stars"
   tab.click(css("#daily"))
@@ -40,5 +40,5 @@ test "the party of the day keeps its stars" {
 }
 
 test "a daily party is named for its date" {
-  expect open_tab("/?party=2027-01-09").is_visible("Nap time · 9 January 2027")
+  expect open_quietly("/?party=2027-01-09").is_visible("Nap time · 9 January 2027")
 }

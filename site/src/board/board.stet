@@ -4,7 +4,7 @@ import ../game { game }
 import ../rules/seating { Seating }
 import ./confetti { Confetti }
 import ./forecast { Forecast }
-import ./furniture { Cake, Tablecloth }
+import ./furniture { Balloons, Cake, Tablecloth }
 import ./place { Place }
 import ./poses { poses_in, resting_poses }
 import ./present { Present }
@@ -17,8 +17,9 @@ fn mood_at(seating: Seating, seat: Size, are_gifts_loose: Bool) -> Mood {
 pub view Board(play: game) {
   seating = play.seating
 
-  <div class="board" tabindex="-1">
+  <div class="board" id="board" tabindex="-1">
     <svg viewBox="-440 -440 880 880" role="group" aria-label="The party table">
+      <Balloons/>
       <Tablecloth/>
       if play.forecast is none { <Cake/> }
       for seat in 0..seating.seat_count() {

@@ -8,3 +8,11 @@
   from { transform: rotate(-7deg) scaleY(0.92); }
   to { transform: rotate(7deg) scaleY(1.08); }
 }
+
+.balloons {
+  animation: sway 3.5s ease-in-out infinite alternate;
+}
+
+@keyframes sway {
+  to { transform: rotate(-5deg); }
+}

@@ -60,3 +60,37 @@ pub view Cake() {
     }
   </g>
 }
+
+// A bunch of balloons in each of the top corners, which the round table leaves empty.
+pub view Balloons() {
+  for side in [-1, 1] {
+    <g aria-hidden="true" transform="scale({side} 1) translate(384 -264)">
+      <g class="balloons" style.animation-delay="{side - 1}s">
+        <Balloon tilt={-24} length={96} color="#ffcf4a"/>
+        <Balloon tilt={9} length={106} color="var(--trim)"/>
+        <Balloon tilt={-1} length={48} color="#6ec6f0"/>
+      </g>
+    </g>
+  }
+}
+
+view Balloon(tilt: Int, length: Int, color: Literal) {
+  <g transform="rotate({tilt}) translate(0 {-length})">
+    <path
+      d="M0 0 q8 {length / 2} 0 {length}"
+      fill="none"
+      stroke="white"
+      stroke-width="1.5"
+      opacity="0.6"
+    />
+    <path d="M0 -4 C-42 -22 -26 -66 0 -66 C26 -66 42 -22 0 -4 l5 7 h-10Z" fill={color}/>
+    <path
+      d="M-15 -44 q2 -9 9 -12"
+      fill="none"
+      stroke="white"
+      stroke-width="4"
+      stroke-linecap="round"
+      opacity="0.7"
+    />
+  </g>
+}

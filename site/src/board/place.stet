@@ -76,7 +76,12 @@ pub view Place(seating: Seating, seat: Size, mood: Mood, direction: Direction?, 
         {name_at(seat)}
       </text>
     </g>
-    <Wish gift={wish} at={bubble} is_granted={mood == :happy}/>
+    <Wish
+      gift={wish}
+      at={bubble}
+      is_below_guest={bubble.y > chair.y + 30.0}
+      is_granted={mood == :happy}
+    />
     if direction is some(way) {
       // The badge goes on the side that the wish leaves free.
       badge = Point {
@@ -88,11 +93,13 @@ pub view Place(seating: Seating, seat: Size, mood: Mood, direction: Direction?, 
   </g>
 }
 
-view Wish(gift: Gift, at: Point, is_granted: Bool) {
+view Wish(gift: Gift, at: Point, is_below_guest: Bool, is_granted: Bool) {
   <g class="wish" data-gift={gift.name} transform="translate({at.text()})">
     <circle r="42" fill="white" stroke={color_of(gift)} stroke-width="5"/>
     <g transform="translate(0 4) scale(0.7)"><Creature gift={gift}/></g>
-    if is_granted { <g transform="translate(29 -29)"><Tick/></g> }
+    if is_granted {
+      <g transform="translate(29 {if is_below_guest { 29 } else { -29 }})"><Tick/></g>
+    }
   </g>
 }
 

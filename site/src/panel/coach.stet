@@ -31,7 +31,16 @@ pub view Coach(play: game, invitation: Invitation, par: Int) {
       <Onward invitation={invitation}/>
     } else if play.choice is :two(_) {
       <div class="row">
-        <button class="primary" on.click={play.exchange()}>"Let them loose"</button>
+        // On a phone, the table may have been scrolled away to reach this button.
+        <button
+          class="primary"
+          on.click={
+            play.exchange()
+            Window.scroll_into_view("board")
+          }
+        >
+          "Let them loose"
+        </button>
         <button on.click={play.reverse_choice()}>"Reverse"</button>
       </div>
     }
@@ -47,9 +56,11 @@ view NextStep(play: game) {
   } else {
     <h3>"Pick two guests to exchange boxes"</h3>
     <p>
-      "Both gifts will bolt. The first guest’s runs "
+      "Both gifts will bolt, each for the number of seats on its box. The first guest’s runs "
       <Way direction={:clockwise}/>
-      ", and the second’s runs the other way."
+      " and the second’s "
+      <Way direction={:counterclockwise}/>
+      ". Every gift that they pass shuffles one place back."
     </p>
   }
 }

@@ -37,3 +37,26 @@
   height: auto;
   padding: 0.55rem 0;
 }
+
+/* A phone needs the room for the coach, which comes below these. */
+@media (max-width: 40rem) {
+  .score div {
+    display: flex;
+    flex: auto;
+    gap: 0.4rem;
+    align-items: baseline;
+    justify-content: center;
+    padding: 0.3rem 0;
+  }
+
+  .score dd {
+    font-size: 1.05rem;
+  }
+
+  .tools button {
+    flex: auto;
+    flex-direction: row;
+    gap: 0.25rem;
+    font-size: 0.85rem;
+  }
+}

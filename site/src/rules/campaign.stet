@@ -12,7 +12,7 @@ pub table Chapter | title: Str | summary: Str {
 pub const parties: List<Party> = [
   Party {
     title: "Just one swap",
-    tip: "A gift runs as many seats as the number on its box. One exchange is all this takes.",
+    tip: "Get every guest the gift in their thought bubble. One exchange is all this takes.",
     par: 1,
     wishes: [:tortoise, :duckling, :robot, :puppy, :kitten],
     gifts: [:kitten, :robot, :puppy, :tortoise, :duckling],

@@ -73,3 +73,23 @@ test "a party plays through with sound, and turning that off is remembered" {
   tab.click("Turn sound on")
   expect tab.is_visible("Turn sound off")
 }
+
+test "just the guests who have their wish get a tick" {
+  tab = open_quietly("/")
+  exchange(tab, 4, 3)
+  expect tab.texts(css(".place:has(.tick)")) == ["Dev", "Esme"]
+  expect tab.name_of(css("#seat-3")) == "Dev is happy with the puppy, which runs 4"
+}
+
+test "a double click on Go makes one exchange" {
+  tab = open_quietly("/")
+  pick(tab, 0)
+  pick(tab, 1)
+  tab.double_click("Go!")
+  expect score(tab)[0] == "1"
+}
+
+test "pressing things at random breaks nothing" {
+  set_time_limit(120s)
+  for number in [1, 8, 13] { open_quietly("/?party={number}").run_random_steps(60) }
+}

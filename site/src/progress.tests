@@ -69,3 +69,23 @@ test "a bad address or a damaged save still gives a party" {
   tab.visit("/?party=400")
   expect tab.texts(css("h2")) == ["Just one swap"]
 }
+
+test "two over par earns two stars, and three over earns one" {
+  tab = open_quietly("/?party=1")
+  for (first, second) in [(0, 1), (0, 1), (1, 3), (3, 4)] { exchange(tab, first, second) }
+  expect coach(tab)[1] == "That took 4 exchanges. It can be done in 1."
+  expect stars_shown(tab, ".coach") == "1 of 3 stars"
+  tab.click("Restart")
+  for (first, second) in [(0, 1), (1, 3), (3, 4)] { exchange(tab, first, second) }
+  expect stars_shown(tab, ".coach") == "2 of 3 stars"
+  expect tab.count(css(".coach .lit")) == 2
+}
+
+test "a worse result leaves the best one in the list" {
+  tab = open_quietly("/?party=1")
+  exchange(tab, 3, 4)
+  tab.click("Restart")
+  for (first, second) in [(0, 1), (1, 3), (3, 4)] { exchange(tab, first, second) }
+  tab.click("Parties")
+  expect stars_shown(tab, "#party-1") == "3 of 3 stars"
+}

@@ -13,12 +13,7 @@ pub view StarRow(stars: Stars, ...svg) {
     ...
   >
     for at in 0..3 {
-      <path
-        d={star}
-        transform="translate({24 * at} 0)"
-        fill={if at < stars { "#ffcf4a" } else { "#35244a14" }}
-        stroke={if at < stars { "#a86a00" } else { "#35244a55" }}
-      />
+      <path d={star} transform="translate({24 * at} 0)" class.lit={at < stars}/>
     }
   </svg>
 }

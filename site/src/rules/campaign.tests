@@ -1,4 +1,6 @@
-import ./solver { solve }
+import ./gifts { Gift }
+import ./party { arrange }
+import ./solver { allowed_pairs, solve, solves }
 
 expect parties.size == Chapter.all.size * parties_per_chapter
 
@@ -22,4 +24,20 @@ test "no party has more than seven gifts awake" {
   for party in parties {
     expect party.start().asleep.count(is_asleep => not is_asleep) <= 7
   }
+}
+
+test "the big table has just one solution at par, as its tip says" {
+  party = parties.first_where(it => it.title == "The big table") else panic("no such party")
+  start = party.start()
+  pairs = allowed_pairs(start)
+  expect pairs.sum(first => pairs.count(second => solves(start, [first, second]))) == 1
+}
+
+test "the last two gifts get home just if their numbers add up to an even number" (
+  a: Gift,
+  b: Gift,
+) {
+  if a == b { return }
+  plan = solve(arrange([a, b], [b, a], sleep: :bedtime))
+  expect (plan is not none) == ((a.seats + b.seats) % 2 == 0)
 }

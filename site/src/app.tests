@@ -40,7 +40,10 @@ test "Reverse sends each gift the other way" {
   tab = open_quietly("/")
   pick(tab, 4)
   pick(tab, 3)
+  expect tab.texts(css(".place:has(.badge-clockwise)")) == ["Esme"]
   tab.click("Reverse")
+  expect tab.texts(css(".place:has(.badge-clockwise)")) == ["Dev"]
+  expect tab.texts(css(".place:has(.badge-counterclockwise)")) == ["Esme"]
   expect coach(tab)[0] == "Dev and Esme exchange boxes"
   tab.click("Let them loose")
   tab.click("Skip")
@@ -57,10 +60,13 @@ test "an exchange can be undone and redone, and the party restarted" {
   pick(tab, 0)
   tab.click("Undo")
   expect gifts_drawn(tab) == start and score(tab)[0] == "0" and picked(tab) == []
+  pick(tab, 1)
   tab.click("Redo")
+  expect picked(tab) == []
   expect score(tab) == ["1", "1", "2 of 5"]
   tab.click("Restart")
-  expect gifts_drawn(tab) == start and score(tab)[0] == "0" and tab.is_disabled("Redo")
+  expect gifts_drawn(tab) == start and score(tab)[0] == "0"
+  expect tab.is_disabled("Undo") and tab.is_disabled("Redo")
 }
 
 test "a party plays through with sound, and turning that off is remembered" {

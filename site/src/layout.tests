@@ -20,3 +20,13 @@ test "on a laptop, the whole table shows beside the panel" {
   expect board.y + board.height <= 650.0
   expect not board.overlaps(tab.bounding_box(css(".coach")))
 }
+
+test "each gift in a forecast is drawn on the mat that it's coming to" {
+  tab = open_quietly("/")
+  pick(tab, 3)
+  pick(tab, 4)
+  for seat in 0..5 {
+    arrival = tab.bounding_box(css(".arrival[data-seat='{seat}']"))
+    expect arrival.overlaps(tab.bounding_box(css("#seat-{seat} .mat")))
+  }
+}

@@ -42,3 +42,11 @@ test "with reduced motion, the gifts arrive without running" {
   start_exchange(tab, 3, 4)
   expect tab.is_visible("Everyone’s happy!")
 }
+
+test "a runner's tag counts down the seats that it has left" {
+  tab = open_quietly("/")
+  start_exchange(tab, 0, 1)
+  for to_go in ["3", "2", "1", "0"] {
+    expect becomes_true(3s, () => tab.texts(css(".loose[data-gift=kitten] .number-tag")) == [to_go])
+  }
+}

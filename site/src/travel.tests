@@ -42,3 +42,8 @@ test "the party of the day keeps its stars" {
 test "a daily party is named for its date" {
   expect open_quietly("/?party=2027-01-09").is_visible("Nap time · 9 January 2027")
 }
+
+test "two days with the same rules have different parties" {
+  (today, later) = (open_quietly("/?party=2027-01-09"), open_quietly("/?party=2027-01-12"))
+  expect gifts_drawn(today) != gifts_drawn(later)
+}

@@ -17,6 +17,7 @@ pub view Way(direction: Direction) {
 // A round badge with a turning arrow, for use in an SVG.
 pub view WayBadge(direction: Direction) {
   <g
+    class="badge-{direction.name}"
     transform="scale({if direction == :clockwise { 1 } else { -1 }} 1)"
     stroke="white"
     stroke-width="4"

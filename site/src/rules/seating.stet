@@ -77,6 +77,11 @@ pub fn Pair.reversed(self) -> Pair {
 }
 
 pub fn Seating.allows(self, pair: Pair) -> Bool {
+  claim result
+    == (pair.clockwise != pair.counterclockwise
+      and @asleep.get(pair.clockwise) == false
+      and @asleep.get(pair.counterclockwise) == false)
+
   pair.clockwise != pair.counterclockwise
     and @is_awake(pair.clockwise)
     and @is_awake(pair.counterclockwise)

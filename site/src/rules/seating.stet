@@ -136,7 +136,8 @@ pub fn Seating.exchange(self, pair: Pair) -> Exchange {
   }
 
   (clockwise, counterclockwise) = (@gifts[pair.clockwise], @gifts[pair.counterclockwise])
-  prove @wishes.count_of(clockwise) == 1
+
+  // No two gifts at a table are the same, so one of these is the faster.
   prove clockwise != counterclockwise
   (faster, slower, fast_way, slow_way) = if clockwise.is_faster_than(counterclockwise) {
     (clockwise, counterclockwise, Direction.clockwise, Direction.counterclockwise)

@@ -12,6 +12,16 @@ test "a surprise party's address gives a friend the same party" {
   expect gifts_drawn(friend) == gifts_drawn(tab)
 }
 
+// The rules' own tests run as native code, and these are dealt by the page's JavaScript.
+test "the page deals a shared address the party that it first did" {
+  expect gifts_drawn(open_quietly("/?party=tea_time-0"))
+    == [:robot, :tortoise, :mouse, :duckling, :hare]
+  expect gifts_drawn(open_quietly("/?party=bedtime-999999"))
+    == [:tortoise, :train, :duckling, :robot, :kitten, :teeth, :hare]
+  expect gifts_drawn(open_quietly("/?party=2027-01-09"))
+    == [:tortoise, :teeth, :train, :mouse, :puppy, :hare, :duckling]
+}
+
 test "one surprise leads to another, and adds no stars to the total" {
   tab = open_quietly("/?party=tea_time-42")
   expect tab.is_visible("Tea time · No. 42")

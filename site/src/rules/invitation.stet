@@ -38,7 +38,7 @@ pub fn Invitation.chapter(self) -> Chapter {
 pub fn Invitation.party(self) -> Party {
   match self {
     :numbered(number) => parties[number - 1]
-    // No surprise party has a seed this large, so none gives a daily one away.
+    // From 1970 on, no surprise party has a seed this large, so none gives a daily one away.
     :daily(date) => make_up("Party of the day", @chapter(), seed_count + date.day_number())
     :surprise(chapter, seed) => make_up("Surprise party", chapter, seed)
   }

@@ -1,4 +1,5 @@
 // Makes up a party. The same seed always gives the same one, so its link can be shared.
+// Every draw and every deal that's thrown away affects which, and invitation.tests pins the result.
 import random { Rng }
 import ./campaign { Chapter }
 import ./gifts { Gift }

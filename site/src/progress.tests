@@ -1,9 +1,17 @@
-import test_tabs { css }
+import test_tabs { BrowserTab, css }
 import ./playing {
-  coach, exchange, gifts_drawn, open_quietly, pick, picked, score, stars_shown, start_exchange,
+  coach, exchange, gifts_drawn, open_quietly, pick, picked, score, solve_by_hints, stars_shown,
+  start_exchange,
 }
 
 with test_tabs
+
+const progress_key = "gifts-got-loose.progress"
+
+// How many stars are lit on each numbered party's tile.
+fn stars_listed(tab: BrowserTab) -> List<Int> {
+  List.filled_by(18, index => tab.count(css("#party-{index + 1} .lit")))
+}
 
 test "par earns three stars, and the next party starts afresh" {
   tab = open_quietly("/")
@@ -88,4 +96,30 @@ test "a worse result leaves the best one in the list" {
   for (first, second) in [(0, 1), (1, 3), (3, 4)] { exchange(tab, first, second) }
   tab.click("Parties")
   expect stars_shown(tab, "#party-1") == "3 of 3 stars"
+}
+
+test "a win gives stars to that party alone" {
+  tab = open_quietly("/?party=9")
+  solve_by_hints(tab, 2)
+  tab.click("Parties")
+  expect stars_listed(tab) == [0, 0, 0, 0, 0, 0, 0, 0, 2, 0, 0, 0, 0, 0, 0, 0, 0, 0]
+  expect stars_shown(tab, "#daily") == "0 of 3 stars"
+  expect tab.stored(:local, progress_key) == `{"stars":{"9":2}}`
+}
+
+test "an exchange that doesn't finish the party saves no stars" {
+  tab = open_quietly("/?party=1")
+  exchange(tab, 4, 3)
+  expect tab.stored(:local, progress_key) is none
+}
+
+test "stars from an earlier visit are listed, and play goes on at the first party without any" {
+  tab = open_quietly("/")
+  tab.store(:local, progress_key, `{"stars":{"18":3,"1":1,"2":3,"4":2,"2027-03-01":1}}`)
+  tab.reload()
+  expect tab.is_visible("Tea time · Party 3 of 18")
+  tab.click("Parties")
+  expect stars_listed(tab) == [1, 3, 0, 2, 0, 0, 0, 0, 0, 0, 0, 0, 0, 0, 0, 0, 0, 3]
+  expect stars_shown(tab, "#daily") == "1 of 3 stars"
+  expect tab.is_visible("You have 9 of 54 stars.")
 }

@@ -30,6 +30,7 @@ test "one surprise leads to another, and adds no stars to the total" {
   expect tab.address().starts_with("/?party=tea_time-") and not tab.is_visible("Tea time · No. 42")
   tab.click("Parties")
   expect tab.is_visible("You have 0 of 54 stars.")
+  expect tab.stored(:local, "gifts-got-loose.progress") is none
 }
 
 test "the last numbered party leads on to a surprise" {

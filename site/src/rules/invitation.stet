@@ -26,6 +26,11 @@ pub fn Invitation.from_code(code: Str) -> Invitation? {
   :numbered(try PartyNumber.of(try code.to_int()))
 }
 
+// So no two parties share an address, or the stars that are saved under it.
+pub proof fn reads_back(invitation: Invitation) {
+  claim Invitation.from_code(invitation.code()) == invitation
+}
+
 // The daily party takes each chapter's rules in turn.
 pub fn Invitation.chapter(self) -> Chapter {
   match self {

@@ -12,9 +12,27 @@ pub spec fn is_playable(choice: Choice, seating: Seating) -> Bool {
   }
 }
 
+// The seats in the order that they were picked.
+pub spec fn picks(choice: Choice) -> [Size] {
+  match choice {
+    :nobody => []
+    :one(seat) => [seat]
+    :two(pair) => [pair.clockwise, pair.counterclockwise]
+  }
+}
+
 // Picking a guest again takes back that pick and any later one. A third guest replaces the second.
 pub fn Choice.picking(self, seat: Size, seating: Seating) -> Choice {
   claim if is_playable(self, seating) { is_playable(result, seating) }
+
+  // A pick is ignored just if that guest's gift is asleep.
+  claim (result == self) == not seating.is_awake(seat)
+  claim if seating.is_awake(seat) {
+    picks(result) == match picks(self).find(seat) {
+      some(at) => picks(self)[..at]
+      none => picks(self)[..min(picks(self).size, 1)] + [seat]
+    }
+  }
 
   if not seating.is_awake(seat) { return self }
   match self {
@@ -28,11 +46,17 @@ pub fn Choice.picking(self, seat: Size, seating: Seating) -> Choice {
 }
 
 pub fn Choice.pair(self) -> Pair? {
+  claim (result is not none) == (picks(self).size == 2)
+  claim if result is some(pair) { picks(self) == [pair.clockwise, pair.counterclockwise] }
+
   if self is :two(pair) { pair } else { none }
 }
 
 // The way that this seat's gift will run, if it's one of those picked.
 pub fn Choice.direction_of(self, seat: Size) -> Direction? {
+  claim (result is not none) == picks(self).has(seat)
+  claim (result == :clockwise) == (picks(self).first() == seat)
+
   match self {
     :one(first) if seat == first => :clockwise
     :two(pair) if seat == pair.clockwise => :clockwise

@@ -67,7 +67,11 @@ pub fn Seating.is_solved(self) -> Bool {
   @gifts == @wishes
 }
 
-pub fn Seating.is_awake(self, seat: Size) -> Bool { seat < @asleep.size and not @asleep[seat] }
+pub fn Seating.is_awake(self, seat: Size) -> Bool {
+  claim result == (@asleep.get(seat) == false)
+
+  seat < @asleep.size and not @asleep[seat]
+}
 
 // The seats of the two guests who exchange boxes, named for the way that each one's gift will run.
 pub data Pair { clockwise: Size, counterclockwise: Size }

@@ -17,6 +17,9 @@ claim every gift: Gift { 1 <= gift.seats <= 5 }
 
 // The bigger number is faster. If the numbers are equal, clockwork beats legs.
 pub fn Gift.is_faster_than(self, other: Gift) -> Bool {
+  claim if @seats > other.seats { result }
+  claim if @seats == other.seats and self != other { result == @is_toy }
+
   if @seats == other.seats { @is_toy and not other.is_toy } else { @seats > other.seats }
 }
 
@@ -26,7 +29,9 @@ claim every a: Gift {
 }
 
 // The rules that the player reads list the gifts in this order, as slowest to fastest.
-claim every at in 1..Gift.all.size { Gift.all[at].is_faster_than(Gift.all[at - 1]) }
+claim every a in 0..Gift.all.size {
+  every b in 0..Gift.all.size { Gift.all[a].is_faster_than(Gift.all[b]) == (a > b) }
+}
 
 expect Gift.hare.is_faster_than(:train)
 expect Gift.mouse.is_faster_than(:kitten)

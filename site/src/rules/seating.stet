@@ -21,6 +21,10 @@ pub type Seating {
   claim every seat in 0..@gifts.size {
     if @asleep[seat] { @gifts[seat] == @wishes[seat] }
   }
+  // After bedtime, no gift that's home is still awake.
+  claim every seat in 0..@gifts.size {
+    if @is_bedtime and @gifts[seat] == @wishes[seat] { @asleep[seat] }
+  }
 
 fn copies(gift: Gift, gifts: [Gift]) -> Int {
   claim result == gifts.count_of(gift)
@@ -30,8 +34,31 @@ fn copies(gift: Gift, gifts: [Gift]) -> Int {
 
 fn are_distinct(gifts: [Gift]) -> Bool { gifts.all(gift => copies(gift, gifts) == 1) }
 
-// Returns none unless each gift is wished for once and held once, and every napper is at home.
+spec fn is_napper(seat: Size, sleep: Sleep) -> Bool { sleep is :nappers(seats) and seats.has(seat) }
+
 pub fn Seating.of(wishes: [Gift], gifts: [Gift], sleep: Sleep) -> Seating? {
+  // There's a seating just if each gift is wished for once and held once, and every napper is home.
+  claim (result is not none)
+    == (wishes.all_distinct(gift => gift)
+      and is_permutation(gifts, wishes)
+      and every seat in 0..gifts.size {
+        if is_napper(seat, sleep) { gifts[seat] == wishes[seat] }
+      })
+
+  claim if result is some(seating) {
+    seating.wishes == wishes
+      and seating.gifts == gifts
+      and seating.is_bedtime == (sleep == :bedtime)
+  }
+
+  // The nappers start asleep, and so at bedtime do the gifts that are home. No others do.
+  claim if result is some(seating) {
+    every seat in 0..gifts.size {
+      seating.asleep[seat]
+        == (is_napper(seat, sleep) or (sleep == :bedtime and gifts[seat] == wishes[seat]))
+    }
+  }
+
   if gifts.size != wishes.size or not are_distinct(wishes) { return none }
   if Gift.all.any(gift => copies(gift, gifts) != copies(gift, wishes)) { return none }
 
@@ -53,6 +80,11 @@ pub fn Seating.seat_count(self) -> Size { @wishes.size }
 pub fn Seating.is_happy(self, seat: Size) -> Bool { @gifts[seat] == @wishes[seat] }
 
 pub fn Seating.happy_count(self) -> Size {
+  claim result == range_list(0, @wishes.size).count(seat => @gifts[seat] == @wishes[seat])
+
+  // The score never says that everyone's happy unless the party is won, or the other way round.
+  claim (result == @seat_count()) == @is_solved()
+
   var count = 0
   for seat in 0..@seat_count() {
     if @is_happy(seat) { count += 1 }

@@ -34,7 +34,11 @@ pub fn next_awake(asleep: [Bool], from: Size, direction: Direction) -> Size {
   claim is_next_awake(asleep, from, result, direction)
 
   var seat = neighbor(from, direction, asleep.size)
-  while asleep[seat] { seat = neighbor(seat, direction, asleep.size) }
+  while asleep[seat] {
+    decreases asleep.size - distance(from, seat, direction, asleep.size)
+
+    seat = neighbor(seat, direction, asleep.size)
+  }
 
   seat
 }

@@ -34,6 +34,11 @@ fn copies(gift: Gift, gifts: [Gift]) -> Int {
 
 fn are_distinct(gifts: [Gift]) -> Bool { gifts.all(gift => copies(gift, gifts) == 1) }
 
+pub proof fn no_gift_is_in_two_seats(seating: Seating, a: Size, b: Size) {
+  require a < seating.gifts.size and b < seating.gifts.size and a != b
+  claim seating.gifts[a] != seating.gifts[b]
+}
+
 spec fn is_napper(seat: Size, sleep: Sleep) -> Bool { sleep is :nappers(seats) and seats.has(seat) }
 
 pub fn Seating.of(wishes: [Gift], gifts: [Gift], sleep: Sleep) -> Seating? {
@@ -148,6 +153,10 @@ spec fn is_run_of(run: Run, gift: Gift, direction: Direction) -> Bool {
 pub fn Seating.exchange(self, pair: Pair) -> Exchange {
   require @allows(pair)
 
+  // An exchange that's allowed can always be made.
+  claim never panics
+  claim terminates
+
   // The two chosen gifts change hands, and then run opposite ways.
   claim result.pair == pair and is_swap(pair, @gifts, result.swapped)
   claim [result.first, result.second].any(run => is_run_of(run, @gifts[pair.clockwise], :clockwise))
@@ -175,6 +184,17 @@ pub fn Seating.exchange(self, pair: Pair) -> Exchange {
 
   // No two gifts at a table are the same, so one of these is the faster.
   prove clockwise != counterclockwise
+
+  // Nor does a sleeper's seat hold either of them, so each is awake wherever it's been shuffled to.
+  prove every seat in 0..@gifts.size {
+    if @asleep[seat] {
+      @gifts[seat] != clockwise and @gifts[seat] != counterclockwise
+    }
+  } by {
+    no_gift_is_in_two_seats(self, seat, pair.clockwise)
+    no_gift_is_in_two_seats(self, seat, pair.counterclockwise)
+  }
+
   (faster, slower, fast_way, slow_way) = if clockwise.is_faster_than(counterclockwise) {
     (clockwise, counterclockwise, Direction.clockwise, Direction.counterclockwise)
   } else {
@@ -184,10 +204,21 @@ pub fn Seating.exchange(self, pair: Pair) -> Exchange {
   var gifts = copy @gifts
   gifts.swap(pair.clockwise, pair.counterclockwise)
   swapped = gifts
+  prove is_permutation(gifts, @wishes)
+  prove gifts.has(faster) and gifts.has(slower)
+  prove every seat in 0..gifts.size {
+    if @asleep[seat] { gifts[seat] != faster and gifts[seat] != slower }
+  }
+
   first = let_loose(edit gifts, @asleep, seat_of(faster, gifts), fast_way)
   halfway = gifts
 
   // The faster runner may have shuffled the slower one on its way past.
+  prove gifts.has(slower)
+  prove every seat in 0..gifts.size {
+    if @asleep[seat] { gifts[seat] != slower }
+  }
+
   second = let_loose(edit gifts, @asleep, seat_of(slower, gifts), slow_way)
   Exchange { pair, swapped, first, halfway, second, after: @settled(gifts) }
 }

@@ -1,6 +1,6 @@
 // One attempt at a party: where the gifts are, how many exchanges that took, and any hint.
 import ./seating { Pair, Seating }
-import ./solver { solve, solves }
+import ./solver { is_dead_end, is_shortest_solution, solve }
 
 pub type Hint = unasked | solution(plan: List<Pair>) | none_found
 
@@ -10,14 +10,20 @@ pub type Round {
   pub readonly hint: Hint = :unasked,
 }
   // A hint is always for the seating that it's kept with, so it can't go stale.
-  claim if @hint is :solution(plan) { plan.size > 0 and solves(@seating, plan) }
+  claim if @hint is :solution(plan) { plan.size > 0 and is_shortest_solution(@seating, plan) }
+  // The player is never told to give up on a seating that can be solved.
+  claim if @hint == :none_found { is_dead_end(@seating) }
 
-pub fn Round.new(seating: Seating) -> Round { Round { seating } }
+pub fn Round.new(seating: Seating) -> Round {
+  claim result.seating == seating and result.exchange_count == 0 and result.hint == :unasked
+
+  Round { seating }
+}
 
 pub fn Round.play(edit self, pair: Pair) {
   require @seating.allows(pair)
   claim @seating == (old @seating).exchange(pair).after
-  claim @exchange_count == old @exchange_count + 1
+  claim @exchange_count == old @exchange_count + 1 and @hint == :unasked
 
   self = Round { seating: @seating.exchange(pair).after, exchange_count: @exchange_count + 1 }
 }

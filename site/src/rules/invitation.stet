@@ -41,6 +41,9 @@ pub fn Invitation.chapter(self) -> Chapter {
 }
 
 pub fn Invitation.party(self) -> Party {
+  // The numbered parties are few enough for a test to try them all.
+  claim self is :numbered(_) or result.has_true_par()
+
   match self {
     :numbered(number) => parties[number - 1]
     // From 1970 on, no surprise party has a seed this large, so none gives a daily one away.

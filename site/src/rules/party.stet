@@ -1,6 +1,7 @@
 // A puzzle, and how well it was solved.
 import ./gifts { Gift }
-import ./seating { Seating, Sleep }
+import ./seating { Pair, Seating, Sleep }
+import ./solver { is_shortest_solution, solve }
 
 // Par is the fewest exchanges that make everyone happy.
 pub data Party {
@@ -13,6 +14,14 @@ pub data Party {
 }
 
 pub fn Party.start(self) -> Seating { arrange(@wishes, @gifts, sleep: @sleep) }
+
+// Whether the party can be solved in par exchanges, and not in fewer.
+pub fn Party.has_true_par(self) -> Bool {
+  claim result
+    == any plan: List<Pair> { plan.size == @par and is_shortest_solution(@start(), plan) }
+
+  solve(@start())?.size == @par
+}
 
 pub fn arrange(wishes: [Gift], gifts: [Gift], sleep: Sleep = :nobody) -> Seating {
   Seating.of(wishes, gifts, sleep) else panic("those gifts don't fit those wishes")

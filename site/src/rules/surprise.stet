@@ -5,7 +5,6 @@ import ./campaign { Chapter }
 import ./gifts { Gift }
 import ./party { Party }
 import ./seating { Sleep }
-import ./solver { solve }
 
 // The sleepers are the gifts that start out at home.
 data Recipe { seat_count: Size, sleeper_count: Size, par: Int }
@@ -18,12 +17,13 @@ table recipe_for(chapter: Chapter) -> Recipe {
 
 // Deals until the solver agrees with the recipe's par, which seldom takes more than a few tries.
 pub fn make_up(title: Str, chapter: Chapter, seed: Int) -> Party {
+  claim result.has_true_par()
+
   var rng = random.stream(seed, Int(chapter))
   loop {
     party = deal(edit rng, title, chapter)
-    start = party.start()
-    if start.happy_count() > recipe_for(chapter).sleeper_count { continue }
-    if solve(start)?.size == party.par { return party }
+    if party.start().happy_count() > recipe_for(chapter).sleeper_count { continue }
+    if party.has_true_par() { return party }
   }
 }
 
@@ -52,7 +52,7 @@ test "a party that's made up has its chapter's sleepers and a true par" (
 ) {
   set_time_limit(120s)
   party = make_up("Test", chapter, seed)
-  expect solve(party.start())?.size == party.par
+  expect party.has_true_par()
   expect party.start().asleep.count(is_asleep => is_asleep) == [0, 2, 1][Int(chapter)]
   expect party.start().is_bedtime == (chapter == :bedtime)
 }

@@ -1,5 +1,7 @@
 import ./gifts { Gift }
+import ./model { Table }
 import ./party { arrange }
+import ./surprise { make_up }
 import ./solver { allowed_pairs, solve, solves }
 
 expect parties.size == Chapter.all.size * parties_per_chapter
@@ -7,6 +9,27 @@ expect parties.size == Chapter.all.size * parties_per_chapter
 test "each party can be solved at par, and no faster" {
   set_time_limit(120s)
   for party in parties { expect solve(party.start())?.size == party.par }
+}
+
+fn expect_par_in_model(party: Party) {
+  model = Table {
+    wishes: party.wishes,
+    gifts: party.gifts,
+    nappers: if party.sleep is :nappers(seats) { seats } else { [] },
+    is_bedtime: party.sleep == :bedtime,
+  }
+
+  expect model.can_be_won_within(party.par) and not model.can_be_won_within(party.par - 1)
+}
+
+test "trying every plan in the model gives each party's par" {
+  set_time_limit(120s)
+  for party in parties { expect_par_in_model(party) }
+}
+
+test "trying every plan in the model gives a made-up party's par" (chapter: Chapter, seed: Int) {
+  set_time_limit(120s)
+  expect_par_in_model(make_up("Test", chapter, seed))
 }
 
 test "each party has the sleepers that its chapter promises" {

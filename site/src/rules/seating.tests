@@ -1,4 +1,5 @@
 import random
+import ./model { Table }
 import ./party { arrange }
 
 const five: List<Gift> = [:tortoise, :duckling, :kitten, :robot, :puppy]
@@ -48,51 +49,18 @@ test "a seating that could never come right is refused" {
   expect Seating.of([:hare, :robot], [:robot, :hare], :nappers([0])) is none
 }
 
-// The model takes the sleepers away altogether, and turns the rest so that the runner is in front.
-// Passing a gift then just sends that gift to the back of the line.
-fn model_run(awake: [Gift], runner: Gift, is_clockwise: Bool) -> List<Gift> {
-  line: List<Gift> = if is_clockwise { awake } else { awake.reversed() }
-  start = line.find(runner) else panic("no runner")
-  var others = line[start + 1..] + line[..start]
-  for _ in 0..runner.seats { others.push(others.remove(0)) }
-  from_runner = [runner] + others
-  finish = start + runner.seats
-  result = List.filled_by(line.size, at => from_runner[(at - finish).floor_mod(line.size)])
-  if is_clockwise { result } else { result.reversed() }
-}
-
-fn model_exchange(seating: Seating, pair: Pair) -> List<Gift> {
-  (a, b) = (seating.gifts[pair.clockwise], seating.gifts[pair.counterclockwise])
-  var awake = List<Gift>()
-  for seat, gift in seating.gifts {
-    if not seating.asleep[seat] {
-      awake.push(if gift == a { b } else if gift == b { a } else { gift })
-    }
-  }
-
-  for runner in [a, b].sorted_by(gift => (-gift.seats, not gift.is_toy)) {
-    awake = model_run(awake, runner, runner == a)
-  }
-
-  var gifts = List<Gift>()
-  for seat, gift in seating.gifts {
-    gifts.push(if seating.asleep[seat] { gift } else { awake.remove(0) })
-  }
-
-  gifts
-}
-
 test "every exchange matches a plain model" (seed: u32) {
   var rng = random.new(seed)
   seat_count = 2 + rng.below(9)
   gifts = rng.sample(Gift.all, seat_count)
   nappers = List.filled_by(rng.below(seat_count), _ => Size(rng.below(seat_count)))
   seating = arrange(gifts, gifts, sleep: :nappers(nappers))
+  model = Table { wishes: gifts, gifts, nappers, is_bedtime: false }
   for a in 0..seat_count {
     for b in 0..seat_count {
       pair = Pair { clockwise: a, counterclockwise: b }
       if seating.allows(pair) {
-        expect seating.exchange(pair).after.gifts == model_exchange(seating, pair)
+        expect seating.exchange(pair).after.gifts == model.after_exchange(gifts[a], gifts[b]).gifts
       }
     }
   }

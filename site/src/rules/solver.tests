@@ -1,5 +1,8 @@
 import random
+import ./campaign { Chapter }
+import ./model { Table }
 import ./party { arrange }
+import ./seating { Sleep }
 
 test "a plan is checked to its end" {
   seating = arrange(
@@ -36,4 +39,65 @@ test "no plan is shorter than the one that's found" (seed: u32, is_bedtime: Bool
     some(plan) => expect plan.is_empty() or not is_solvable_within(seating, plan.size - 1)
     none => expect not is_solvable_within(seating, 3)
   }
+}
+
+fn orders_of(gifts: [Gift]) -> List<List<Gift>> {
+  if gifts.is_empty() { return [[]] }
+  gifts.flat_map(
+    first => orders_of(gifts.filter(gift => gift != first)).map(rest => [first] + rest)
+  )
+}
+
+// Works back from the finish, where the search works forward. A dead end never gets a number.
+fn fewest_exchanges(tables: [Table]) -> Map<List<Gift>, Int> {
+  moves = tables.map(it => (it.gifts, it.after_each_exchange().map(after => after.gifts)))
+  var fewest = Map.of(tables.filter(it => it.is_won()), it => (it.gifts, 0))
+  for count in 1..tables.size {
+    for (gifts, afters) in moves {
+      if not fewest.has(gifts) and afters.any(after => fewest.get(after) == count - 1) {
+        fewest[gifts] = count
+      }
+    }
+  }
+
+  fewest
+}
+
+// Compares the search with the model on every way to hand out the gifts that aren't napping, and
+// returns how many of those are dead ends.
+fn compare_every_seating(wishes: [Gift], sleep: Sleep) -> Int {
+  nappers: List<Size> = if sleep is :nappers(seats) { seats } else { [] }
+  home = Table { wishes, gifts: wishes, nappers, is_bedtime: false }
+  tables = orders_of(home.awake_gifts())
+    .map(awake => Table { ..home.with_awake(awake), is_bedtime: sleep == :bedtime })
+  fewest = fewest_exchanges(tables)
+  for it in tables {
+    expect solve(arrange(wishes, it.gifts, sleep: sleep))?.size == fewest.get(it.gifts)
+  }
+
+  tables.size - fewest.size
+}
+
+test "the search agrees with the model on every seating of a table" (seed: u32, chapter: Chapter) {
+  set_time_limit(120s)
+  var rng = random.new(seed)
+  napper_count = if chapter == :nap_time { 1 + rng.below(5) } else { 0 }
+  wishes = rng.sample(Gift.all, 2 + rng.below(4) + napper_count)
+  sleep = match chapter {
+    :tea_time => Sleep.nobody
+    :nap_time =>
+      Sleep.nappers(rng.sample(List.filled_by(wishes.size, at => Size(at)), napper_count))
+    :bedtime => Sleep.bedtime
+  }
+
+  _ = compare_every_seating(wishes, sleep)
+}
+
+test "the search and the model find the same dead ends, at bedtime and among nappers" {
+  set_time_limit(120s)
+  six: List<Gift> = [:kitten, :mouse, :duckling, :racer, :robot, :puppy]
+
+  // Each dead end has just two gifts awake, one with an odd number and one with an even one.
+  expect compare_every_seating(six, :bedtime) == 4 * 2
+  expect compare_every_seating(six, :nappers([1, 3, 4, 5])) == 1
 }

@@ -3,8 +3,9 @@ import test_tabs { BrowserTab, css, open_blank_tab }
 import ./rules/gifts { Gift }
 
 // Sound would move a test to Chromium, which is much slower, so most tests play with it off.
-pub fn open_quietly(address: Str, browser: Str = "tab") -> BrowserTab {
+pub fn open_quietly(address: Str, browser: Str = "tab", time_zone: Str = "UTC") -> BrowserTab {
   tab = open_blank_tab(browser: browser)
+  tab.set_time_zone(time_zone)
   tab.store(:local, "gifts-got-loose.muted", "true")
   tab.visit(address)
   tab

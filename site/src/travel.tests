@@ -1,4 +1,4 @@
-import test_tabs { css }
+import test_tabs { BrowserTab, css, wait }
 import ./playing { gifts_drawn, open_quietly, solve_by_hints, stars_shown }
 
 with test_tabs
@@ -48,6 +48,50 @@ test "the party of the day keeps its stars" {
   solve_by_hints(tab, tab.texts(css("#par"))[0].to_int() else panic("no par"))
   tab.click("Parties")
   expect stars_shown(tab, "#daily") == "2 of 3 stars"
+}
+
+fn daily_offered(tab: BrowserTab) -> Text? {
+  tab.click("Parties")
+  address = tab.attribute(css("#daily"), "href")
+  tab.click("Close")
+  address
+}
+
+// A test starts just after 09:00 UTC on 1 March 2027.
+test "the party of the day is for the player's own date, when that's behind UTC's" {
+  tab = open_quietly("/", time_zone: "Pacific/Honolulu")
+  expect daily_offered(tab) == "?party=2027-02-28"
+  wait(59m)
+  expect daily_offered(tab) == "?party=2027-02-28"
+  wait(1m)
+  expect daily_offered(tab) == "?party=2027-03-01"
+}
+
+test "the party of the day is for the player's own date, when that's ahead of UTC's" {
+  tab = open_quietly("/", time_zone: "Pacific/Kiritimati")
+  wait(59m)
+  expect daily_offered(tab) == "?party=2027-03-01"
+  wait(1m)
+  expect daily_offered(tab) == "?party=2027-03-02"
+}
+
+test "a daily party's address gives a friend in another time zone the same party" {
+  for time_zone in ["Pacific/Honolulu", "Pacific/Kiritimati"] {
+    tab = open_quietly("/?party=2027-01-09", browser: time_zone, time_zone: time_zone)
+    expect tab.is_visible("Nap time · 9 January 2027")
+    expect gifts_drawn(tab) == [:tortoise, :teeth, :train, :mouse, :puppy, :hare, :duckling]
+  }
+}
+
+test "a daily party that's finished after midnight keeps its stars under its own date" {
+  tab = open_quietly("/", time_zone: "Pacific/Honolulu")
+  tab.click("Parties")
+  tab.click(css("#daily"))
+  wait(1h)
+  solve_by_hints(tab, tab.texts(css("#par"))[0].to_int() else panic("no par"))
+  expect tab.stored(:local, "gifts-got-loose.progress") == `{"stars":{"2027-02-28":2}}`
+  tab.click("Parties")
+  expect stars_shown(tab, "#daily") == "0 of 3 stars"
 }
 
 test "a daily party is named for its date" {

@@ -1,5 +1,5 @@
 import ./gifts { Gift }
-import ./model { Table }
+import ./model { table_of }
 import ./party { arrange }
 import ./surprise { make_up }
 import ./solver { allowed_pairs, solve, solves }
@@ -12,13 +12,7 @@ test "each party can be solved at par, and no faster" {
 }
 
 fn expect_par_in_model(party: Party) {
-  model = Table {
-    wishes: party.wishes,
-    gifts: party.gifts,
-    nappers: if party.sleep is :nappers(seats) { seats } else { [] },
-    is_bedtime: party.sleep == :bedtime,
-  }
-
+  model = table_of(party.wishes, party.gifts, party.sleep)
   expect model.can_be_won_within(party.par) and not model.can_be_won_within(party.par - 1)
 }
 

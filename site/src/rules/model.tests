@@ -1,8 +1,14 @@
 // A slow, plain model of the rules, for the tests to compare with. It calls none of the game's
 // code.
 import ./gifts { Gift }
+import ./seating { Sleep }
 
 pub data Table { wishes: List<Gift>, gifts: List<Gift>, nappers: List<Size>, is_bedtime: Bool }
+
+pub fn table_of(wishes: [Gift], gifts: [Gift], sleep: Sleep) -> Table {
+  nappers: List<Size> = if sleep is :nappers(seats) { seats } else { [] }
+  Table { wishes, gifts, nappers, is_bedtime: sleep == :bedtime }
+}
 
 pub fn Table.is_won(self) -> Bool { @gifts == @wishes }
 
@@ -23,7 +29,7 @@ fn after_run(awake: [Gift], runner: Gift, is_clockwise: Bool) -> List<Gift> {
   if is_clockwise { result } else { result.reversed() }
 }
 
-pub fn Table.awake_gifts(self) -> List<Gift> {
+fn Table.awake_gifts(self) -> List<Gift> {
   var awake = List<Gift>()
   for seat, gift in @gifts {
     if not @is_asleep(seat) { awake.push(gift) }
@@ -33,7 +39,7 @@ pub fn Table.awake_gifts(self) -> List<Gift> {
 }
 
 // The same table, with these gifts in the seats that have no sleeper.
-pub fn Table.with_awake(self, take awake: List<Gift>) -> Table {
+fn Table.with_awake(self, take awake: List<Gift>) -> Table {
   var gifts = List<Gift>()
   for seat, gift in @gifts {
     gifts.push(if @is_asleep(seat) { gift } else { awake.remove(0) })
@@ -52,7 +58,7 @@ pub fn Table.after_exchange(self, a: Gift, b: Gift) -> Table {
   @with_awake(awake)
 }
 
-pub fn Table.after_each_exchange(self) -> List<Table> {
+fn Table.after_each_exchange(self) -> List<Table> {
   awake = @awake_gifts()
   awake.flat_map(a => awake.filter(b => b != a).map(b => @after_exchange(a, b)))
 }
@@ -62,4 +68,33 @@ pub fn Table.can_be_won_within(self, exchange_count: Int) -> Bool {
   if @is_won() { return true }
   exchange_count > 0
     and @after_each_exchange().any(after => after.can_be_won_within(exchange_count - 1))
+}
+
+fn orders_of(gifts: [Gift]) -> List<List<Gift>> {
+  if gifts.is_empty() { return [[]] }
+  gifts.flat_map(
+    first => orders_of(gifts.filter(gift => gift != first)).map(rest => [first] + rest)
+  )
+}
+
+// Every way to hand out the gifts that aren't napping.
+pub fn Table.every_seating(self) -> List<Table> {
+  by_day = Table { ..self, is_bedtime: false }
+  orders_of(by_day.awake_gifts())
+    .map(awake => Table { ..by_day.with_awake(awake), is_bedtime: @is_bedtime })
+}
+
+// Works back from the finish, where the search works forward. A dead end never gets a number.
+pub fn fewest_exchanges(tables: [Table]) -> Map<List<Gift>, Int> {
+  moves = tables.map(it => (it.gifts, it.after_each_exchange().map(after => after.gifts)))
+  var fewest = Map.of(tables.filter(it => it.is_won()), it => (it.gifts, 0))
+  for count in 1..tables.size {
+    for (gifts, afters) in moves {
+      if not fewest.has(gifts) and afters.any(after => fewest.get(after) == count - 1) {
+        fewest[gifts] = count
+      }
+    }
+  }
+
+  fewest
 }

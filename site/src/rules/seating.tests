@@ -1,5 +1,5 @@
 import random
-import ./model { Table }
+import ./model { table_of }
 import ./party { arrange }
 
 const five: List<Gift> = [:tortoise, :duckling, :kitten, :robot, :puppy]
@@ -55,7 +55,7 @@ test "every exchange matches a plain model" (seed: u32) {
   gifts = rng.sample(Gift.all, seat_count)
   nappers = List.filled_by(rng.below(seat_count), _ => Size(rng.below(seat_count)))
   seating = arrange(gifts, gifts, sleep: :nappers(nappers))
-  model = Table { wishes: gifts, gifts, nappers, is_bedtime: false }
+  model = table_of(gifts, gifts, :nappers(nappers))
   for a in 0..seat_count {
     for b in 0..seat_count {
       pair = Pair { clockwise: a, counterclockwise: b }

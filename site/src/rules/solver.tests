@@ -1,6 +1,6 @@
 import random
 import ./campaign { Chapter }
-import ./model { Table }
+import ./model { fewest_exchanges, table_of }
 import ./party { arrange }
 import ./seating { Sleep }
 
@@ -41,35 +41,10 @@ test "no plan is shorter than the one that's found" (seed: u32, is_bedtime: Bool
   }
 }
 
-fn orders_of(gifts: [Gift]) -> List<List<Gift>> {
-  if gifts.is_empty() { return [[]] }
-  gifts.flat_map(
-    first => orders_of(gifts.filter(gift => gift != first)).map(rest => [first] + rest)
-  )
-}
-
-// Works back from the finish, where the search works forward. A dead end never gets a number.
-fn fewest_exchanges(tables: [Table]) -> Map<List<Gift>, Int> {
-  moves = tables.map(it => (it.gifts, it.after_each_exchange().map(after => after.gifts)))
-  var fewest = Map.of(tables.filter(it => it.is_won()), it => (it.gifts, 0))
-  for count in 1..tables.size {
-    for (gifts, afters) in moves {
-      if not fewest.has(gifts) and afters.any(after => fewest.get(after) == count - 1) {
-        fewest[gifts] = count
-      }
-    }
-  }
-
-  fewest
-}
-
 // Compares the search with the model on every way to hand out the gifts that aren't napping, and
 // returns how many of those are dead ends.
 fn compare_every_seating(wishes: [Gift], sleep: Sleep) -> Int {
-  nappers: List<Size> = if sleep is :nappers(seats) { seats } else { [] }
-  home = Table { wishes, gifts: wishes, nappers, is_bedtime: false }
-  tables = orders_of(home.awake_gifts())
-    .map(awake => Table { ..home.with_awake(awake), is_bedtime: sleep == :bedtime })
+  tables = table_of(wishes, wishes, sleep).every_seating()
   fewest = fewest_exchanges(tables)
   for it in tables {
     expect solve(arrange(wishes, it.gifts, sleep: sleep))?.size == fewest.get(it.gifts)

@@ -1,0 +1,170 @@
+// Plays the page at random beside a plain model of a party, and compares them after each step.
+import random { Rng }
+import test_tabs { BrowserTab, css }
+import ./playing { gifts_drawn, open_quietly, pick, score, stars_shown }
+import ./rules/campaign { parties }
+import ./rules/gifts { Gift }
+import ./rules/model { Table, fewest_exchanges, table_of }
+
+with test_tabs
+
+type Step = pick | exchange | follow_hint | reverse | drop_picks | undo | redo | restart | hint
+
+data Session {
+  number: Int,
+  par: Int,
+  fewest: Map<List<Gift>, Int>,
+  // The table at the start and after each exchange, including those that Redo would bring back.
+  tables: List<Table>,
+  exchange_count: Size = 0,
+  picks: List<Size> = [],
+  is_running: Bool = false,
+  was_hinted: Bool = false,
+  best_stars: Int = 0,
+}
+
+fn Session.now(self) -> Table { @tables[@exchange_count] }
+
+fn Session.stars(self) -> Int {
+  over = @exchange_count - @par
+  if over == 0 and not @was_hinted { 3 } else if over <= 2 { 2 } else { 1 }
+}
+
+fn Session.calm_down(edit self) {
+  @picks = []
+  @is_running = false
+}
+
+fn Session.pick(edit self, tab: BrowserTab, seat: Size) {
+  tab.press("abcdefghij"[seat..seat + 1])
+  @is_running = false
+  if @now().is_won() or @now().is_asleep(seat) { return }
+  match @picks.find(seat) {
+    some(at) => @picks.truncate(at)
+    none => if @picks.size == 2 { @picks[1] = seat } else { @picks.push(seat) }
+  }
+}
+
+fn Session.after_picks(self) -> Table {
+  @now().after_exchange(@now().gifts[@picks[0]], @now().gifts[@picks[1]])
+}
+
+fn Session.exchange(edit self, tab: BrowserTab) {
+  tab.press("l")
+  if @picks.size < 2 { return }
+  after = @after_picks()
+  @exchange_count += 1
+  @tables.truncate(@exchange_count)
+  @tables.push(after)
+  @picks = []
+  @is_running = true
+  if after.is_won() { @best_stars = max(@best_stars, @stars()) }
+}
+
+// Any shortest solution will do, so the model takes the page's pair and checks that it starts one.
+fn Session.ask_twice_for_hint(edit self, tab: BrowserTab) {
+  for _ in 0..2 { tab.press("t") }
+  @calm_down()
+  if @now().is_won() { return }
+  said = tab.texts(css(".hint"))[0]
+  count = @fewest.get(@now().gifts) else {
+    expect said.starts_with("No solution was found")
+    return
+  }
+
+  @was_hinted = true
+  @picks = picks_shown(tab)
+  expect said.starts_with("From here it can be done in {count} exchange")
+  expect @fewest.get(@after_picks().gifts) == count - 1
+}
+
+fn Session.take_step(edit self, tab: BrowserTab, edit rng: Rng) {
+  seat_count = @now().gifts.size
+  match rng.choice(Step.all) else panic("no steps") {
+    :pick => @pick(tab, rng.below(seat_count))
+    :exchange => {
+      for _ in 0..2 { @pick(tab, rng.below(seat_count)) }
+      @exchange(tab)
+    }
+    :hint => @ask_twice_for_hint(tab)
+    :follow_hint => {
+      @ask_twice_for_hint(tab)
+      @exchange(tab)
+    }
+    :reverse => {
+      tab.press("r")
+      @picks.reverse()
+    }
+    :drop_picks => {
+      tab.press("escape")
+      @calm_down()
+    }
+    :undo => {
+      tab.press("ctrl+z")
+      @calm_down()
+      if @exchange_count > 0 { @exchange_count -= 1 }
+    }
+    :redo => {
+      tab.press("ctrl+shift+z")
+      @calm_down()
+      if @exchange_count + 1 < @tables.size { @exchange_count += 1 }
+    }
+    :restart => if @exchange_count > 0 {
+      tab.click("Restart")
+      @calm_down()
+      @tables.truncate(1)
+      @exchange_count = 0
+    }
+  }
+}
+
+// The seats that have a badge, the clockwise one first.
+fn picks_shown(tab: BrowserTab) -> List<Size> {
+  var picks = List<Size>()
+  for way in ["clockwise", "counterclockwise"] {
+    for seat in 0..tab.count(css(".place")) {
+      if tab.count(css("#seat-{seat} .badge-{way}")) > 0 { picks.push(seat) }
+    }
+  }
+
+  picks
+}
+
+fn Session.expect_shown(self, tab: BrowserTab) {
+  expect picks_shown(tab) == @picks
+  expect tab.is_disabled("Undo") == (@exchange_count == 0)
+  expect tab.is_disabled("Redo") == (@exchange_count + 1 == @tables.size)
+  saved = tab.stored(:local, "gifts-got-loose.progress")
+  expect saved == if @best_stars > 0 { "\{\"stars\":\{\"{@number}\":{@best_stars}}}" } else { none }
+  expect tab.is_visible("They’re loose!") == @is_running
+  if @is_running { return }
+
+  now = @now()
+  var happy_count = 0
+  for seat, gift in now.gifts {
+    if gift == now.wishes[seat] { happy_count += 1 }
+    expect tab.attribute(css("#seat-{seat} .wish"), "data-gift") == now.wishes[seat].name
+    expect (tab.count(css(".asleep[data-gift={gift.name}]")) == 1) == now.is_asleep(seat)
+  }
+
+  expect gifts_drawn(tab) == now.gifts
+  expect score(tab) == ["{@exchange_count}", "{@par}", "{happy_count} of {now.gifts.size}"]
+  expect tab.is_visible("Everyone’s happy!") == now.is_won()
+  if now.is_won() { expect stars_shown(tab, ".coach") == "{@stars()} of 3 stars" }
+}
+
+// These have at most five gifts awake, so that the model can solve every seating.
+test "the page keeps step with the model, whatever the player does" {
+  set_time_limit(120s)
+  number = each(1, 4, 7, 8, 9, 13)
+  var rng = random.stream(each(0..4), number)
+  party = parties[number - 1]
+  start = table_of(party.wishes, party.gifts, party.sleep)
+  fewest = fewest_exchanges(start.every_seating())
+  var session = Session { number, par: party.par, fewest, tables: [start] }
+  tab = open_quietly("/?party={number}")
+  for _ in 0..40 {
+    session.take_step(tab, edit rng)
+    session.expect_shown(tab)
+  }
+}

@@ -87,6 +87,16 @@ test "just the guests who have their wish get a tick" {
   expect tab.name_of(css("#seat-3")) == "Dev is happy with the puppy, which runs 4"
 }
 
+test "How to play lists the gifts from slowest to fastest, with their numbers" {
+  tab = open_quietly("/")
+  tab.click("How to play")
+  expect tab.texts(css(".line-up small")) == [
+    "tortoise", "robot", "duckling", "chatterbox", "kitten", "tin mouse", "puppy", "train", "hare",
+    "race car",
+  ]
+  expect tab.texts(css(".line-up b")) == ["1", "1", "2", "2", "3", "3", "4", "4", "5", "5"]
+}
+
 test "a double click on Go makes one exchange" {
   tab = open_quietly("/")
   pick(tab, 0)

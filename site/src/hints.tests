@@ -1,6 +1,6 @@
 import test_tabs { css }
 import ./playing {
-  coach, exchange, open_quietly, picked, score, solve_by_hints, stars_shown, start_exchange,
+  coach, exchange, open_quietly, pick, picked, score, solve_by_hints, stars_shown, start_exchange,
 }
 import ./rules/campaign { parties }
 
@@ -20,6 +20,15 @@ test "a hint names one guest and then the other, and costs the third star" {
   expect stars_shown(tab, ".coach") == "2 of 3 stars" and tab.is_disabled("Hint")
   expect coach(tab)[1]
     == "That took 1 exchange, which is par. The third star is for doing it without a hint."
+}
+
+test "picking some other pair doesn't give away the rest of a hint" {
+  tab = open_quietly("/")
+  tab.click("Hint")
+  pick(tab, 0)
+  expect picked(tab) == ["Ada", "Dev"]
+  expect tab.texts(css(".hint"))
+    == ["From here it can be done in 1 exchange. Pick Dev first. And then who?"]
 }
 
 test "following the hints solves every party at par" {
@@ -67,6 +76,17 @@ test "neither Undo nor Restart wins back the star that a hint cost" {
   tab.click("Restart")
   exchange(tab, 3, 4)
   expect stars_shown(tab, ".coach") == "2 of 3 stars"
+}
+
+test "a hint still costs its star after undoing back onto the way to par" {
+  tab = open_quietly("/?party=13")
+  exchange(tab, 4, 3)
+  exchange(tab, 3, 1)
+  tab.click("Hint")
+  expect tab.has_text(css(".hint"), "From here it can be done")
+  tab.click("Undo")
+  exchange(tab, 1, 3)
+  expect score(tab)[0] == "2" and stars_shown(tab, ".coach") == "2 of 3 stars"
 }
 
 test "at a dead end the page says that it found no solution, and that costs nothing" {

@@ -37,3 +37,9 @@ test "keys don't reach the table through a dialog" {
   tab.press("escape")
   expect not tab.is_visible("From slowest to fastest") and picked(tab) == []
 }
+
+test "P opens the list of parties" {
+  tab = open_quietly("/")
+  tab.press("p")
+  expect tab.is_visible("You have 0 of 54 stars.")
+}

@@ -61,6 +61,7 @@ test "a sleeper can't be picked, and the page says why" {
   expect coach(tab)[1]
     == "Cleo’s tortoise is asleep, and sleeping gifts never move. Pick someone else."
   expect tab.attribute(css(".asleep"), "data-gift") == "tortoise"
+  expect tab.name_of(css("#seat-2")) == "Cleo is happy with the tortoise, which is asleep"
 }
 
 test "after bedtime, gifts that get home fall asleep, and Undo wakes them" {
@@ -122,4 +123,14 @@ test "stars from an earlier visit are listed, and play goes on at the first part
   expect stars_listed(tab) == [1, 3, 0, 2, 0, 0, 0, 0, 0, 0, 0, 0, 0, 0, 0, 0, 0, 3]
   expect stars_shown(tab, "#daily") == "1 of 3 stars"
   expect tab.is_visible("You have 9 of 54 stars.")
+}
+
+test "once every party is solved, the page opens at the first" {
+  tab = open_quietly("/")
+  entries = List.filled_by(18, index => "\"{index + 1}\":3")
+  tab.store(:local, progress_key, "\{\"stars\":\{{entries.join(",")}}}")
+  tab.reload()
+  expect tab.is_visible("Tea time · Party 1 of 18")
+  tab.click("Parties")
+  expect tab.is_visible("You have 54 of 54 stars.")
 }

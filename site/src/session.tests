@@ -1,12 +1,14 @@
 // Plays the page at random beside a plain model of a party, and compares them after each step.
 import random { Rng }
 import test_tabs { BrowserTab, css }
-import ./playing { gifts_drawn, open_quietly, pick, score, stars_shown }
+import ./playing { gifts_drawn, open_quietly, score, stars_shown }
 import ./rules/campaign { parties }
 import ./rules/gifts { Gift }
 import ./rules/model { Table, fewest_exchanges, table_of }
 
 with test_tabs
+
+const names: List<Text> = ["Ada", "Bo", "Cleo", "Dev", "Esme", "Finn", "Gus"]
 
 type Step = pick | exchange | follow_hint | reverse | drop_picks | undo | redo | restart | hint
 
@@ -36,7 +38,7 @@ fn Session.calm_down(edit self) {
 }
 
 fn Session.pick(edit self, tab: BrowserTab, seat: Size) {
-  tab.press("abcdefghij"[seat..seat + 1])
+  tab.press(names[seat][..1].lower_ascii())
   @is_running = false
   if @now().is_won() or @now().is_asleep(seat) { return }
   match @picks.find(seat) {
@@ -74,7 +76,9 @@ fn Session.ask_twice_for_hint(edit self, tab: BrowserTab) {
 
   @was_hinted = true
   @picks = picks_shown(tab)
-  expect said.starts_with("From here it can be done in {count} exchange")
+  (first, second) = (names[@picks[0]], names[@picks[1]])
+  exchanges = if count == 1 { "1 exchange" } else { "{count} exchanges" }
+  expect said == "From here it can be done in {exchanges}. Pick {first} first, and then {second}."
   expect @fewest.get(@after_picks().gifts) == count - 1
 }
 
@@ -130,6 +134,18 @@ fn picks_shown(tab: BrowserTab) -> List<Size> {
   picks
 }
 
+fn expect_forecast(tab: BrowserTab, now: Table, after: Table) {
+  for seat, gift in after.gifts {
+    arrival = ".arrival[data-seat='{seat}']"
+    if gift == now.gifts[seat] {
+      expect tab.count(css(arrival)) == 0
+    } else {
+      expect tab.attribute(css(arrival), "data-gift") == gift.name
+      expect (tab.count(css("{arrival} .tick")) == 1) == (gift == after.wishes[seat])
+    }
+  }
+}
+
 fn Session.expect_shown(self, tab: BrowserTab) {
   expect picks_shown(tab) == @picks
   expect tab.is_disabled("Undo") == (@exchange_count == 0)
@@ -151,6 +167,7 @@ fn Session.expect_shown(self, tab: BrowserTab) {
   expect score(tab) == ["{@exchange_count}", "{@par}", "{happy_count} of {now.gifts.size}"]
   expect tab.is_visible("Everyone’s happy!") == now.is_won()
   if now.is_won() { expect stars_shown(tab, ".coach") == "{@stars()} of 3 stars" }
+  if @picks.size == 2 { expect_forecast(tab, now, @after_picks()) }
 }
 
 // These have at most five gifts awake, so that the model can solve every seating.

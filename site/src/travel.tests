@@ -40,6 +40,22 @@ test "the last numbered party leads on to a surprise" {
   expect tab.address().starts_with("/?party=bedtime-")
 }
 
+test "a daily party leads on to a surprise with the same rules" {
+  tab = open_quietly("/?party=2027-01-09")
+  solve_by_hints(tab, 2)
+  tab.click("Try a surprise party")
+  expect tab.address().starts_with("/?party=nap_time-")
+}
+
+test "ten surprises in a row are all different" {
+  tab = open_quietly("/")
+  var addresses = Set<Text>()
+  for _ in 0..10 {
+    for label in ["Parties", "Surprise me at tea time"] { tab.click(label) }
+    expect addresses.add(tab.address())
+  }
+}
+
 test "the party of the day keeps its stars" {
   tab = open_quietly("/")
   tab.click("Parties")

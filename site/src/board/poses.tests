@@ -40,3 +40,24 @@ test "a sleeper keeps still in the middle of every beat" {
     }
   }
 }
+
+// A step of 30 is about a quarter of a mat's width.
+test "no gift jumps in the middle of a beat" {
+  set_time_limit(120s)
+  for party in parties {
+    before = party.start()
+    for pair in allowed_pairs(before) {
+      for beat in beats_of(before.gifts, before.exchange(pair)) {
+        var last = poses_in(beat, 0.0)
+        for step in 1..=40 {
+          poses = poses_in(beat, F64(step) / 40.0)
+          for seat, pose in poses {
+            expect (pose.at.x - last[seat].at.x).hypot(pose.at.y - last[seat].at.y) < 30.0
+          }
+
+          last = poses
+        }
+      }
+    }
+  }
+}

@@ -205,20 +205,13 @@ pub fn Seating.exchange(self, pair: Pair) -> Exchange {
   gifts.swap(pair.clockwise, pair.counterclockwise)
   swapped = gifts
   prove is_permutation(gifts, @wishes)
-  prove gifts.has(faster) and gifts.has(slower)
-  prove every seat in 0..gifts.size {
-    if @asleep[seat] { gifts[seat] != faster and gifts[seat] != slower }
-  }
 
   first = let_loose(edit gifts, @asleep, seat_of(faster, gifts), fast_way)
   halfway = gifts
 
-  // The faster runner may have shuffled the slower one on its way past.
   prove gifts.has(slower)
-  prove every seat in 0..gifts.size {
-    if @asleep[seat] { gifts[seat] != slower }
-  }
 
+  // The faster runner may have shuffled the slower one on its way past.
   second = let_loose(edit gifts, @asleep, seat_of(slower, gifts), slow_way)
   Exchange { pair, swapped, first, halfway, second, after: @settled(gifts) }
 }

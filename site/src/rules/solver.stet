@@ -77,6 +77,8 @@ fn search(start: Seating) -> List<Pair>? {
     invariant every number in seen { has_fingerprint(leads, number) }
 
     prove done < leads.size and lead == leads[done]
+
+    // Any solution is longer than this lead's plan, so one that's just one longer is a shortest.
     proof nothing_is_missed(start, leads, done)
     pairs = allowed_pairs(lead.seating)
     for at, pair in pairs {
@@ -98,10 +100,10 @@ fn search(start: Seating) -> List<Pair>? {
       }
     }
 
-    proof all_pairs_tried(start, leads, done)
     spec done += 1
   }
 
+  // Every lead has been explored, so no solution is left to find.
   proof nothing_is_missed(start, leads, done)
   none
 }

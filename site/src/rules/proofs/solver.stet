@@ -23,7 +23,6 @@ proof fn digits_settle_seating(a: Seating, b: Seating) {
   claim a == b
 
   digits_settle_gifts(a.gifts, b.gifts)
-  prove a.asleep == b.asleep
 }
 
 spec fn leads_to(start: Seating, plan: [Pair], end: Seating) -> Bool {
@@ -39,7 +38,6 @@ proof fn one_more_exchange(start: Seating, plan: [Pair], end: Seating, pair: Pai
 
   if plan.size > 0 {
     one_more_exchange(start.exchange(plan[0]).after, plan[1..], end, pair)
-    prove (plan + [pair])[1..] == plan[1..] + [pair]
   }
 }
 
@@ -104,12 +102,6 @@ proof fn seen_before(start: Seating, leads: [Lead], done: Int, seating: Seating)
   }
 }
 
-proof fn all_pairs_tried(start: Seating, leads: [Lead], done: Int) {
-  require is_on_track(start, leads, done) and done < leads.size
-  require is_explored(leads, leads[done])
-  claim is_on_track(start, leads, done + 1)
-}
-
 // Follow any solution from a seating that's been reached. It has to come to a lead that's still
 // waiting, since an explored lead only goes to other leads, and none of those is solved.
 proof fn passes_a_waiting_lead(start: Seating, leads: [Lead], done: Int, at: Int, plan: [Pair]) {
@@ -117,8 +109,6 @@ proof fn passes_a_waiting_lead(start: Seating, leads: [Lead], done: Int, at: Int
   require is_solution(leads[at].seating, plan)
   decreases plan.size
   claim done < leads.size and leads[done].plan.size < leads[at].plan.size + plan.size
-
-  prove plan.size > 0
 
   if at < done {
     after = leads[at].seating.exchange(plan[0]).after

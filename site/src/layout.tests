@@ -1,4 +1,4 @@
-import test_tabs { css }
+import test_tabs { BrowserTab, css }
 import ./playing { open_quietly, pick }
 
 with test_tabs
@@ -29,4 +29,19 @@ test "each gift in a forecast is drawn on the mat that it's coming to" {
     arrival = tab.bounding_box(css(".arrival[data-seat='{seat}']"))
     expect arrival.overlaps(tab.bounding_box(css("#seat-{seat} .mat")))
   }
+}
+
+// A box's edge can fall between pixels, where a window scrolls by whole ones.
+fn is_in_window(tab: BrowserTab, target: Str, window_height: Int) -> Bool {
+  box = tab.bounding_box(target)
+  box.y.round() >= 0.0 and (box.y + box.height).round() <= F64(window_height)
+}
+
+test "on a phone, the news that a hint found nothing is on the screen" {
+  tab = open_quietly("/?party=13")
+  tab.resize(360, 640)
+  for pressed in ["b", "a", "l", "escape"] { tab.press(pressed) }
+  tab.click("Hint")
+  expect tab.has_text(css(".hint"), "No solution was found")
+  expect is_in_window(tab, css(".hint"), 640)
 }

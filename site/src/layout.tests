@@ -45,3 +45,23 @@ test "on a phone, the news that a hint found nothing is on the screen" {
   expect tab.has_text(css(".hint"), "No solution was found")
   expect is_in_window(tab, css(".hint"), 640)
 }
+
+test "every answer to a hint is on the screen, whatever its size and however it's asked for" {
+  set_time_limit(120s)
+  (width, height) = each((320, 568), (375, 667), (667, 375), (768, 1024), (1366, 400))
+  tab = open_quietly("/?party=13")
+  tab.resize(width, height)
+
+  // The first exchange leaves a solution to find, and the second is a dead end.
+  for (first, second) in [("e", "d"), ("b", "a")] {
+    for is_by_key in [true, false] {
+      tab.reload()
+      for pressed in [first, second, "l", "escape"] { tab.press(pressed) }
+      for _ in 0..2 {
+        tab.scroll_by(css(".board"), 0.0, -2000.0)
+        if is_by_key { tab.press("t") } else { tab.click("Hint") }
+        expect is_in_window(tab, css(".hint"), height)
+      }
+    }
+  }
+}

@@ -91,6 +91,9 @@ pub helper game(party: Party, on.win: Stars) {
       @was_hinted = true
       @choice = if is_first_ask { :one(plan[0].clockwise) } else { :two(plan[0]) }
     }
+
+    // On a phone the answer is drawn below the bottom of the screen.
+    Window.scroll_into_view("hint")
   }
 
   pub fn undo_exchange() {

@@ -25,5 +25,5 @@ pub view HintNote(play: game) {
 }
 
 view Note(children: view()) {
-  <div class="hint"><Icon name={icons.lightbulb}/><p>children()</p></div>
+  <div class="hint" id="hint"><Icon name={icons.lightbulb}/><p>children()</p></div>
 }

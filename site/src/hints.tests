@@ -102,3 +102,14 @@ test "at a dead end the page says that it found no solution, and that costs noth
   exchange(tab, 1, 3)
   expect stars_shown(tab, ".coach") == "3 of 3 stars"
 }
+
+test "a player who does just what the hint says ends up with its pair" {
+  tab = open_quietly("/")
+  for _ in 0..2 { tab.click("Hint") }
+  if tab.has_text(css(".hint"), "Pick Dev first, and then Esme.") {
+    pick(tab, 3)
+    pick(tab, 4)
+  }
+
+  expect picked(tab) == ["Dev", "Esme"]
+}

@@ -1,6 +1,7 @@
 import test_tabs { css }
 import ./playing {
-  coach, exchange, open_quietly, pick, picked, score, solve_by_hints, stars_shown, start_exchange,
+  coach, exchange, open_quietly, pick, picked, picks_shown, score, solve_by_hints, stars_shown,
+  start_exchange,
 }
 import ./rules/campaign { parties }
 
@@ -112,4 +113,18 @@ test "a player who does just what the hint says ends up with its pair" {
   }
 
   expect picked(tab) == ["Dev", "Esme"]
+}
+
+// The only solution of the first party is Dev, in seat 3, and then Esme, in seat 4.
+test "a hint's words are true of the picks, whichever guests are picked after it" {
+  set_time_limit(120s)
+  tab = open_quietly("/")
+  for _ in 0..each(1, 2) { tab.click("Hint") }
+  for seat in [each(0..5), each(0..5)] {
+    pick(tab, seat)
+    (said, picks) = (tab.texts(css(".hint"))[0], picks_shown(tab))
+    expect said.contains("Dev is picked first") == (picks.first() == 3)
+    expect said.contains("Dev has to be picked first") == (picks.first() != 3)
+    expect said.contains("and then Esme") == (picks == [3, 4])
+  }
 }

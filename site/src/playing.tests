@@ -26,6 +26,18 @@ pub fn exchange(tab: BrowserTab, first: Int, second: Int) {
 
 pub fn picked(tab: BrowserTab) -> List<Text> { tab.texts(css(".place[aria-pressed=true]")) }
 
+// The seats that have a badge, the clockwise one first.
+pub fn picks_shown(tab: BrowserTab) -> List<Size> {
+  var picks = List<Size>()
+  for way in ["clockwise", "counterclockwise"] {
+    for seat in 0..tab.count(css(".place")) {
+      if tab.count(css("#seat-{seat} .badge-{way}")) > 0 { picks.push(seat) }
+    }
+  }
+
+  picks
+}
+
 pub fn score(tab: BrowserTab) -> List<Text> { tab.texts(css(".score dd")) }
 
 pub fn coach(tab: BrowserTab) -> List<Text> { tab.texts(css(".coach :is(h3, p, li)")) }

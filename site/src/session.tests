@@ -1,7 +1,7 @@
 // Plays the page at random beside a plain model of a party, and compares them after each step.
 import random { Rng }
 import test_tabs { BrowserTab, css }
-import ./playing { gifts_drawn, open_quietly, score, stars_shown }
+import ./playing { gifts_drawn, open_quietly, picks_shown, score, stars_shown }
 import ./rules/campaign { parties }
 import ./rules/gifts { Gift }
 import ./rules/model { Table, fewest_exchanges, table_of }
@@ -120,18 +120,6 @@ fn Session.take_step(edit self, tab: BrowserTab, edit rng: Rng) {
       @exchange_count = 0
     }
   }
-}
-
-// The seats that have a badge, the clockwise one first.
-fn picks_shown(tab: BrowserTab) -> List<Size> {
-  var picks = List<Size>()
-  for way in ["clockwise", "counterclockwise"] {
-    for seat in 0..tab.count(css(".place")) {
-      if tab.count(css("#seat-{seat} .badge-{way}")) > 0 { picks.push(seat) }
-    }
-  }
-
-  picks
 }
 
 fn expect_forecast(tab: BrowserTab, now: Table, after: Table) {

@@ -11,11 +11,11 @@ test "a hint names one guest and then the other, and costs the third star" {
   tab = open_quietly("/")
   tab.click("Hint")
   expect tab.texts(css(".hint"))
-    == ["From here it can be done in 1 exchange. Pick Dev first. And then who?"]
+    == ["From here it can be done in 1 exchange. Dev is picked first. And then who?"]
   expect picked(tab) == ["Dev"]
   tab.click("And then who?")
   expect tab.texts(css(".hint"))
-    == ["From here it can be done in 1 exchange. Pick Dev first, and then Esme."]
+    == ["From here it can be done in 1 exchange. Dev is picked first, and then Esme."]
   tab.click("Go!")
   tab.click("Skip")
   expect stars_shown(tab, ".coach") == "2 of 3 stars" and tab.is_disabled("Hint")
@@ -29,7 +29,7 @@ test "picking some other pair doesn't give away the rest of a hint" {
   pick(tab, 0)
   expect picked(tab) == ["Ada", "Dev"]
   expect tab.texts(css(".hint"))
-    == ["From here it can be done in 1 exchange. Pick Dev first. And then who?"]
+    == ["From here it can be done in 1 exchange. Dev is picked first. And then who?"]
 }
 
 test "following the hints solves every party at par" {

@@ -78,7 +78,8 @@ fn Session.ask_twice_for_hint(edit self, tab: BrowserTab) {
   @picks = picks_shown(tab)
   (first, second) = (names[@picks[0]], names[@picks[1]])
   exchanges = if count == 1 { "1 exchange" } else { "{count} exchanges" }
-  expect said == "From here it can be done in {exchanges}. Pick {first} first, and then {second}."
+  expect said
+    == "From here it can be done in {exchanges}. {first} is picked first, and then {second}."
   expect @fewest.get(@after_picks().gifts) == count - 1
 }
 

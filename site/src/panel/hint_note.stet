@@ -13,10 +13,12 @@ pub view HintNote(play: game) {
       (first, second) = (name_at(plan[0].clockwise), name_at(plan[0].counterclockwise))
       <Note>
         "From here it can be done in {plan.size.with_noun("exchange", "exchanges")}. "
+        // Picking a guest again takes the pick back, so this never asks for one that's been made.
         if play.choice == :two(plan[0]) {
-          "Pick {first} first, and then {second}."
+          "{first} is picked first, and then {second}."
         } else {
-          "Pick {first} first. "
+          is_picked = play.choice.direction_of(plan[0].clockwise) == :clockwise
+          if is_picked { "{first} is picked first. " } else { "{first} has to be picked first. " }
           <button class="link" on.click={play.ask_for_hint()}>"And then who?"</button>
         }
       </Note>

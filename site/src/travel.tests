@@ -118,3 +118,11 @@ test "two days with the same rules have different parties" {
   (today, later) = (open_quietly("/?party=2027-01-09"), open_quietly("/?party=2027-01-12"))
   expect gifts_drawn(today) != gifts_drawn(later)
 }
+
+test "a player who comes back to the front page can share the party that it shows" {
+  tab = open_quietly("/")
+  tab.store(:local, "gifts-got-loose.progress", `{"stars":{"1":3,"2":3}}`)
+  tab.visit("/")
+  expect tab.is_visible("Tea time · Party 3 of 18")
+  expect open_quietly(tab.address(), browser: "friend").is_visible("Tea time · Party 3 of 18")
+}

@@ -126,3 +126,30 @@ test "a player who comes back to the front page can share the party that it show
   expect tab.is_visible("Tea time · Party 3 of 18")
   expect open_quietly(tab.address(), browser: "friend").is_visible("Tea time · Party 3 of 18")
 }
+
+fn expect_address_gives_party(tab: BrowserTab, friend: BrowserTab) {
+  friend.visit(tab.address())
+  caption = css("main header small")
+  expect friend.texts(caption) == tab.texts(caption) and gifts_drawn(friend) == gifts_drawn(tab)
+}
+
+test "the address gives the party on show, however the player came to it" {
+  set_time_limit(120s)
+  (tab, friend) = (open_quietly("/"), open_quietly("/", browser: "friend"))
+  tab.store(:local, "gifts-got-loose.progress", `{"stars":{"1":3}}`)
+  tab.visit(each("/", "/?party=", "/?party=400", "/?party=bedtime-", "/?from=mail", "/?party=3"))
+  expect_address_gives_party(tab, friend)
+  solve_by_hints(tab, 1)
+  match each(0..4) {
+    0 => tab.click("Next party")
+    1 => for target in ["Parties", css("#party-9")] { tab.click(target) }
+    2 => for target in ["Parties", css("#daily")] { tab.click(target) }
+    else => for target in ["Parties", "Surprise me at nap time"] { tab.click(target) }
+  }
+
+  expect_address_gives_party(tab, friend)
+  tab.back()
+  expect_address_gives_party(tab, friend)
+  tab.reload()
+  expect_address_gives_party(tab, friend)
+}

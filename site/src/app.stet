@@ -7,7 +7,15 @@ import ./saved
 view Page() {
   // This is a var so that solving the party doesn't whisk it away.
   var usual = Invitation.numbered(saved.progress.first_unsolved() else 1)
-  live invitation = Invitation.from_code(router.query("party") else "") else @usual
+  live asked_for = Invitation.from_code(router.query("party") else "")
+  live invitation = @asked_for else @usual
+
+  // Otherwise the address would give a friend some other party.
+  task put_party_in_address {
+    run while @asked_for is none
+
+    router.replace("?party={@usual.code()}")
+  }
 
   <Room key={@invitation.code()} invitation={@invitation}/>
 }

@@ -28,7 +28,7 @@ test "par earns three stars, and the next party starts afresh" {
 test "stars are saved even if the player leaves before the gifts settle" {
   tab = open_quietly("/")
   start_exchange(tab, 3, 4)
-  tab.reload()
+  tab.visit("/")
   expect tab.texts(css("h2")) == ["Mind the rush"]
   tab.click("Parties")
   expect stars_shown(tab, "#party-1") == "3 of 3 stars"
@@ -117,7 +117,7 @@ test "an exchange that doesn't finish the party saves no stars" {
 test "stars from an earlier visit are listed, and play goes on at the first party without any" {
   tab = open_quietly("/")
   tab.store(:local, progress_key, `{"stars":{"18":3,"1":1,"2":3,"4":2,"2027-03-01":1}}`)
-  tab.reload()
+  tab.visit("/")
   expect tab.is_visible("Tea time · Party 3 of 18")
   tab.click("Parties")
   expect stars_listed(tab) == [1, 3, 0, 2, 0, 0, 0, 0, 0, 0, 0, 0, 0, 0, 0, 0, 0, 3]
@@ -129,7 +129,7 @@ test "once every party is solved, the page opens at the first" {
   tab = open_quietly("/")
   entries = List.filled_by(18, index => "\"{index + 1}\":3")
   tab.store(:local, progress_key, "\{\"stars\":\{{entries.join(",")}}}")
-  tab.reload()
+  tab.visit("/")
   expect tab.is_visible("Tea time · Party 1 of 18")
   tab.click("Parties")
   expect tab.is_visible("You have 54 of 54 stars.")

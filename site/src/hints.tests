@@ -128,3 +128,13 @@ test "a hint's words are true of the picks, whichever guests are picked after it
     expect said.contains("and then Esme") == (picks == [3, 4])
   }
 }
+
+test "a party that was won with a hint can be opened again from the list, for the third star" {
+  tab = open_quietly("/?party=1")
+  solve_by_hints(tab, 1)
+  tab.click("Parties")
+  tab.click(css("#party-1"))
+  if tab.is_enabled("Restart") { tab.click("Restart") }
+  exchange(tab, 3, 4)
+  expect stars_shown(tab, ".coach") == "3 of 3 stars"
+}

@@ -4,6 +4,8 @@ import ./playing {
   start_exchange,
 }
 import ./rules/campaign { parties }
+import ./rules/invitation { Invitation }
+import ./rules/solver { solve }
 
 with test_tabs
 
@@ -137,4 +139,30 @@ test "a party that was won with a hint can be opened again from the list, for th
   if tab.is_enabled("Restart") { tab.click("Restart") }
   exchange(tab, 3, 4)
   expect stars_shown(tab, ".coach") == "3 of 3 stars"
+}
+
+// Both parties have a par of 2, and a test's date is 1 March 2027.
+test "choosing the open party from the list starts it afresh, unless it's partway through" {
+  set_time_limit(120s)
+  (code, link) = each(("4", "#party-4"), ("2027-03-01", "#daily"))
+  (exchange_count, is_restarted) = each((0, false), (1, false), (1, true), (2, false), (2, true))
+  tab = open_quietly("/?party={code}")
+  fresh = tab.screen()
+  tab.click("Hint")
+  for _ in 0..exchange_count {
+    for label in ["Hint", "Hint", "Go!", "Skip"] { tab.click(label) }
+  }
+
+  if is_restarted { tab.click("Restart") }
+  before = tab.screen()
+  tab.click("Parties")
+  tab.click(css(link))
+  is_partway = exchange_count == 1 and not is_restarted
+  expect tab.screen() == if is_partway { before } else { fresh }
+
+  if is_partway { tab.click("Restart") }
+  invitation = Invitation.from_code(code) else panic("no such party")
+  plan = solve(invitation.party().start()) else panic("no solution")
+  for pair in plan { exchange(tab, pair.clockwise, pair.counterclockwise) }
+  expect stars_shown(tab, ".coach") == if is_partway { "2 of 3 stars" } else { "3 of 3 stars" }
 }

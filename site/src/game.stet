@@ -111,4 +111,11 @@ pub helper game(party: Party, on.win: Stars) {
     @history.clear()
     @round = Round(party.start())
   }
+
+  // Forgets any hint too. An attempt that's partway through is left alone, so that it isn't lost.
+  pub fn open_again() {
+    if @round.exchange_count > 0 and not @round.seating.is_solved() { return }
+    start_over()
+    @was_hinted = false
+  }
 }

@@ -53,7 +53,13 @@ pub view Room(invitation: Invitation) {
       </div>
     </main>
     match @open_dialog {
-      some(:parties) => <PartyList current={invitation} on.close={@open_dialog = none}/>
+      some(:parties) => {
+        <PartyList
+          current={invitation}
+          on.choose_current={@play.open_again()}
+          on.close={@open_dialog = none}
+        />
+      }
       some(:help) => <Help on.close={@open_dialog = none}/>
       none => {}
     }

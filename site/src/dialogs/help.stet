@@ -22,7 +22,7 @@ pub view Help(on.close) {
     </ul>
     <h3>"Stars"</h3>
     <p>
-      "Par is the fewest exchanges that will do. Match it without a hint for three stars, come within two of it for two, and finish at all for one. Undo is free."
+      "Par is the fewest exchanges that will do. Match it without a hint for three stars, come within two of it for two, and finish at all for one. Undo is free, but a hint counts until you open the party again."
     </p>
     <details>
       <summary>"Keys"</summary>

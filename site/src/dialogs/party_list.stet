@@ -7,12 +7,18 @@ import ../saved
 import ../travel { go_to_surprise, party_of_the_day }
 import ./frame { Frame }
 
-pub view PartyList(current: Invitation, on.close) {
+pub view PartyList(current: Invitation, on.choose_current, on.close) {
   var today = party_of_the_day()
+
+  // A link to the party that's open leaves the address as it is, so the room has to be told.
+  fn choose(chosen: Invitation) {
+    if chosen == current { on.choose_current() }
+    on.close()
+  }
 
   <Frame title="Parties" on.close={on.close()}>
     <p id="star-total">"You have {saved.progress.campaign_stars()} of {3 * parties.size} stars."</p>
-    <a class="daily" id="daily" href="?party={@today.code()}" on.click={on.close()}>
+    <a class="daily" id="daily" href="?party={@today.code()}" on.click={choose(@today)}>
       <Icon name={icons.calendar_heart}/>
       <span><b>"Party of the day"</b><br/>{@today.caption()}</span>
       <StarRow stars={saved.progress.stars_at(@today.code())} class="stars"/>
@@ -34,7 +40,7 @@ pub view PartyList(current: Invitation, on.close) {
         </header>
         <div class="tiles">
           for number in 1..=parties.size if chapter_of(number) == chapter {
-            <Tile number={number} is_current={current == :numbered(number)} on.click={on.close()}/>
+            <Tile number={number} is_current={current == :numbered(number)} on.click={choose(:numbered(number))}/>
           }
         </div>
       </section>

@@ -44,3 +44,10 @@ test "pointing at a second guest gives a forecast, until the pointer leaves" {
   tab.hover(css("h1"))
   expect tab.count(css(".forecast")) == 0
 }
+
+test "the forecast is still told after a sleeper has been picked in vain" {
+  tab = open_quietly("/?party=7")
+  for pressed in ["f", "b", "c"] { tab.press(pressed) }
+  tab.click("Reverse")
+  expect tab.is_visible("That would make everyone happy!")
+}

@@ -123,7 +123,18 @@ fn Session.take_step(edit self, tab: BrowserTab, edit rng: Rng) {
   }
 }
 
+fn happy_count(seated: Table) -> Int {
+  seated.gifts.count(gift => seated.gifts.find(gift) == seated.wishes.find(gift))
+}
+
 fn expect_forecast(tab: BrowserTab, now: Table, after: Table) {
+  outcome = if after.is_won() {
+    "That would make everyone happy!"
+  } else {
+    "That would leave {happy_count(after)} of {after.gifts.size} guests happy."
+  }
+
+  expect tab.texts(css(".outcome")) == [outcome]
   for seat, gift in after.gifts {
     arrival = ".arrival[data-seat='{seat}']"
     if gift == now.gifts[seat] {
@@ -145,15 +156,13 @@ fn Session.expect_shown(self, tab: BrowserTab) {
   if @is_running { return }
 
   now = @now()
-  var happy_count = 0
   for seat, gift in now.gifts {
-    if gift == now.wishes[seat] { happy_count += 1 }
     expect tab.attribute(css("#seat-{seat} .wish"), "data-gift") == now.wishes[seat].name
     expect (tab.count(css(".asleep[data-gift={gift.name}]")) == 1) == now.is_asleep(seat)
   }
 
   expect gifts_drawn(tab) == now.gifts
-  expect score(tab) == ["{@exchange_count}", "{@par}", "{happy_count} of {now.gifts.size}"]
+  expect score(tab) == ["{@exchange_count}", "{@par}", "{happy_count(now)} of {now.gifts.size}"]
   expect tab.is_visible("Everyone’s happy!") == now.is_won()
   if now.is_won() { expect stars_shown(tab, ".coach") == "{@stars()} of 3 stars" }
   if @picks.size == 2 { expect_forecast(tab, now, @after_picks()) }

@@ -19,6 +19,13 @@
   margin: 0;
 }
 
+.shush {
+  margin-bottom: 0.75rem;
+  padding: 0.6rem 0.75rem;
+  border-radius: 0.7rem;
+  background: #e9ecff;
+}
+
 .skip {
   justify-self: end;
 }

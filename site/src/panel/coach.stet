@@ -3,6 +3,7 @@ import ../art/directions { Way }
 import ../game { game }
 import ../guests { name_at }
 import ../rules/invitation { Invitation }
+import ../rules/seating { Seating }
 import ./hint_note { HintNote }
 import ./story { Runs, Story }
 import ./victory { Onward, Verdict }
@@ -15,12 +16,8 @@ pub view Coach(play: game, invitation: Invitation, par: Int) {
         <Runs exchange={scene.exchange}/>
       } else if play.is_won {
         <Verdict stars={play.stars} exchange_count={play.round.exchange_count} par={par}/>
-      } else if play.disturbed is some(seat) {
-        <h3>"Shh!"</h3>
-        <p>
-          "{name_at(seat)}’s {play.seating.gifts[seat].label} is asleep, and sleeping gifts never move. Pick someone else."
-        </p>
       } else {
+        if play.disturbed is some(seat) { <Shush seating={play.seating} seat={seat}/> }
         <HintNote play={play}/>
         <NextStep play={play}/>
       }
@@ -45,6 +42,15 @@ pub view Coach(play: game, invitation: Invitation, par: Int) {
       </div>
     }
   </section>
+}
+
+view Shush(seating: Seating, seat: Size) {
+  <div class="shush">
+    <h3>"Shh!"</h3>
+    <p>
+      "{name_at(seat)}’s {seating.gifts[seat].label} is asleep, and sleeping gifts never move. Pick someone else."
+    </p>
+  </div>
 }
 
 view NextStep(play: game) {

@@ -109,3 +109,15 @@ test "pressing things at random breaks nothing" {
   set_time_limit(120s)
   for number in [1, 8, 13] { open_quietly("/?party={number}").run_random_steps(60) }
 }
+
+test "Undo goes all the way back, even after more than a thousand exchanges" {
+  set_time_limit(300s)
+  tab = open_quietly("/?party=4")
+  for _ in 0..1001 {
+    for pressed in ["a", "b", "l"] { tab.press(pressed) }
+  }
+
+  expect score(tab)[0] == "1001"
+  for _ in 0..1001 { tab.press("ctrl+z") }
+  expect score(tab)[0] == "0"
+}

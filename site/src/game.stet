@@ -21,6 +21,9 @@ pub helper game(party: Party, on.win: Stars) {
   var was_hinted = false
   var history = undo.History<Round>.new()
 
+  // Undo and Restart are offered whenever there's an exchange to take back.
+  tested claim @history.can_undo() == (@round.exchange_count > 0)
+
   live player = playback()
 
   pub live scene = @player.scene

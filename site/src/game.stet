@@ -19,7 +19,7 @@ pub helper game(party: Party, on.win: Stars) {
 
   // This isn't in the round, so that Undo and Restart don't clear it.
   var was_hinted = false
-  var history = undo.History<Round>.new()
+  var history = undo.History<Round>.new(max_steps: Size.max_items())
 
   // Undo and Restart are offered whenever there's an exchange to take back.
   tested claim @history.can_undo() == (@round.exchange_count > 0)

@@ -3,6 +3,9 @@ import router
 import ./room { Room }
 import ./rules/invitation { Invitation }
 import ./saved
+import ./sound { BrowserSpeaker, Speaker }
+
+with Speaker = BrowserSpeaker {}
 
 view Page() {
   // This is a var so that solving the party doesn't whisk it away.

@@ -16,9 +16,22 @@ pub fn toggle_muted() { @muted_slot.set(not @is_muted) }
 
 pub fn play(notes: [Note]) {
   if @is_muted { return }
-  if @audio is none and window.supports("AudioContext") { @audio = AudioContext() }
-  context = @audio else return
-  for note in notes { strike(context, note) }
+
+  for note in notes { Speaker.play(note) }
+}
+
+// This is a port so that a test can listen to the page.
+pub port Speaker {
+  play(note: Note)
+}
+
+pub data BrowserSpeaker {}
+
+pub BrowserSpeaker is Speaker {
+  fn play(self, note: Note) {
+    if sound.audio is none and window.supports("AudioContext") { sound.audio = AudioContext() }
+    if sound.audio is some(context) { strike(context, note) }
+  }
 }
 
 fn strike(context: AudioContext, note: Note) {

@@ -40,7 +40,11 @@ pub view PartyList(current: Invitation, on.choose_current, on.close) {
         </header>
         <div class="tiles">
           for number in 1..=parties.size if chapter_of(number) == chapter {
-            <Tile number={number} is_current={current == :numbered(number)} on.click={choose(:numbered(number))}/>
+            <Tile
+              number={number}
+              is_current={current == :numbered(number)}
+              on.click={choose(:numbered(number))}
+            />
           }
         </div>
       </section>

@@ -44,6 +44,12 @@ pub fn Invitation.party(self) -> Party {
   // The numbered parties are few enough for a test to try them all.
   claim self is :numbered(_) or result.has_true_par()
 
+  // A party that's dealt is never won already, or in one exchange.
+  claim self is :numbered(_) or result.par >= 2
+
+  // Its gifts nod off just if its caption says that it's bedtime.
+  claim self is :numbered(_) or result.start().is_bedtime == (@chapter() == :bedtime)
+
   match self {
     :numbered(number) => parties[number - 1]
     // From 1970 on, no surprise party has a seed this large, so none gives a daily one away.

@@ -13,7 +13,11 @@ pub data Party {
   sleep: Sleep = :nobody,
 }
 
-pub fn Party.start(self) -> Seating { arrange(@wishes, @gifts, sleep: @sleep) }
+pub fn Party.start(self) -> Seating {
+  claim Seating.of(@wishes, @gifts, @sleep) == result
+
+  arrange(@wishes, @gifts, sleep: @sleep)
+}
 
 // Whether the party can be solved in par exchanges, and not in fewer.
 pub fn Party.has_true_par(self) -> Bool {

@@ -114,6 +114,8 @@ pub fn Seating.is_awake(self, seat: Size) -> Bool {
 pub data Pair { clockwise: Size, counterclockwise: Size }
 
 pub fn Pair.reversed(self) -> Pair {
+  claim result.clockwise == @counterclockwise and result.counterclockwise == @clockwise
+
   Pair { clockwise: @counterclockwise, counterclockwise: @clockwise }
 }
 

@@ -17,7 +17,8 @@ table recipe_for(chapter: Chapter) -> Recipe {
 
 // Deals until the solver agrees with the recipe's par, which seldom takes more than a few tries.
 pub fn make_up(title: Str, chapter: Chapter, seed: Int) -> Party {
-  claim result.has_true_par()
+  claim result.has_true_par() and result.par >= 2
+  claim result.start().is_bedtime == (chapter == :bedtime)
 
   var rng = random.stream(seed, Int(chapter))
   loop {

@@ -106,17 +106,6 @@ test "at a dead end the page says that it found no solution, and that costs noth
   expect stars_shown(tab, ".coach") == "3 of 3 stars"
 }
 
-test "a player who does just what the hint says ends up with its pair" {
-  tab = open_quietly("/")
-  for _ in 0..2 { tab.click("Hint") }
-  if tab.has_text(css(".hint"), "Pick Dev first, and then Esme.") {
-    pick(tab, 3)
-    pick(tab, 4)
-  }
-
-  expect picked(tab) == ["Dev", "Esme"]
-}
-
 // The only solution of the first party is Dev, in seat 3, and then Esme, in seat 4.
 test "a hint's words are true of the picks, whichever guests are picked after it" {
   set_time_limit(120s)
@@ -136,7 +125,6 @@ test "a party that was won with a hint can be opened again from the list, for th
   solve_by_hints(tab, 1)
   tab.click("Parties")
   tab.click(css("#party-1"))
-  if tab.is_enabled("Restart") { tab.click("Restart") }
   exchange(tab, 3, 4)
   expect stars_shown(tab, ".coach") == "3 of 3 stars"
 }

@@ -1,14 +1,13 @@
 // The state of the party that's being played, and all that the player can do to it.
-import extra/undo
 import ./playback { playback }
+import ./rules/attempt { Attempt }
 import ./rules/choice { Choice }
-import ./rules/party { Party, Stars, stars_for }
-import ./rules/round { Round }
+import ./rules/party { Party, Stars }
 import ./sound
 import ./tunes
 
 pub helper game(party: Party, on.win: Stars) {
-  pub var round = Round(party.start())
+  var attempt = Attempt(party.start())
   pub var choice = Choice.nobody
 
   // A guest who was just picked in vain, because their gift is asleep.
@@ -17,24 +16,19 @@ pub helper game(party: Party, on.win: Stars) {
   // The guest under the pointer or the keyboard's focus.
   var considered: Size? = none
 
-  // This isn't in the round, so that Undo and Restart don't clear it.
-  var was_hinted = false
-  var history = undo.History<Round>.new(max_steps: Size.max_items())
-
-  // Undo and Restart are offered whenever there's an exchange to take back.
-  tested claim @history.can_undo() == (@round.exchange_count > 0)
-
   live player = playback()
 
+  pub live round = @attempt.round()
+  pub live exchange_count = @attempt.made_count
   pub live scene = @player.scene
   pub live scene_share = @player.share
 
   // The seating that's on show, which is still the old one while the gifts are running.
   pub live seating = if @scene is some(scene) { scene.before } else { @round.seating }
   pub live is_won = @seating.is_solved()
-  pub live stars = stars_for(@round.exchange_count, party.par, @was_hinted)
-  pub live can_undo = @history.can_undo()
-  pub live can_redo = @history.can_redo()
+  pub live stars = @attempt.stars(party.par)
+  pub live can_undo = @attempt.can_undo()
+  pub live can_redo = @attempt.can_redo()
 
   // What the picked pair would do. With one guest picked, the one being considered makes the pair.
   pub live forecast = {
@@ -78,20 +72,18 @@ pub helper game(party: Party, on.win: Stars) {
     pair = @choice.pair() else return
     calm_down()
     @player.show(@round.seating, @round.seating.exchange(pair))
-    @history.record(@round)
-    @round.play(pair)
-    if @round.seating.is_solved() { on.win(@stars) }
+    @attempt.play(pair)
+    if @attempt.is_won() { on.win(@stars) }
   }
 
   // The first hint picks one guest, and asking again picks both.
   pub fn ask_for_hint() {
     calm_down()
-    if @round.seating.is_solved() { return }
+    if @attempt.is_won() { return }
 
     is_first_ask = @round.hint == :unasked
-    if is_first_ask { @round.ask_for_hint() }
+    if is_first_ask { @attempt.ask_for_hint() }
     if @round.hint is :solution(plan) {
-      @was_hinted = true
       @choice = if is_first_ask { :one(plan[0].clockwise) } else { :two(plan[0]) }
     }
 
@@ -101,24 +93,23 @@ pub helper game(party: Party, on.win: Stars) {
 
   pub fn undo_exchange() {
     calm_down()
-    @history.undo(edit @round)
+    @attempt.undo()
   }
 
   pub fn redo_exchange() {
     calm_down()
-    @history.redo(edit @round)
+    @attempt.redo()
   }
 
   pub fn start_over() {
     calm_down()
-    @history.clear()
-    @round = Round(party.start())
+    @attempt.restart()
   }
 
   // Forgets any hint too. An attempt that's partway through is left alone, so that it isn't lost.
   pub fn open_again() {
-    if @round.exchange_count > 0 and not @round.seating.is_solved() { return }
-    start_over()
-    @was_hinted = false
+    if @exchange_count > 0 and not @attempt.is_won() { return }
+    calm_down()
+    @attempt = Attempt(party.start())
   }
 }

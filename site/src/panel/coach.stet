@@ -15,7 +15,7 @@ pub view Coach(play: game, invitation: Invitation, par: Int) {
         <h3>"They’re loose!"</h3>
         <Runs exchange={scene.exchange}/>
       } else if play.is_won {
-        <Verdict stars={play.stars} exchange_count={play.round.exchange_count} par={par}/>
+        <Verdict stars={play.stars} exchange_count={play.exchange_count} par={par}/>
       } else {
         if play.disturbed is some(seat) { <Shush seating={play.seating} seat={seat}/> }
         <HintNote play={play}/>

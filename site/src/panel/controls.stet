@@ -4,7 +4,7 @@ import ../game { game }
 
 pub view Score(play: game, par: Int) {
   <dl class="score">
-    <div><dt>"Exchanges"</dt><dd id="exchanges">"{play.round.exchange_count}"</dd></div>
+    <div><dt>"Exchanges"</dt><dd id="exchanges">"{play.exchange_count}"</dd></div>
     <div><dt>"Par"</dt><dd id="par">"{par}"</dd></div>
     <div>
       <dt>"Happy"</dt>

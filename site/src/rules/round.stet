@@ -1,36 +1,31 @@
-// One attempt at a party: where the gifts are, how many exchanges that took, and any hint.
+// One point in a game: where the gifts are, and any hint.
 import ./seating { Pair, Seating }
 import ./solver { is_dead_end, is_shortest_solution, solve }
 
 pub type Hint = unasked | solution(plan: List<Pair>) | none_found
 
-pub type Round {
-  pub readonly seating: Seating,
-  pub readonly exchange_count: Int = 0,
-  pub readonly hint: Hint = :unasked,
-}
+pub type Round { pub readonly seating: Seating, pub readonly hint: Hint = :unasked }
   // A hint is always for the seating that it's kept with, so it can't go stale.
   claim if @hint is :solution(plan) { plan.size > 0 and is_shortest_solution(@seating, plan) }
   // The player is never told to give up on a seating that can be solved.
   claim if @hint == :none_found { is_dead_end(@seating) }
 
 pub fn Round.new(seating: Seating) -> Round {
-  claim result.seating == seating and result.exchange_count == 0 and result.hint == :unasked
+  claim result.seating == seating and result.hint == :unasked
 
   Round { seating }
 }
 
-pub fn Round.play(edit self, pair: Pair) {
+pub fn Round.after(self, pair: Pair) -> Round {
   require @seating.allows(pair)
-  claim @seating == (old @seating).exchange(pair).after
-  claim @exchange_count == old @exchange_count + 1 and @hint == :unasked
+  claim result.seating == @seating.exchange(pair).after and result.hint == :unasked
 
-  self = Round { seating: @seating.exchange(pair).after, exchange_count: @exchange_count + 1 }
+  Round { seating: @seating.exchange(pair).after }
 }
 
 pub fn Round.ask_for_hint(edit self) {
   require not @seating.is_solved()
-  claim @seating == old @seating and @exchange_count == old @exchange_count
+  claim @seating == old @seating
   claim @hint != :unasked
 
   @hint = match solve(@seating) {
@@ -45,6 +40,6 @@ test "a hint is dropped as soon as the gifts move" {
   var round = Round(seating)
   round.ask_for_hint()
   expect round.hint == :solution([pair])
-  round.play(pair)
-  expect round.hint == :unasked and round.exchange_count == 1 and round.seating.is_solved()
+  round = round.after(pair)
+  expect round.hint == :unasked and round.seating.is_solved()
 }

@@ -62,3 +62,14 @@ pub fn solve_by_hints(tab: BrowserTab, exchange_count: Int) {
 
   expect tab.is_visible("Everyone’s happy!")
 }
+
+// What a screen reader says of each guest whose gift is asleep.
+pub fn sleepers(tab: BrowserTab) -> List<Text> {
+  List.filled_by(tab.count(css(".place")), seat => tab.name_of(css("#seat-{seat}")))
+    .filter(said => said.ends_with("asleep"))
+}
+
+pub fn choose_party(tab: BrowserTab, number: Int) {
+  tab.click("Parties")
+  tab.click(css("#party-{number}"))
+}

@@ -1,7 +1,7 @@
 // Plays the page at random beside a plain model of a party, and compares them after each step.
 import random { Rng }
 import test_tabs { BrowserTab, css }
-import ./playing { gifts_drawn, open_quietly, picks_shown, score, stars_shown }
+import ./playing { choose_party, gifts_drawn, open_quietly, picks_shown, score, stars_shown }
 import ./rules/campaign { parties }
 import ./rules/gifts { Gift }
 import ./rules/model { Table, fewest_exchanges, table_of }
@@ -10,7 +10,17 @@ with test_tabs
 
 const names: List<Text> = ["Ada", "Bo", "Cleo", "Dev", "Esme", "Finn", "Gus"]
 
-type Step = pick | exchange | follow_hint | reverse | drop_picks | undo | redo | restart | hint
+type Step =
+  | pick
+  | exchange
+  | follow_hint
+  | reverse
+  | drop_picks
+  | undo
+  | redo
+  | restart
+  | hint
+  | come_back
 
 data Session {
   number: Int,
@@ -83,6 +93,29 @@ fn Session.ask_twice_for_hint(edit self, tab: BrowserTab) {
   expect @fewest.get(@after_picks().gifts) == count - 1
 }
 
+// The game is as it was left, unless it was won.
+fn Session.come_back(edit self, tab: BrowserTab, edit rng: Rng) {
+  match rng.below(3) {
+    0 => tab.reload()
+    1 => for number in [2, @number] { choose_party(tab, number) }
+    else => {
+      // What's played at another party mustn't reach this one.
+      tab.visit("/?party=5")
+      for pressed in ["a", "b", "l", "ctrl+z"] { tab.press(pressed) }
+      tab.visit("/?party={@number}")
+    }
+  }
+
+  @calm_down()
+  @was_hinted = false
+  if @now().is_won() { @start_over() }
+}
+
+fn Session.start_over(edit self) {
+  @tables.truncate(1)
+  @exchange_count = 0
+}
+
 fn Session.take_step(edit self, tab: BrowserTab, edit rng: Rng) {
   seat_count = @now().gifts.size
   match rng.choice(Step.all) else panic("no steps") {
@@ -117,9 +150,9 @@ fn Session.take_step(edit self, tab: BrowserTab, edit rng: Rng) {
     :restart => if @exchange_count > 0 {
       tab.click("Restart")
       @calm_down()
-      @tables.truncate(1)
-      @exchange_count = 0
+      @start_over()
     }
+    :come_back => @come_back(tab, edit rng)
   }
 }
 

@@ -1,13 +1,14 @@
 // The state of the party that's being played, and all that the player can do to it.
+import ./kept_games
 import ./playback { playback }
-import ./rules/attempt { Attempt }
 import ./rules/choice { Choice }
+import ./rules/invitation { Invitation }
 import ./rules/party { Party, Stars }
 import ./sound
 import ./tunes
 
-pub helper game(party: Party, on.win: Stars) {
-  var attempt = Attempt(party.start())
+pub helper game(invitation: Invitation, party: Party, on.win: Stars) {
+  var attempt = kept_games.open(invitation, party.start())
   pub var choice = Choice.nobody
 
   // A guest who was just picked in vain, because their gift is asleep.
@@ -46,6 +47,9 @@ pub helper game(party: Party, on.win: Stars) {
     sound.play(tunes.fanfare)
   }
 
+  // This is only for when the game has changed, or it would write over another tab's later change.
+  fn keep() { kept_games.keep(invitation, @attempt) }
+
   pub fn consider(seat: Size?) { @considered = seat }
 
   pub fn pick(seat: Size) {
@@ -73,6 +77,7 @@ pub helper game(party: Party, on.win: Stars) {
     calm_down()
     @player.show(@round.seating, @round.seating.exchange(pair))
     @attempt.play(pair)
+    keep()
     if @attempt.is_won() { on.win(@stars) }
   }
 
@@ -93,23 +98,28 @@ pub helper game(party: Party, on.win: Stars) {
 
   pub fn undo_exchange() {
     calm_down()
+    if not @can_undo { return }
     @attempt.undo()
+    keep()
   }
 
   pub fn redo_exchange() {
     calm_down()
+    if not @can_redo { return }
     @attempt.redo()
+    keep()
   }
 
   pub fn start_over() {
     calm_down()
     @attempt.restart()
+    keep()
   }
 
   // Forgets any hint too. An attempt that's partway through is left alone, so that it isn't lost.
   pub fn open_again() {
     if @exchange_count > 0 and not @attempt.is_won() { return }
     calm_down()
-    @attempt = Attempt(party.start())
+    @attempt = kept_games.open(invitation, party.start())
   }
 }

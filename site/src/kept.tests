@@ -51,3 +51,84 @@ test "a look at another party keeps the game" {
   choose_party(tab, 4)
   expect score(tab) == ["1", "2", "2 of 4"]
 }
+
+test "of two tabs at the same party, the later change is kept" {
+  (one, other) = (open_quietly("/?party=4"), open_quietly("/?party=4"))
+  exchange(one, 1, 3)
+  exchange(other, 0, 2)
+  expect gifts_drawn(open_quietly("/?party=4")) == gifts_drawn(other)
+  exchange(one, 0, 1)
+  expect gifts_drawn(open_quietly("/?party=4")) == gifts_drawn(one)
+  expect gifts_drawn(one) != gifts_drawn(other)
+}
+
+test "a tab that changes nothing leaves another's game alone" {
+  (idle, busy) = (open_quietly("/?party=4"), open_quietly("/?party=4"))
+  exchange(busy, 0, 2)
+  for pressed in ["ctrl+z", "ctrl+shift+z", "a", "l", "escape"] { idle.press(pressed) }
+  choose_party(idle, 4)
+  idle.close()
+  busy.reload()
+  expect score(busy) == ["1", "2", "2 of 4"]
+}
+
+test "a win that was undone is kept, and Redo wins it again" {
+  tab = open_quietly("/?party=1")
+  exchange(tab, 3, 4)
+  tab.click("Undo")
+  tab.reload()
+  choose_party(tab, 1)
+  tab.click("Redo")
+  expect stars_shown(tab, ".coach") == "3 of 3 stars"
+}
+
+fn kept_text(exchanges: [(Int, Int)], made_count: Int) -> Text {
+  pairs = exchanges.map(((a, b)) => "\{\"clockwise\":{a},\"counterclockwise\":{b}}")
+  "\{\"exchanges\":[{pairs.join(",")}],\"made_count\":{made_count}}"
+}
+
+// At party 13, Bo then Dev puts Bo's duckling to sleep, and Cleo then Ada goes on to win.
+test "a kept game that's damaged or breaks the rules is dropped, and no stars are lost" {
+  set_time_limit(120s)
+  key = "gifts-got-loose.game.13"
+  tab = open_quietly("/?party=1")
+  exchange(tab, 3, 4)
+  tab.visit("/?party=13")
+  fresh = tab.screen()
+  exchange(tab, 1, 3)
+  expect tab.stored(:local, key) == kept_text([(1, 3)], 1)
+
+  for damaged in [
+    kept_text([(1, 3), (1, 0)], 2),
+    kept_text([(1, 3), (1, 0)], 1),
+    kept_text([(1, 3)], 2),
+    kept_text([(1, 3)], -1),
+    kept_text([(1, 5)], 1),
+    kept_text([(-1, 3)], 1),
+    kept_text([(2, 2)], 1),
+    kept_text([(1, 3), (2, 0)], 2),
+    kept_text([(1, 3)], 1)[..30],
+    "nonsense",
+    "",
+    "null",
+    "[]",
+  ] {
+    tab.store(:local, key, damaged)
+    tab.reload()
+    expect tab.screen() == fresh and tab.is_disabled("Undo") and tab.is_disabled("Redo")
+  }
+
+  exchange(tab, 1, 3)
+  tab.reload()
+  expect score(tab)[0] == "1"
+  tab.click("Parties")
+  expect stars_shown(tab, "#party-1") == "3 of 3 stars"
+    and tab.is_visible("You have 3 of 54 stars.")
+}
+
+test "a kept game that goes on after a win is dropped" {
+  tab = open_quietly("/?party=1")
+  tab.store(:local, "gifts-got-loose.game.1", kept_text([(3, 4), (0, 1)], 2))
+  tab.reload()
+  expect score(tab)[0] == "0"
+}

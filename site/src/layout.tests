@@ -56,7 +56,7 @@ test "every answer to a hint is on the screen, whatever its size and however it'
   for (first, second) in [("e", "d"), ("b", "a")] {
     for is_by_key in [true, false] {
       tab.reload()
-      for pressed in [first, second, "l", "escape"] { tab.press(pressed) }
+      for pressed in ["ctrl+z", first, second, "l", "escape"] { tab.press(pressed) }
       for _ in 0..2 {
         tab.scroll_by(css(".board"), 0.0, -2000.0)
         if is_by_key { tab.press("t") } else { tab.click("Hint") }

@@ -65,7 +65,8 @@ pub fn solve_by_hints(tab: BrowserTab, exchange_count: Int) {
 
 // What a screen reader says of each guest whose gift is asleep.
 pub fn sleepers(tab: BrowserTab) -> List<Text> {
-  List.filled_by(tab.count(css(".place")), seat => tab.name_of(css("#seat-{seat}")))
+  List
+    .filled_by(tab.count(css(".place")), seat => tab.name_of(css("#seat-{seat}")))
     .filter(said => said.ends_with("asleep"))
 }
 

@@ -17,7 +17,7 @@ pub view Room(invitation: Invitation) {
   var open_dialog: Dialog? = none
   var listener = shortcuts.Listener()
   live party = invitation.party()
-  live play = game(@party, on.win: saved.record_stars(invitation, value))
+  live play = game(invitation, @party, on.win: saved.record_stars(invitation, value))
   live commands = commands_for(@party.wishes.size)
 
   fn obey(pressed: Key) {

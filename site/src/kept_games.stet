@@ -1,0 +1,29 @@
+// The unfinished games that the browser keeps. Each party's has a key of its own, so no tab writes
+// over another party's game, and damage to one costs nothing else.
+import json
+import ./rules/attempt { Attempt }
+import ./rules/invitation { Invitation }
+import ./rules/seating { Seating }
+import ./rules/transcript { Transcript, resume, transcript_of }
+
+const key_prefix = "gifts-got-loose.game."
+
+fn key_for(invitation: Invitation) -> Text { "{key_prefix}{invitation.code()}" }
+
+fn kept_under(key: Str) -> Transcript? { json.try_decode<Transcript>(try Storage.get(:local, key)) }
+
+// The game that was left at this party, or else a new one.
+pub fn open(invitation: Invitation, start: Seating) -> Attempt {
+  transcript = kept_under(key_for(invitation)) else return Attempt(start)
+  resume(start, transcript) else Attempt(start)
+}
+
+pub fn keep(invitation: Invitation, attempt: Attempt) {
+  key = key_for(invitation)
+  if attempt.is_won() or attempt.exchanges.is_empty() {
+    _ = Storage.set(:local, key, none)
+    return
+  }
+
+  _ = Storage.set(:local, key, json.encode(transcript_of(attempt)))
+}

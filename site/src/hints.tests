@@ -1,7 +1,7 @@
 import test_tabs { css }
 import ./playing {
-  coach, exchange, open_quietly, pick, picked, picks_shown, score, solve_by_hints, stars_shown,
-  start_exchange,
+  choose_party, coach, exchange, open_quietly, pick, picked, picks_shown, score, solve_by_hints,
+  stars_shown, start_exchange,
 }
 import ./rules/campaign { parties }
 import ./rules/invitation { Invitation }
@@ -153,4 +153,47 @@ test "choosing the open party from the list starts it afresh, unless it's partwa
   plan = solve(invitation.party().start()) else panic("no solution")
   for pair in plan { exchange(tab, pair.clockwise, pair.counterclockwise) }
   expect stars_shown(tab, ".coach") == if is_partway { "2 of 3 stars" } else { "3 of 3 stars" }
+}
+
+test "a hint's cost outlasts a reload and the list of parties, until a won party is restarted" {
+  tab = open_quietly("/?party=1")
+  tab.click("Hint")
+  tab.reload()
+  choose_party(tab, 1)
+  exchange(tab, 3, 4)
+  expect stars_shown(tab, ".coach") == "2 of 3 stars"
+  tab.click("Restart")
+  exchange(tab, 3, 4)
+  expect stars_shown(tab, ".coach") == "3 of 3 stars"
+}
+
+test "a hint that found nothing still costs nothing after a reload" {
+  tab = open_quietly("/?party=13")
+  exchange(tab, 1, 0)
+  tab.reload()
+  tab.click("Hint")
+  expect tab.has_text(css(".hint"), "No solution was found")
+  tab.reload()
+  tab.click("Undo")
+  exchange(tab, 1, 3)
+  exchange(tab, 2, 0)
+  expect stars_shown(tab, ".coach") == "3 of 3 stars"
+}
+
+test "a hint can't be copied into a second tab that was already open" {
+  (reader, copier) = (open_quietly("/?party=1"), open_quietly("/?party=1"))
+  reader.click("Hint")
+  exchange(copier, 3, 4)
+  expect stars_shown(copier, ".coach") == "2 of 3 stars"
+  expect copier.stored(:local, "gifts-got-loose.progress") == `{"stars":{"1":2}}`
+}
+
+test "a change in a second tab doesn't wipe out the cost of a hint" {
+  (reader, other) = (open_quietly("/?party=1"), open_quietly("/?party=1"))
+  reader.click("Hint")
+  exchange(other, 0, 1)
+  other.click("Restart")
+  reader.reload()
+  exchange(reader, 3, 4)
+  expect stars_shown(reader, ".coach") == "2 of 3 stars"
 }

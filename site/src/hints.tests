@@ -1,4 +1,4 @@
-import test_tabs { css }
+import test_tabs { BrowserTab, css }
 import ./playing {
   choose_party, coach, exchange, open_quietly, pick, picked, picks_shown, score, solve_by_hints,
   stars_shown, start_exchange,
@@ -69,13 +69,15 @@ test "asking for a hint during the winning run just ends the run" {
   expect stars_shown(tab, ".coach") == "3 of 3 stars"
 }
 
-test "neither Undo nor Restart wins back the star that a hint cost" {
+test "neither Undo nor Restart wins back the star that a hint cost, unless the party is won" {
   tab = open_quietly("/")
   exchange(tab, 4, 3)
   tab.click("Hint")
   tab.click("Undo")
   exchange(tab, 3, 4)
   expect stars_shown(tab, ".coach") == "2 of 3 stars"
+  tab.click("Undo")
+  exchange(tab, 4, 3)
   tab.click("Restart")
   exchange(tab, 3, 4)
   expect stars_shown(tab, ".coach") == "2 of 3 stars"
@@ -152,7 +154,8 @@ test "choosing the open party from the list starts it afresh, unless it's partwa
   invitation = Invitation.from_code(code) else panic("no such party")
   plan = solve(invitation.party().start()) else panic("no solution")
   for pair in plan { exchange(tab, pair.clockwise, pair.counterclockwise) }
-  expect stars_shown(tab, ".coach") == if is_partway { "2 of 3 stars" } else { "3 of 3 stars" }
+  was_won = exchange_count == 2
+  expect stars_shown(tab, ".coach") == if was_won { "3 of 3 stars" } else { "2 of 3 stars" }
 }
 
 test "a hint's cost outlasts a reload and the list of parties, until a won party is restarted" {
@@ -196,4 +199,41 @@ test "a change in a second tab doesn't wipe out the cost of a hint" {
   reader.reload()
   exchange(reader, 3, 4)
   expect stars_shown(reader, ".coach") == "2 of 3 stars"
+}
+
+// All that a player can do at the first party, short of starting it again once it's won.
+type Dodge = exchange | undo | redo | restart | win_and_undo | reload | choose | look_elsewhere
+
+fn back_to_start(tab: BrowserTab) {
+  while tab.is_enabled("Undo") { tab.click("Undo") }
+}
+
+fn try_dodge(tab: BrowserTab, dodge: Dodge) {
+  match dodge {
+    :exchange => exchange(tab, 0, 1)
+    :undo => tab.press("ctrl+z")
+    :redo => {
+      tab.press("ctrl+shift+z")
+      if tab.is_visible("Everyone’s happy!") { tab.click("Undo") }
+    }
+    :restart => if tab.is_enabled("Restart") { tab.click("Restart") }
+    :win_and_undo => {
+      back_to_start(tab)
+      exchange(tab, 3, 4)
+      tab.click("Undo")
+    }
+    :reload => tab.reload()
+    :choose => choose_party(tab, 1)
+    :look_elsewhere => for number in [2, 1] { choose_party(tab, number) }
+  }
+}
+
+test "whatever is done after a hint, that game never earns three stars" {
+  set_time_limit(120s)
+  tab = open_quietly("/?party=1")
+  for pressed in ["t", "escape"] { tab.press(pressed) }
+  for _ in 0..2 { try_dodge(tab, Dodge.all[each(0..Dodge.all.size)]) }
+  back_to_start(tab)
+  exchange(tab, 3, 4)
+  expect tab.stored(:local, "gifts-got-loose.progress") == `{"stars":{"1":2}}`
 }

@@ -107,11 +107,11 @@ fn Session.come_back(edit self, tab: BrowserTab, edit rng: Rng) {
   }
 
   @calm_down()
-  @was_hinted = false
   if @now().is_won() { @start_over() }
 }
 
 fn Session.start_over(edit self) {
+  if @now().is_won() { @was_hinted = false }
   @tables.truncate(1)
   @exchange_count = 0
 }

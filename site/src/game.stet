@@ -48,7 +48,7 @@ pub helper game(invitation: Invitation, party: Party, on.win: Stars) {
   }
 
   // This is only for when the game has changed, or it would write over another tab's later change.
-  fn keep() { kept_games.keep(invitation, @attempt) }
+  fn keep() { kept_games.keep(invitation, edit @attempt) }
 
   pub fn consider(seat: Size?) { @considered = seat }
 
@@ -89,6 +89,7 @@ pub helper game(invitation: Invitation, party: Party, on.win: Stars) {
     is_first_ask = @round.hint == :unasked
     if is_first_ask { @attempt.ask_for_hint() }
     if @round.hint is :solution(plan) {
+      keep()
       @choice = if is_first_ask { :one(plan[0].clockwise) } else { :two(plan[0]) }
     }
 
@@ -116,7 +117,7 @@ pub helper game(invitation: Invitation, party: Party, on.win: Stars) {
     keep()
   }
 
-  // Forgets any hint too. An attempt that's partway through is left alone, so that it isn't lost.
+  // A game that's partway through is left alone, with its picks and its hint's words.
   pub fn open_again() {
     if @exchange_count > 0 and not @attempt.is_won() { return }
     calm_down()

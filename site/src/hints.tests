@@ -237,3 +237,9 @@ test "whatever is done after a hint, that game never earns three stars" {
   exchange(tab, 3, 4)
   expect tab.stored(:local, "gifts-got-loose.progress") == `{"stars":{"1":2}}`
 }
+
+test "How to play says how long a hint's cost lasts" {
+  tab = open_quietly("/")
+  tab.click("How to play")
+  expect tab.has_text(css("dialog"), "It ends only when you win the party and start it again")
+}

@@ -84,7 +84,7 @@ test "a win that was undone is kept, and Redo wins it again" {
 
 fn kept_text(exchanges: [(Int, Int)], made_count: Int) -> Text {
   pairs = exchanges.map(((a, b)) => "\{\"clockwise\":{a},\"counterclockwise\":{b}}")
-  "\{\"exchanges\":[{pairs.join(",")}],\"made_count\":{made_count}}"
+  "\{\"exchanges\":[{pairs.join(",")}],\"made_count\":{made_count},\"was_hinted\":false}"
 }
 
 // At party 13, Bo then Dev puts Bo's duckling to sleep, and Cleo then Ada goes on to win.
@@ -131,4 +131,12 @@ test "a kept game that goes on after a win is dropped" {
   tab.store(:local, "gifts-got-loose.game.1", kept_text([(3, 4), (0, 1)], 2))
   tab.reload()
   expect score(tab)[0] == "0"
+}
+
+test "a game that's dropped takes its hint's cost with it" {
+  tab = open_quietly("/?party=1")
+  tab.store(:local, "gifts-got-loose.game.1", kept_text([(2, 2)], 1).replace("false", "true"))
+  tab.reload()
+  exchange(tab, 3, 4)
+  expect stars_shown(tab, ".coach") == "3 of 3 stars"
 }

@@ -18,9 +18,15 @@ pub fn open(invitation: Invitation, start: Seating) -> Attempt {
   resume(start, transcript) else Attempt(start)
 }
 
-pub fn keep(invitation: Invitation, attempt: Attempt) {
+// This takes the place of any game that another tab has kept at the party. If a hint was taken in
+// that one, it's charged to this, or a second tab would make hints free.
+pub fn keep(invitation: Invitation, edit attempt: Attempt) {
   key = key_for(invitation)
-  if attempt.is_won() or attempt.exchanges.is_empty() {
+  if not attempt.was_hinted and kept_under(key) is some(kept) and kept.was_hinted {
+    if resume(attempt.start, kept) is not none { attempt.charge_for_hint() }
+  }
+
+  if attempt.is_won() or (attempt.exchanges.is_empty() and not attempt.was_hinted) {
     _ = Storage.set(:local, key, none)
     return
   }

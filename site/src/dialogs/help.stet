@@ -22,7 +22,10 @@ pub view Help(on.close) {
     </ul>
     <h3>"Stars"</h3>
     <p>
-      "Par is the fewest exchanges that will do. Match it without a hint for three stars, come within two of it for two, and finish at all for one. Undo is free, but a hint counts until you open the party again."
+      "Par is the fewest exchanges that will do. Match it without a hint for three stars, come within two of it for two, and finish at all for one. Undo is free."
+    </p>
+    <p>
+      "A hint that finds a solution costs the third star. That stays with the game through Undo, Restart, reloads and choosing it from Parties. It ends only when you win the party and start it again, by Restart or by opening it again."
     </p>
     <details>
       <summary>"Keys"</summary>

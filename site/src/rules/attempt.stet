@@ -25,6 +25,8 @@ pub type Attempt {
   claim every count in 0..@rounds.size {
     seating_after(@start, @exchanges[..count]) == @rounds[count].seating
   }
+  // No solution is ever on show for free.
+  claim @was_hinted or every round in @rounds { round.hint is not :solution(_) }
 
 pub fn Attempt.new(take start: Seating) -> Attempt {
   claim result.start == start and result.exchanges.is_empty() and not result.was_hinted
@@ -84,9 +86,21 @@ pub fn Attempt.redo(edit self) {
 
 pub fn Attempt.restart(edit self) {
   claim @start == old @start and @exchanges.is_empty()
-  claim @was_hinted == old @was_hinted
 
-  self = Attempt { ..Attempt(@start), was_hinted: @was_hinted }
+  // This is the only way for a hint's cost to end.
+  claim @was_hinted == (old @was_hinted and not old @is_won())
+
+  if @is_won() { @was_hinted = false }
+  @exchanges.clear()
+  @made_count = 0
+  @rounds = [Round(@start)]
+}
+
+// For a hint that was given on an earlier visit, or in another tab.
+pub fn Attempt.charge_for_hint(edit self) {
+  claim identical(self, Attempt { ..old self, was_hinted: true })
+
+  @was_hinted = true
 }
 
 pub fn Attempt.ask_for_hint(edit self) {

@@ -4,11 +4,15 @@ import json { Json }
 import ./attempt { Attempt, seating_after }
 import ./seating { Pair, Seating }
 
-pub data Transcript { exchanges: List<Pair>, made_count: Size }
+pub data Transcript { exchanges: List<Pair>, made_count: Size, was_hinted: Bool }
 pub Transcript is Json { is_saved = true }
 
 pub fn transcript_of(attempt: Attempt) -> Transcript {
-  Transcript { exchanges: attempt.exchanges, made_count: attempt.made_count }
+  Transcript {
+    exchanges: attempt.exchanges,
+    made_count: attempt.made_count,
+    was_hinted: attempt.was_hinted,
+  }
 }
 
 // Whether it keeps the rules, even where only Redo would go, and stops short of a win.
@@ -27,9 +31,10 @@ pub fn resume(start: Seating, transcript: Transcript) -> Attempt? {
 
   if transcript.made_count > transcript.exchanges.size { return none }
   var attempt = Attempt(start)
+  if transcript.was_hinted { attempt.charge_for_hint() }
   for at, pair in transcript.exchanges {
     invariant attempt.start == start and attempt.exchanges == transcript.exchanges[..at]
-    invariant attempt.made_count == at
+    invariant attempt.made_count == at and attempt.was_hinted == transcript.was_hinted
 
     if attempt.is_won() or not attempt.round().seating.allows(pair) {
       proof stays_broken(start, transcript.exchanges, at + 1)
@@ -39,6 +44,7 @@ pub fn resume(start: Seating, transcript: Transcript) -> Attempt? {
     attempt.play(pair)
   }
 
+  prove seating_after(start, transcript.exchanges) == attempt.round().seating
   while attempt.made_count > transcript.made_count { attempt.undo() }
   if attempt.is_won() { none } else { attempt }
 }
@@ -59,6 +65,7 @@ pub proof fn comes_back_as_left(left: Attempt) {
         and back.round().seating == left.round().seating
         and back.exchanges == left.exchanges
         and back.made_count == left.made_count
+        and back.was_hinted == left.was_hinted
     }
     none => left.is_won()
   }

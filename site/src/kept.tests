@@ -1,6 +1,7 @@
 import test_tabs { BrowserTab, css }
 import ./playing {
-  choose_party, exchange, gifts_drawn, open_quietly, score, sleepers, stars_shown, start_exchange,
+  choose_party, exchange, gifts_drawn, open_quietly, score, sleepers, solve_by_hints, stars_shown,
+  start_exchange,
 }
 
 with test_tabs
@@ -84,7 +85,8 @@ test "a win that was undone is kept, and Redo wins it again" {
 
 fn kept_text(exchanges: [(Int, Int)], made_count: Int) -> Text {
   pairs = exchanges.map(((a, b)) => "\{\"clockwise\":{a},\"counterclockwise\":{b}}")
-  "\{\"exchanges\":[{pairs.join(",")}],\"made_count\":{made_count},\"was_hinted\":false}"
+  game = "\"exchanges\":[{pairs.join(",")}],\"made_count\":{made_count},\"was_hinted\":false"
+  "\{\"turn\":1,\"game\":\{{game}}}"
 }
 
 // At party 13, Bo then Dev puts Bo's duckling to sleep, and Cleo then Ada goes on to win.
@@ -139,4 +141,51 @@ test "a game that's dropped takes its hint's cost with it" {
   tab.reload()
   exchange(tab, 3, 4)
   expect stars_shown(tab, ".coach") == "3 of 3 stars"
+}
+
+fn play_a_little(tab: BrowserTab, code: Str) {
+  tab.visit("/?party={code}")
+  for pressed in ["t", "t", "l", "ctrl+z"] { tab.press(pressed) }
+}
+
+fn has_game(tab: BrowserTab, code: Str) -> Bool {
+  tab.visit("/?party={code}")
+  tab.is_enabled("Redo")
+}
+
+test "games are kept for every numbered party, and the twenty others that were last played" {
+  set_time_limit(240s)
+  numbered = List.filled_by(18, index => "{index + 1}")
+
+  // The later ones come first in the alphabet, so that the order of the keys won't do.
+  dealt = List.filled_by(20, index => "tea_time-{99 - index}")
+  tab = open_quietly("/")
+  for code in numbered + dealt { play_a_little(tab, code) }
+
+  // The oldest is played again, the next is only looked at, and a win takes up no room.
+  play_a_little(tab, dealt[0])
+  expect has_game(tab, dealt[1])
+  tab.visit("/?party=2027-01-08")
+  solve_by_hints(tab, 2)
+  tab.visit("/?party=2027-01-09")
+  exchange(tab, 0, 1)
+  tab.click("Undo")
+
+  expect (numbered + dealt + ["2027-01-09"]).filter(code => not has_game(tab, code)) == [dealt[1]]
+  expect tab.stored(:local, "gifts-got-loose.progress") is some(stars)
+    and stars.contains("2027-01-08")
+}
+
+test "a game is kept beside others that are damaged" {
+  tab = open_quietly("/?party=2027-01-09")
+  for seed in 0..25 {
+    tab.store(:local, "gifts-got-loose.game.bedtime-{seed}", "nonsense")
+  }
+
+  last_turn = kept_text([], 0).replace(`"turn":1`, "\"turn\":{Int.max_value()}")
+  tab.store(:local, "gifts-got-loose.game.nap_time-1", last_turn)
+  exchange(tab, 0, 1)
+  tab.reload()
+  expect score(tab)[0] == "1"
+  expect tab.stored_keys(:local).count(key => key.contains(".game.")) == 20
 }

@@ -1,6 +1,6 @@
 // The unfinished games that the browser keeps. Each party's has a key of its own, so no tab writes
 // over another party's game, and damage to one costs nothing else.
-import json
+import json { Json }
 import ./rules/attempt { Attempt }
 import ./rules/invitation { Invitation }
 import ./rules/seating { Seating }
@@ -8,22 +8,31 @@ import ./rules/transcript { Transcript, resume, transcript_of }
 
 const key_prefix = "gifts-got-loose.game."
 
+// The numbered parties' games are all kept. Daily and surprise parties never run out, so only this
+// many of theirs are.
+const max_dealt_games = 20
+
+// Of two dealt games, the one that was played later has the higher turn. The clock wouldn't do,
+// since it can be put back.
+data Kept { turn: Int, game: Transcript }
+Kept is Json { is_saved = true }
+
 fn key_for(invitation: Invitation) -> Text { "{key_prefix}{invitation.code()}" }
 
-fn kept_under(key: Str) -> Transcript? { json.try_decode<Transcript>(try Storage.get(:local, key)) }
+fn kept_under(key: Str) -> Kept? { json.try_decode<Kept>(try Storage.get(:local, key)) }
 
 // The game that was left at this party, or else a new one.
 pub fn open(invitation: Invitation, start: Seating) -> Attempt {
-  transcript = kept_under(key_for(invitation)) else return Attempt(start)
-  resume(start, transcript) else Attempt(start)
+  kept = kept_under(key_for(invitation)) else return Attempt(start)
+  resume(start, kept.game) else Attempt(start)
 }
 
 // This takes the place of any game that another tab has kept at the party. If a hint was taken in
 // that one, it's charged to this, or a second tab would make hints free.
 pub fn keep(invitation: Invitation, edit attempt: Attempt) {
   key = key_for(invitation)
-  if not attempt.was_hinted and kept_under(key) is some(kept) and kept.was_hinted {
-    if resume(attempt.start, kept) is not none { attempt.charge_for_hint() }
+  if not attempt.was_hinted and kept_under(key) is some(kept) and kept.game.was_hinted {
+    if resume(attempt.start, kept.game) is not none { attempt.charge_for_hint() }
   }
 
   if attempt.is_won() or (attempt.exchanges.is_empty() and not attempt.was_hinted) {
@@ -31,5 +40,23 @@ pub fn keep(invitation: Invitation, edit attempt: Attempt) {
     return
   }
 
-  _ = Storage.set(:local, key, json.encode(transcript_of(attempt)))
+  rivals: List<(Int, Text)> = if invitation is :numbered(_) { [] } else { dealt_games_besides(key) }
+  latest = rivals.last()?.0 else 0
+  turn = latest.checked_add(1) else latest
+  if not Storage.set(:local, key, json.encode(Kept { turn, game: transcript_of(attempt) })) { return }
+  for (_, oldest) in rivals[..max(rivals.size + 1 - max_dealt_games, 0)] {
+    _ = Storage.set(:local, oldest, none)
+  }
+}
+
+// Their turns and keys, from the earliest played. Any that can't be read come first.
+fn dealt_games_besides(key: Str) -> List<(Int, Text)> {
+  var games = List<(Int, Text)>()
+  for other in Storage.keys(:local) {
+    code = other.strip_prefix(key_prefix) else continue
+    if other == key or Invitation.from_code(code) is some(:numbered(_)) { continue }
+    games.push((kept_under(other)?.turn else 0, other))
+  }
+
+  games.sorted()
 }

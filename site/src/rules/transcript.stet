@@ -5,7 +5,7 @@ import ./attempt { Attempt, seating_after }
 import ./seating { Pair, Seating }
 
 pub data Transcript { exchanges: List<Pair>, made_count: Size, was_hinted: Bool }
-pub Transcript is Json { is_saved = true }
+pub Transcript is Json
 
 pub fn transcript_of(attempt: Attempt) -> Transcript {
   Transcript {

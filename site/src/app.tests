@@ -118,6 +118,8 @@ test "Undo goes all the way back, even after more than a thousand exchanges" {
   }
 
   expect score(tab)[0] == "1001"
+  tab.reload()
+  expect score(tab)[0] == "1001"
   for _ in 0..1001 { tab.press("ctrl+z") }
   expect score(tab)[0] == "0"
 }

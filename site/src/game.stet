@@ -48,7 +48,10 @@ pub helper game(invitation: Invitation, party: Party, on.win: Stars) {
   }
 
   // This is only for when the game has changed, or it would write over another tab's later change.
-  fn keep() { kept_games.keep(invitation, edit @attempt) }
+  fn keep() {
+    kept_games.keep(invitation, edit @attempt)
+    if @attempt.is_won() { on.win(@stars) }
+  }
 
   pub fn consider(seat: Size?) { @considered = seat }
 
@@ -78,7 +81,6 @@ pub helper game(invitation: Invitation, party: Party, on.win: Stars) {
     @player.show(@round.seating, @round.seating.exchange(pair))
     @attempt.play(pair)
     keep()
-    if @attempt.is_won() { on.win(@stars) }
   }
 
   // The first hint picks one guest, and asking again picks both.

@@ -189,3 +189,40 @@ test "a game is kept beside others that are damaged" {
   expect score(tab)[0] == "1"
   expect tab.stored_keys(:local).count(key => key.contains(".game.")) == 20
 }
+
+test "if the browser can't save, play goes on, and the game and its hint last as long as the page" {
+  tab = open_quietly("/?party=1")
+  tab.set_storage_full(true)
+  for pressed in ["t", "escape"] { tab.press(pressed) }
+  exchange(tab, 4, 3)
+  for number in [2, 1] { choose_party(tab, number) }
+  expect score(tab) == ["1", "1", "2 of 5"]
+  tab.click("Undo")
+  choose_party(tab, 1)
+  exchange(tab, 3, 4)
+  expect stars_shown(tab, ".coach") == "2 of 3 stars"
+  tab.click("Restart")
+  exchange(tab, 3, 4)
+  expect stars_shown(tab, ".coach") == "3 of 3 stars"
+}
+
+test "once the browser can save again, the next change keeps the whole game" {
+  tab = open_quietly("/?party=16")
+  tab.set_storage_full(true)
+  exchange(tab, 0, 3)
+  tab.set_storage_full(false)
+  exchange(tab, 1, 0)
+  tab.reload()
+  expect score(tab) == ["2", "3", "2 of 6"]
+}
+
+test "a win that couldn't be saved gets its stars when it's redone on a later visit" {
+  tab = open_quietly("/?party=1")
+  tab.set_storage_full(true)
+  exchange(tab, 3, 4)
+  tab.set_storage_full(false)
+  tab.click("Undo")
+  tab.reload()
+  tab.click("Redo")
+  expect tab.stored(:local, "gifts-got-loose.progress") == `{"stars":{"1":3}}`
+}

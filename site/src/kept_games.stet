@@ -17,9 +17,23 @@ const max_dealt_games = 20
 data Kept { turn: Int, game: Transcript }
 Kept is Json { is_saved = true }
 
+// What the browser wouldn't save, which then lasts as long as the page does.
+var unsaved = Map<Text, Text?>()
+
 fn key_for(invitation: Invitation) -> Text { "{key_prefix}{invitation.code()}" }
 
-fn kept_under(key: Str) -> Kept? { json.try_decode<Kept>(try Storage.get(:local, key)) }
+fn kept_under(key: Str) -> Kept? {
+  text = if @unsaved.get(key) is some(held) { held } else { Storage.get(:local, key) }
+  json.try_decode<Kept>(try text)
+}
+
+// None removes the game. Returns false if the browser wouldn't save the change.
+fn save(key: Str, kept: Kept?) -> ignorable Bool {
+  text = kept.map(it => json.encode(it))
+  is_saved = Storage.set(:local, key, text)
+  if is_saved { _ = @unsaved.swap_remove(key) } else { @unsaved[key] = text }
+  is_saved
+}
 
 // The game that was left at this party, or else a new one.
 pub fn open(invitation: Invitation, start: Seating) -> Attempt {
@@ -36,16 +50,16 @@ pub fn keep(invitation: Invitation, edit attempt: Attempt) {
   }
 
   if attempt.is_won() or (attempt.exchanges.is_empty() and not attempt.was_hinted) {
-    _ = Storage.set(:local, key, none)
+    save(key, none)
     return
   }
 
   rivals: List<(Int, Text)> = if invitation is :numbered(_) { [] } else { dealt_games_besides(key) }
   latest = rivals.last()?.0 else 0
   turn = latest.checked_add(1) else latest
-  if not Storage.set(:local, key, json.encode(Kept { turn, game: transcript_of(attempt) })) { return }
+  if not save(key, Kept { turn, game: transcript_of(attempt) }) { return }
   for (_, oldest) in rivals[..max(rivals.size + 1 - max_dealt_games, 0)] {
-    _ = Storage.set(:local, oldest, none)
+    save(oldest, none)
   }
 }
 

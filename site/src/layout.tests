@@ -1,4 +1,4 @@
-import test_tabs { BrowserTab, css }
+import test_tabs { BrowserTab, css, role }
 import ./playing { open_quietly, pick }
 
 with test_tabs
@@ -62,6 +62,18 @@ test "every answer to a hint is on the screen, whatever its size and however it'
         if is_by_key { tab.press("t") } else { tab.click("Hint") }
         expect is_in_window(tab, css(".hint"), height)
       }
+    }
+  }
+}
+
+test "the notice of a mangled link is on the screen without scrolling" {
+  set_time_limit(120s)
+  tab = open_quietly("/")
+  for (width, height) in [(360, 640), (320, 568), (667, 375), (1366, 650)] {
+    tab.resize(width, height)
+    for code in ["19", "bedtime-", "2027-02-30"] {
+      tab.visit("/?party={code}")
+      expect is_in_window(tab, role(:alert), height) and not tab.overflows_horizontally(css("html"))
     }
   }
 }

@@ -1,5 +1,5 @@
-import test_tabs { BrowserTab, css, role, wait }
-import ./playing { choose_party, exchange, open_quietly, pick, start_exchange }
+import test_tabs { css, role, wait }
+import ./playing { choose_party, exchange, open_quietly, start_exchange }
 
 with test_tabs
 
@@ -11,4 +11,43 @@ test "a mangled link opens the usual party and says so, until the first exchange
   expect tab.texts(role(:alert)) == [notice]
   exchange(tab, 3, 4)
   expect not tab.is_visible(notice)
+}
+
+test "the page says so just when it doesn't give the party that the address asks for" {
+  set_time_limit(120s)
+  tab = open_quietly("/")
+  tab.store(:local, "gifts-got-loose.progress", `{"stars":{"1":3}}`)
+  for code in [
+    "", "0", "-1", "two", "2.", "%20", "noon-4", "bedtime-1000000", "2027-13-01", "2027-1",
+  ] {
+    tab.visit("/?party={code}")
+    expect tab.is_visible(notice) and tab.is_visible("Tea time · Party 2 of 18")
+  }
+
+  for query in [
+    "", "?from=mail", "?party=1", "?party=2", "?party=18", "?party=tea_time-0", "?party=9999-12-31",
+  ] {
+    tab.visit("/{query}")
+    expect tab.is_visible(css(".board")) and not tab.is_visible(notice)
+  }
+}
+
+test "the notice stays until an exchange is made or the party is left, and never comes back" {
+  tab = open_quietly("/?party=19")
+  for pressed in ["t", "a", "r", "escape", "l", "ctrl+z", "?", "escape"] { tab.press(pressed) }
+  choose_party(tab, 1)
+  wait(1m)
+  expect tab.texts(role(:alert)) == [notice]
+
+  if each(true, false) {
+    start_exchange(tab, 0, 1)
+    expect not tab.is_visible(notice)
+    tab.click("Undo")
+  } else {
+    choose_party(tab, 2)
+    expect not tab.is_visible(notice)
+    tab.back()
+  }
+
+  expect tab.is_visible("Tea time · Party 1 of 18") and not tab.is_visible(notice)
 }

@@ -12,13 +12,22 @@ view Page() {
   var usual = Invitation.numbered(saved.progress.first_unsolved() else 1)
   live asked_for = Invitation.from_code(router.query("party") else "")
   live invitation = @asked_for else @usual
+  var shows_notice = false
 
   // Otherwise the address would give a friend some other party.
   task put_party_in_address {
     run while @asked_for is none
 
+    // The plain front page asks for no party, so it has nothing to explain.
+    @shows_notice = router.query("party") is not none
     router.replace("?party={@usual.code()}")
   }
 
-  <Room key={@invitation.code()} invitation={@invitation}/>
+  task drop_notice_on_leaving {
+    run while @invitation != @usual
+
+    @shows_notice = false
+  }
+
+  <Room key={@invitation.code()} invitation={@invitation} shows_notice={edit @shows_notice}/>
 }

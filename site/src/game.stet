@@ -7,7 +7,7 @@ import ./rules/party { Party, Stars }
 import ./sound
 import ./tunes
 
-pub helper game(invitation: Invitation, party: Party, on.win: Stars) {
+pub helper game(invitation: Invitation, party: Party, on.exchange, on.win: Stars) {
   var attempt = kept_games.open(invitation, party.start())
   pub var choice = Choice.nobody
 
@@ -81,6 +81,7 @@ pub helper game(invitation: Invitation, party: Party, on.win: Stars) {
     @player.show(@round.seating, @round.seating.exchange(pair))
     @attempt.play(pair)
     keep()
+    on.exchange()
   }
 
   // The first hint picks one guest, and asking again picks both.

@@ -5,6 +5,7 @@ import ./dialogs/help { Help }
 import ./dialogs/party_list { PartyList }
 import ./game { game }
 import ./keys { Key, commands_for }
+import ./notice { Notice }
 import ./panel/coach { Coach }
 import ./panel/controls { Score, Tools }
 import ./rules/invitation { Invitation }
@@ -13,11 +14,11 @@ import ./top_bar { TopBar }
 
 type Dialog = parties | help
 
-pub view Room(invitation: Invitation) {
+pub view Room(invitation: Invitation, edit shows_notice: Bool) {
   var open_dialog: Dialog? = none
   var listener = shortcuts.Listener()
   live party = invitation.party()
-  live play = game(invitation, @party, on.win: saved.record_stars(invitation, value))
+  live play = game(invitation, @party, on.exchange: @shows_notice = false, on.win: saved.record_stars(invitation, value))
   live commands = commands_for(@party.wishes.size)
 
   fn obey(pressed: Key) {
@@ -41,6 +42,7 @@ pub view Room(invitation: Invitation) {
     <TopBar on.parties={@open_dialog = :parties} on.help={@open_dialog = :help}/>
     <main>
       <header>
+        if @shows_notice { <Notice/> }
         <small>{invitation.caption()}</small>
         <h2>{@party.title}</h2>
         <p>{@party.tip}</p>

@@ -1,0 +1,9 @@
+.notice {
+  margin: 0 0 0.5rem;
+  padding: 0.45rem 0.7rem;
+  border-radius: 0.7rem;
+  color: var(--ink);
+  background: var(--gold);
+  font-size: 0.9rem;
+  font-weight: 700;
+}

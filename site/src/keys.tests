@@ -1,5 +1,5 @@
-import test_tabs { css }
-import ./playing { open_quietly, picked, score }
+import test_tabs { BrowserTab, css }
+import ./playing { open_quietly, picked, picks_shown, score }
 
 with test_tabs
 
@@ -42,4 +42,24 @@ test "P opens the list of parties" {
   tab = open_quietly("/")
   tab.press("p")
   expect tab.is_visible("You have 0 of 54 stars.")
+}
+
+fn hold(tab: BrowserTab, key: Str, repeat_count: Int) {
+  tab.key_down(key)
+  for _ in 0..repeat_count { tab.key_repeat(key) }
+  tab.key_up(key)
+}
+
+test "a held key picks, reverses or hints just once" {
+  repeat_count = each(1, 2, 7)
+  tab = open_quietly("/?party=4")
+  hold(tab, "a", repeat_count)
+  expect picks_shown(tab) == [0]
+  tab.press("c")
+  hold(tab, "r", repeat_count)
+  expect picks_shown(tab) == [2, 0]
+  hold(tab, "t", repeat_count)
+  expect picks_shown(tab).size == 1 and tab.is_visible("And then who?")
+  tab.press("t")
+  expect picks_shown(tab).size == 2 and not tab.is_visible("And then who?")
 }

@@ -1,5 +1,5 @@
-import test_tabs { BrowserTab, css }
-import ./playing { open_quietly, picked, picks_shown, score }
+import test_tabs { BrowserTab, becomes_true, css }
+import ./playing { exchange, open_quietly, picked, picks_shown, score }
 
 with test_tabs
 
@@ -62,4 +62,67 @@ test "a held key picks, reverses or hints just once" {
   expect picks_shown(tab).size == 1 and tab.is_visible("And then who?")
   tab.press("t")
   expect picks_shown(tab).size == 2 and not tab.is_visible("And then who?")
+}
+
+// Two players are at the same point, with Ada then Cleo picked.
+fn twins() -> List<BrowserTab> {
+  ["presser", "holder"].map(browser => {
+    tab = open_quietly("/?party=4", browser: browser)
+    for pressed in ["a", "c"] { tab.press(pressed) }
+    tab
+  })
+}
+
+fn expect_hold_is_one_press(presser: BrowserTab, holder: BrowserTab, key: Str) {
+  presser.press(key)
+  holder.key_down(key)
+
+  // A second act can undo the first, so they're compared after each repeat. Space works a button
+  // only as it's let go.
+  for _ in 0..2 {
+    holder.key_repeat(key)
+    if key != "space" { expect holder.screen() == presser.screen() }
+  }
+
+  holder.key_up(key)
+  expect holder.screen() == presser.screen() and picks_shown(holder) == picks_shown(presser)
+  expect holder.stored(:local, "gifts-got-loose.muted")
+    == presser.stored(:local, "gifts-got-loose.muted")
+}
+
+test "holding any shortcut but Undo and Redo does what one press does" {
+  set_time_limit(120s)
+  commands = commands_for(4).filter(it => it.id is not :undo | :redo)
+  tabs = twins()
+  expect_hold_is_one_press(tabs[0], tabs[1], commands[each(0..commands.size)].keys)
+}
+
+test "holding Enter or Space on a control does what one press does" {
+  set_time_limit(120s)
+  control =
+    each(css("#seat-1"), "Reverse", "Let them loose", "Go!", "Hint", "Parties", "How to play")
+  tabs = twins()
+  for tab in tabs { tab.focus(control) }
+  expect_hold_is_one_press(tabs[0], tabs[1], each("enter", "space"))
+}
+
+test "Enter that's still held after a win doesn't go on to the next party" {
+  tab = open_quietly("/?party=1")
+  for pressed in ["d", "e"] { tab.press(pressed) }
+  tab.focus("Go!")
+  tab.key_down("enter")
+  expect becomes_true(10s, () => tab.is_visible("Next party"))
+  tab.key_repeat("enter")
+  expect tab.address() == "/?party=1" and tab.is_focused("Next party")
+}
+
+test "Undo and Redo repeat while they're held" {
+  tab = open_quietly("/?party=4")
+  for _ in 0..4 { exchange(tab, 0, 1) }
+  tab.key_down("ctrl")
+  hold(tab, "z", 2)
+  expect score(tab)[0] == "1"
+  tab.key_down("shift")
+  hold(tab, "z", 1)
+  expect score(tab)[0] == "3"
 }

@@ -13,6 +13,9 @@ pub type Key =
   | parties
   | help
 
+// Any other key acts once for each press, however long it's held.
+pub fn Key.may_repeat(self) -> Bool { self is :undo | :redo }
+
 // None of these uses a letter from A to J, since those are the guests' initials.
 pub const listed_commands: List<Command<Key>> = [
   Command { id: :exchange, label: "Let them loose", keys: "l" },

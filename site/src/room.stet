@@ -37,7 +37,10 @@ pub view Room(invitation: Invitation, edit shows_notice: Bool) {
 
   <div
     class="room light {invitation.chapter().name}"
-    on.keydown={if @listener.press(event, @commands) is some(pressed) { obey(pressed) }}
+    on.keydown={
+      pressed = @listener.press(event, @commands) else return
+      if pressed.may_repeat() or not event.repeat { obey(pressed) }
+    }
   >
     <TopBar on.parties={@open_dialog = :parties} on.help={@open_dialog = :help}/>
     <main>

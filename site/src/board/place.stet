@@ -40,8 +40,8 @@ pub view Place(seating: Seating, seat: Size, mood: Mood, direction: Direction?, 
     aria-pressed={direction is not none}
     aria-disabled={seating.asleep[seat] or seating.is_solved()}
     on.click={on.pick()}
-    on.keydown.enter.prevent={on.pick()}
-    on.keydown.space.prevent={on.pick()}
+    on.keydown.enter.prevent={if not event.repeat { on.pick() }}
+    on.keydown.space.prevent={if not event.repeat { on.pick() }}
     ...
   >
     // This joins the guest to the mat, so that a click between the two still counts.

@@ -13,7 +13,7 @@ pub view Portrait(guest: Guest, mood: Mood) {
     <Blush x={-21.0} y={13.0}/>
     <Blush x={21.0} y={13.0}/>
     <Face mood={mood}/>
-    <g transform="rotate(14)">
+    <g class="hat" transform="rotate(14)">
       <path d="M-15 -31 L0 -64 L15 -31 Q0 -25 -15 -31Z" fill={guest.shirt}/>
       <path d="M-7 -38 L6 -44 M-3 -49 L2 -52" stroke="white" stroke-width="3.5"/>
       <circle cy="-65" r="5" fill="#fff3df"/>

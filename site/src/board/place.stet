@@ -63,6 +63,7 @@ pub view Place(seating: Seating, seat: Size, mood: Mood, direction: Direction?, 
     <g transform="translate({chair.text()})">
       <g class="portrait"><Portrait guest={guest_at(seat)} mood={mood}/></g>
       <rect
+        class="name"
         x="-43"
         y="42"
         width="86"

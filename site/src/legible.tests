@@ -1,6 +1,8 @@
 // Measures what Chromium draws on the table, to see that nothing there hides anything else.
 import test_tabs { BoundingBox, BrowserTab, css }
 import ./playing { open_quietly }
+import ./rules/campaign { Chapter, parties }
+import ./rules/invitation { Invitation }
 
 with test_tabs
 
@@ -41,4 +43,50 @@ test "no wish bubble overlaps a name or a hat" {
   set_time_limit(120s)
   tab = open_still(each(1, 8, 16, 18), each(desktop, phone))
   expect touching(tab, ".wish", ".name, .hat") == []
+}
+
+// There's a party here for each number of guests.
+const every_size = [4, 1, 16, 8, 17, 18]
+
+test "those are all the sizes of table that there are" {
+  sizes = every_size.map(number => parties[number - 1].wishes.size)
+  dealt = Chapter.all.map(chapter => Invitation.surprise(chapter, 0).party())
+  expect (parties + dealt).all(party => sizes.has(party.wishes.size))
+}
+
+fn apart(a: BoundingBox, b: BoundingBox) -> F64 {
+  (a.x + a.width / 2.0 - b.x - b.width / 2.0).hypot(a.y + a.height / 2.0 - b.y - b.height / 2.0)
+}
+
+// Each thing has to be a quarter nearer to its own seat's owner than to any other's.
+fn is_plainly_owned(thing: BoundingBox, owner: BoundingBox, owners: [BoundingBox]) -> Bool {
+  owners.all(other => other == owner or apart(thing, owner) <= 0.75 * apart(thing, other))
+}
+
+fn expect_wishes_clear(tab: BrowserTab) {
+  expect touching(tab, ".wish", ".name, .hat, .mat") == []
+  expect touching(tab, ".thought", ".name, .hat") == []
+  (board, chairs) = (tab.bounding_box(css(".board")), outlines(tab, ".chair"))
+  wishes = outlines(tab, ".wish")
+  for seat, wish in wishes {
+    expect is_plainly_owned(wish, chairs[seat], chairs)
+    expect wishes.count(other => other.overlaps(wish)) == 1
+    expect wish.x >= board.x and wish.x + wish.width <= board.x + board.width
+    expect wish.y >= board.y and wish.y + wish.height <= board.y + board.height
+  }
+}
+
+test "at every size of table, each wish is in the clear and plainly its own guest's" {
+  set_time_limit(120s)
+  number = every_size[each(0..every_size.size)]
+  tab = open_still(number, each(desktop, phone))
+  expect_wishes_clear(tab)
+
+  // A wish that's granted has a tick, which takes more room.
+  for _ in 0..parties[number - 1].par {
+    for pressed in ["t", "t", "l"] { tab.press(pressed) }
+  }
+
+  expect tab.count(css(".wish .tick")) == tab.count(css(".wish"))
+  expect_wishes_clear(tab)
 }

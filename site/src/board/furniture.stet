@@ -64,7 +64,7 @@ pub view Cake() {
 // A bunch of balloons in each of the top corners, which the round table leaves empty.
 pub view Balloons() {
   for side in [-1, 1] {
-    <g aria-hidden="true" transform="scale({side} 1) translate(384 -264)">
+    <g aria-hidden="true" transform="scale({side} 1) translate(398 -316) scale(0.7)">
       <g class="balloons" style.animation-delay="{side - 1}s">
         <Balloon tilt={-24} length={96} color="#ffcf4a"/>
         <Balloon tilt={9} length={106} color="var(--trim)"/>

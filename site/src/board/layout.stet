@@ -19,12 +19,22 @@ pub fn Point.toward(self, other: Point, share: F64) -> Point {
   Point { x: @x + (other.x - @x) * share, y: @y + (other.y - @y) * share }
 }
 
-// A wish floats just clockwise of its guest. On the right that's below them, so it needs more room
-// to clear their name, but it always stays nearer to them than to their neighbor.
-pub fn wish_point(seat: Size, seat_count: Size) -> Point {
-  rightward = max(point_at(F64(seat), seat_count, 1.0).x, 0.0)
-  offset = min((0.045 + 0.008 * rightward) * F64(seat_count), 0.43)
-  point_at(F64(seat) + offset, seat_count, guest_radius + 14.0)
+// The way that leads away from the table's middle line: 1 for right, and -1 for left.
+pub fn outward_at(seat: Size, seat_count: Size) -> F64 {
+  if 2 * seat <= seat_count { 1.0 } else { -1.0 }
+}
+
+// Where things go round a guest: their wish, the two dots that lead to it, and their badge once
+// they're picked. Each is measured from the face, outward and then down.
+pub table Spot | wish: (Int, Int) | big_dot: (Int, Int) | small_dot: (Int, Int) | badge: (Int, Int) {
+  beside | (106, -16) | (62, 12) | (48, 21) | (-52, -22)
+  aslant | (86, -62) | (60, -16) | (52, 1) | (-52, -22)
+  above | (37, -125) | (46, -70) | (42, -52) | (58, 4)
+}
+
+// A wish goes on its guest's outer side, and rises as the picture's edge leaves less room there.
+pub fn spot_for(chair: Point) -> Spot {
+  if chair.x.abs() < 285.0 { :beside } else if chair.x.abs() < 310.0 { :aslant } else { :above }
 }
 
 expect point_at(1.0, 4, 100.0).text() == "100 0"

@@ -4,10 +4,9 @@ import ../art/gift_art { Creature, color_of }
 import ../art/guest_art { Mood, Portrait }
 import ../art/parts { ink }
 import ../guests { guest_at, name_at }
-import ../rules/gifts { Gift }
 import ../rules/ring { Direction }
 import ../rules/seating { Seating }
-import ./layout { Point, gift_radius, guest_radius, point_at, wish_point }
+import ./layout { Point, gift_radius, guest_radius, outward_at, point_at, spot_for }
 
 fn description(seating: Seating, seat: Size) -> Text {
   (gift, wish) = (seating.gifts[seat], seating.wishes[seat])
@@ -29,7 +28,7 @@ pub view Place(seating: Seating, seat: Size, mood: Mood, direction: Direction?, 
   wish = seating.wishes[seat]
   mat = point_at(F64(seat), count, gift_radius)
   chair = point_at(F64(seat), count, guest_radius)
-  bubble = wish_point(seat, count)
+  (spot, outward) = (spot_for(chair), outward_at(seat, count))
 
   <g
     class="place {mood.name}"
@@ -54,12 +53,6 @@ pub view Place(seating: Seating, seat: Size, mood: Mood, direction: Direction?, 
       stroke={color_of(wish)}
     />
     <circle class="chair" transform="translate({chair.text()})" r="63"/>
-    <circle
-      class="thought"
-      transform="translate({bubble.toward(chair, 0.5).text()})"
-      r="7"
-      stroke={color_of(wish)}
-    />
     <g transform="translate({chair.text()})">
       <g class="portrait"><Portrait guest={guest_at(seat)} mood={mood}/></g>
       <rect
@@ -77,31 +70,27 @@ pub view Place(seating: Seating, seat: Size, mood: Mood, direction: Direction?, 
         {name_at(seat)}
       </text>
     </g>
-    <Wish
-      gift={wish}
-      at={bubble}
-      is_below_guest={bubble.y > chair.y + 30.0}
-      is_granted={mood == :happy}
-    />
+    for (offset, radius) in [(spot.small_dot, 4.5), (spot.big_dot, 7.0)] key offset {
+      <circle
+        class="thought"
+        transform={shift(chair, offset, outward)}
+        r={radius}
+        stroke={color_of(wish)}
+      />
+    }
+    <g class="wish" data-gift={wish.name} transform={shift(chair, spot.wish, outward)}>
+      <circle r="42" fill="white" stroke={color_of(wish)} stroke-width="5"/>
+      <g transform="translate(0 4) scale(0.7)"><Creature gift={wish}/></g>
+      if mood == :happy { <g transform="translate({27.0 * outward} -30)"><Tick/></g> }
+    </g>
     if direction is some(way) {
-      // The badge goes on the side that the wish leaves free.
-      badge = Point {
-        x: chair.x + if bubble.x > chair.x { -52.0 } else { 52.0 },
-        y: chair.y - 22.0,
-      }
-      <g transform="translate({badge.text()})"><WayBadge direction={way}/></g>
+      <g transform={shift(chair, spot.badge, outward)}><WayBadge direction={way}/></g>
     }
   </g>
 }
 
-view Wish(gift: Gift, at: Point, is_below_guest: Bool, is_granted: Bool) {
-  <g class="wish" data-gift={gift.name} transform="translate({at.text()})">
-    <circle r="42" fill="white" stroke={color_of(gift)} stroke-width="5"/>
-    <g transform="translate(0 4) scale(0.7)"><Creature gift={gift}/></g>
-    if is_granted {
-      <g transform="translate(29 {if is_below_guest { 29 } else { -29 }})"><Tick/></g>
-    }
-  </g>
+fn shift(from: Point, offset: (Int, Int), outward: F64) -> Text {
+  "translate({Point { x: from.x + outward * F64(offset.0), y: from.y + F64(offset.1) }.text()})"
 }
 
 pub view Tick() {

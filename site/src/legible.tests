@@ -90,3 +90,20 @@ test "at every size of table, each wish is in the clear and plainly its own gues
   expect tab.count(css(".wish .tick")) == tab.count(css(".wish"))
   expect_wishes_clear(tab)
 }
+
+// These are all round, so their boxes may overlap at the corners where they don't.
+fn expect_discs_apart(tab: BrowserTab, selector: Str) {
+  discs = tab.bounding_boxes(css(selector))
+  for index, disc in discs {
+    for other in discs[..index] {
+      expect apart(disc, other) >= (disc.height + other.height) / 2.0
+    }
+  }
+}
+
+test "a runner that laps the table has its picture and every count on show" {
+  tab = open_still(8, each(desktop, phone))
+  for pressed in ["c", "e"] { tab.press(pressed) }
+  expect tab.count(css(".starter")) == 2
+  expect_discs_apart(tab, ".starter > circle, .count")
+}

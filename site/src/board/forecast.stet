@@ -33,7 +33,7 @@ view Route(run: Run, seat_count: Size, radius: F64) {
         transform="rotate({degrees}) translate(0 {-radius}) scale({facing} 1)"
       />
     }
-    <g transform="translate({start.text()})">
+    <g class="starter" transform="translate({start.text()})">
       <circle r="19" fill="white" stroke={color} stroke-width="3.5"/>
       <g transform="translate(0 2) scale(0.33)"><Creature gift={run.gift}/></g>
     </g>

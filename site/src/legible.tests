@@ -1,8 +1,10 @@
 // Measures what Chromium draws on the table, to see that nothing there hides anything else.
 import test_tabs { BoundingBox, BrowserTab, css }
+import ./guests { guest_at }
 import ./playing { open_quietly }
 import ./rules/campaign { Chapter, parties }
 import ./rules/invitation { Invitation }
+import ./rules/solver { allowed_pairs }
 
 with test_tabs
 
@@ -106,4 +108,27 @@ test "a runner that laps the table has its picture and every count on show" {
   for pressed in ["c", "e"] { tab.press(pressed) }
   expect tab.count(css(".starter")) == 2
   expect_discs_apart(tab, ".starter > circle, .count")
+}
+
+// Picks each guest who's awake with the next one, and then the other way round.
+fn for_each_forecast(tab: BrowserTab, number: Int, look: fn()) {
+  pairs = allowed_pairs(parties[number - 1].start())
+  for seat in 0..tab.count(css(".place")) {
+    own = pairs.filter(it => it.clockwise == seat)
+    pair = own.first_where(it => it.counterclockwise > seat) else own.first() else continue
+    tab.press("escape")
+    for picked in [seat, pair.counterclockwise] { tab.press(guest_at(picked).name[..1]) }
+    look()
+    tab.press("r")
+    look()
+  }
+}
+
+test "at every size of table, a forecast's counts and runners touch nothing that has to be read" {
+  set_time_limit(120s)
+  number = every_size[each(0..every_size.size)]
+  tab = open_still(number, phone)
+  for_each_forecast(tab, number, () => {
+    expect_discs_apart(tab, ".starter > circle, .count, .box-number, .go")
+  })
 }

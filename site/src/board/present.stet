@@ -26,7 +26,7 @@ pub view Present(pose: Pose, is_asleep: Bool) {
     if is_asleep {
       <Blanket/>
     } else {
-      <g transform="translate(0 {34.0 + 14.0 * pose.freedom})">
+      <g class="box-number" transform="translate(0 {34.0 + 14.0 * pose.freedom})">
         <NumberTag gift={gift} number={pose.to_go}/>
       </g>
     }

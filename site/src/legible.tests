@@ -107,7 +107,7 @@ test "a runner that laps the table has its picture and every count on show" {
   tab = open_still(8, each(desktop, phone))
   for pressed in ["c", "e"] { tab.press(pressed) }
   expect tab.count(css(".starter")) == 2
-  expect_discs_apart(tab, ".starter > circle, .count")
+  expect_discs_apart(tab, ".starter > circle, .count > circle")
 }
 
 // Picks each guest who's awake with the next one, and then the other way round.
@@ -129,6 +129,6 @@ test "at every size of table, a forecast's counts and runners touch nothing that
   number = every_size[each(0..every_size.size)]
   tab = open_still(number, phone)
   for_each_forecast(tab, number, () => {
-    expect_discs_apart(tab, ".starter > circle, .count, .box-number, .go")
+    expect_discs_apart(tab, ".starter > circle, .count > circle, .box-number, .go")
   })
 }

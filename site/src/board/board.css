@@ -14,11 +14,11 @@ svg {
 
 .go {
   position: absolute;
-  inset: 42%;
+  inset: 43.2%;
   display: grid;
   place-content: center;
-  width: 16%;
-  height: 16%;
+  width: 13.6%;
+  height: 13.6%;
   min-height: 0;
   padding: 0;
   border: 0.4cqw solid var(--ink);
@@ -26,7 +26,7 @@ svg {
   color: var(--ink);
   background: var(--gold);
   box-shadow: inset 0 -0.9cqw 0 #f0a920;
-  font-size: 5.2cqw;
+  font-size: 4.5cqw;
   font-weight: 800;
   cursor: pointer;
   animation: pop-in 0.2s ease-out;

@@ -5,14 +5,14 @@ import ../rules/run { Run }
 import ../rules/seating { Exchange, Seating }
 import ./layout { point_at }
 import ./place { Tick }
-import ./route { counts_by_seat, place_in_hop, route_line }
+import ./route { count_radius, first_lane, marks_of, place_in_hop, route_line, second_lane, starter_radius }
 
 pub view Forecast(before: Seating, exchange: Exchange) {
   count = before.seat_count()
 
   <g class="forecast" aria-hidden="true" pointer-events="none">
-    <Route run={exchange.first} seat_count={count} radius={120.0}/>
-    <Route run={exchange.second} seat_count={count} radius={91.0}/>
+    <Route run={exchange.first} seat_count={count} radius={first_lane}/>
+    <Route run={exchange.second} seat_count={count} radius={second_lane}/>
     for seat in 0..count if exchange.after.gifts[seat] != before.gifts[seat] {
       <Arrival after={exchange.after} seat={seat}/>
     }
@@ -21,7 +21,7 @@ pub view Forecast(before: Seating, exchange: Exchange) {
 
 view Route(run: Run, seat_count: Size, radius: F64) {
   color = color_of_way(run.direction)
-  start = point_at(F64(run.start()), seat_count, radius)
+  marks = marks_of(run, seat_count, radius)
 
   <g class="route {run.direction.name}" fill={color}>
     <path d={route_line(run, seat_count, radius)} fill="none" stroke={color} stroke-width="5"/>
@@ -33,20 +33,15 @@ view Route(run: Run, seat_count: Size, radius: F64) {
         transform="rotate({degrees}) translate(0 {-radius}) scale({facing} 1)"
       />
     }
-    <g class="starter" transform="translate({start.text()})">
-      <circle r="19" fill="white" stroke={color} stroke-width="3.5"/>
+    <g class="starter" transform="translate({marks.starter.x} {marks.starter.y})">
+      <circle r={starter_radius - 1.25} fill="white" stroke={color} stroke-width="2.5"/>
       <g transform="translate(0 2) scale(0.33)"><Creature gift={run.gift}/></g>
     </g>
-    for seat, counts in counts_by_seat(run) key seat {
-      width = 6 + 20 * counts.size
-      <g
-        class="count"
-        data-seat={seat}
-        transform="translate({point_at(F64(seat), seat_count, radius).text()})"
-      >
-        <rect x={-width / 2} y="-13" width={width} height="26" rx="13"/>
+    for count in marks.counts {
+      <g class="count" data-seat={count.seat} transform="translate({count.at.x} {count.at.y})">
+        <circle r={count_radius}/>
         <text y="7" text-anchor="middle" font-size="19" font-weight="700" fill="white">
-          {counts.map(count => "{count}").join(",")}
+          "{count.number}"
         </text>
       </g>
     }

@@ -51,3 +51,16 @@ test "the forecast is still told after a sleeper has been picked in vain" {
   tab.click("Reverse")
   expect tab.is_visible("That would make everyone happy!")
 }
+
+test "the gifts that would arrive aren't in bubbles, and are explained here and in How to play" {
+  meaning =
+    "A tag beside a box shows the gift that would arrive there. A tick means that it’s wished for."
+  tab = open_quietly("/")
+  pick(tab, 4)
+  expect not tab.is_visible(meaning)
+  pick(tab, 3)
+  expect tab.has_text(css(".coach"), meaning)
+  expect tab.count(css(".wish > circle")) == 5 and tab.count(css(".arrival > circle")) == 0
+  tab.click("How to play")
+  expect tab.has_text(css("dialog"), meaning)
+}

@@ -132,3 +132,9 @@ test "at every size of table, a forecast's counts and runners touch nothing that
     expect_discs_apart(tab, ".starter > circle, .count > circle, .box-number, .go")
   })
 }
+
+test "the gifts that would arrive leave the boxes' numbers clear" {
+  tab = open_still(18, each(desktop, phone))
+  for pressed in ["a", "c"] { tab.press(pressed) }
+  expect touching(tab, ".arrival", ".box-number") == []
+}

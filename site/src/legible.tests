@@ -138,3 +138,27 @@ test "the gifts that would arrive leave the boxes' numbers clear" {
   for pressed in ["a", "c"] { tab.press(pressed) }
   expect touching(tab, ".arrival", ".box-number") == []
 }
+
+test "at every size of table, each arriving gift is in the clear and plainly at its own mat" {
+  set_time_limit(120s)
+  number = every_size[each(0..every_size.size)]
+  tab = open_still(number, phone)
+  mats = outlines(tab, ".mat")
+  var seats_seen = Set<Size>()
+  for_each_forecast(tab, number, () => {
+    if tab.count(css(".arrival")) == 0 { return }
+    others = ".box-number, .name, .hat, .wish, .count, .starter > circle, [class^=badge-]"
+    expect touching(tab, ".arrival", others) == []
+    arrivals = outlines(tab, ".arrival")
+    seats = List
+      .filled_by(mats.size, seat => Size(seat))
+      .filter(seat => tab.count(css(".arrival[data-seat='{seat}']")) > 0)
+    for index, arrival in arrivals {
+      expect arrivals.count(other => other.overlaps(arrival)) == 1
+      expect is_plainly_owned(arrival, mats[seats[index]], mats)
+      _ = seats_seen.add(seats[index])
+    }
+  })
+
+  expect seats_seen.size == parties[number - 1].start().asleep.count(it => not it)
+}

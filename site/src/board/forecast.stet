@@ -3,8 +3,7 @@ import ../art/directions { color_of_way }
 import ../art/gift_art { Creature }
 import ../rules/run { Run }
 import ../rules/seating { Exchange, Seating }
-import ./layout { point_at }
-import ./place { Tick }
+import ./arrival { Arrival }
 import ./route { count_radius, first_lane, marks_of, place_in_hop, route_line, second_lane, starter_radius }
 
 pub view Forecast(before: Seating, exchange: Exchange) {
@@ -45,23 +44,5 @@ view Route(run: Run, seat_count: Size, radius: F64) {
         </text>
       </g>
     }
-  </g>
-}
-
-// A small picture, on the edge of a mat, of the gift that's coming to it.
-view Arrival(after: Seating, seat: Size) {
-  count = after.seat_count()
-  at = point_at(F64(seat) - 0.03 * F64(count), count, 256.0)
-  edge: Literal = if after.is_happy(seat) { "#1f9d55" } else { "#8d80a3" }
-
-  <g
-    class="arrival"
-    data-seat={seat}
-    data-gift={after.gifts[seat].name}
-    transform="translate({at.text()})"
-  >
-    <circle r="32" fill="white" stroke={edge} stroke-width="4"/>
-    <g transform="translate(0 3) scale(0.54)"><Creature gift={after.gifts[seat]}/></g>
-    if after.is_happy(seat) { <g transform="translate(-24 -22) scale(0.8)"><Tick/></g> }
   </g>
 }

@@ -37,5 +37,12 @@ pub fn spot_for(chair: Point) -> Spot {
   if chair.x.abs() < 285.0 { :beside } else if chair.x.abs() < 310.0 { :aslant } else { :above }
 }
 
+// An arriving gift is shown on the outer side of its mat. The top one is raised, since the next mat
+// is on that side too.
+pub fn arrival_point(seat: Size, seat_count: Size) -> Point {
+  mat = point_at(F64(seat), seat_count, gift_radius)
+  Point { x: mat.x + 65.0 * outward_at(seat, seat_count), y: mat.y + if seat == 0 { -40.0 } else { 5.0 } }
+}
+
 expect point_at(1.0, 4, 100.0).text() == "100 0"
 expect point_at(3.5, 4, 100.0).text() == "-71 -71"

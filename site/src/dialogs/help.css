@@ -44,3 +44,7 @@ p {
 .icon {
   width: 3.2rem;
 }
+
+.key {
+  margin-top: 0.5rem;
+}

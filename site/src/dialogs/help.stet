@@ -2,6 +2,7 @@
 import widgets/shortcuts
 import ../art/directions { Way }
 import ../art/gift_art { GiftIcon }
+import ../board/arrival { TagKey }
 import ../keys { listed_commands }
 import ../rules/gifts { Gift }
 import ./frame { Frame }
@@ -12,6 +13,9 @@ pub view Help(on.close) {
       "Leave every guest with the gift in their thought bubble, in as few exchanges as you can."
     </p>
     <Rules/>
+    <h3>"The forecast"</h3>
+    <p>"Once two guests are picked, the table shows each runner’s route, and counts off its seats."</p>
+    <div class="key"><TagKey/></div>
     <h3>"From slowest to fastest"</h3>
     <ul class="line-up">
       for gift in Gift.all {

@@ -1,5 +1,6 @@
 // Tells the player what to do next.
 import ../art/directions { Way }
+import ../board/arrival { TagKey }
 import ../game { game }
 import ../guests { name_at }
 import ../rules/invitation { Invitation }
@@ -22,6 +23,8 @@ pub view Coach(play: game, invitation: Invitation, par: Int) {
         <NextStep play={play}/>
       }
     </div>
+    // This is outside the status, so that a screen reader doesn't say it with every forecast.
+    if play.forecast is not none { <TagKey/> }
     if play.scene is not none {
       <button class="skip" on.click={play.calm_down()}>"Skip"</button>
     } else if play.is_won {

@@ -58,9 +58,7 @@ pub fn keep(invitation: Invitation, edit attempt: Attempt) {
   latest = rivals.last()?.0 else 0
   turn = latest.checked_add(1) else latest
   if not save(key, Kept { turn, game: transcript_of(attempt) }) { return }
-  for (_, oldest) in rivals[..max(rivals.size + 1 - max_dealt_games, 0)] {
-    save(oldest, none)
-  }
+  for (_, oldest) in rivals[..max(rivals.size + 1 - max_dealt_games, 0)] { save(oldest, none) }
 }
 
 // Their turns and keys, from the earliest played. Any that can't be read come first.

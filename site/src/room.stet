@@ -18,7 +18,12 @@ pub view Room(invitation: Invitation, edit shows_notice: Bool) {
   var open_dialog: Dialog? = none
   var listener = shortcuts.Listener()
   live party = invitation.party()
-  live play = game(invitation, @party, on.exchange: @shows_notice = false, on.win: saved.record_stars(invitation, value))
+  live play = game(
+    invitation,
+    @party,
+    on.exchange: @shows_notice = false,
+    on.win: saved.record_stars(invitation, value),
+  )
   live commands = commands_for(@party.wishes.size)
 
   fn obey(pressed: Key) {

@@ -22,11 +22,16 @@ pub view Arrival(after: Seating, seat: Size) {
 // The tag points inward, at its box.
 view Tag(gift: Gift, is_wished_for: Bool, outward: F64) {
   <g transform="scale({outward} 1)" stroke={ink} stroke-width="2.6" stroke-linejoin="round">
-    <path d="M-25 -26 H27 V26 H-25 L-41 0Z" fill={if is_wished_for { "#a5e2b4" } else { "#ebcb96" }}/>
+    <path
+      d="M-25 -26 H27 V26 H-25 L-41 0Z"
+      fill={if is_wished_for { "#a5e2b4" } else { "#ebcb96" }}
+    />
     <circle cx="-31" r="2.6" fill="white" stroke-width="1.6"/>
   </g>
   <g transform="translate(0 1) scale(0.52)"><Creature gift={gift}/></g>
-  if is_wished_for { <g transform="translate({17.0 * outward} 16) scale(0.62)"><Tick/></g> }
+  if is_wished_for {
+    <g transform="translate({17.0 * outward} 16) scale(0.62)"><Tick/></g>
+  }
 }
 
 // Says what the tags mean, beside a picture of one.

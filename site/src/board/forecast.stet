@@ -4,7 +4,9 @@ import ../art/gift_art { Creature }
 import ../rules/run { Run }
 import ../rules/seating { Exchange, Seating }
 import ./arrival { Arrival }
-import ./route { count_radius, first_lane, marks_of, place_in_hop, route_line, second_lane, starter_radius }
+import ./route {
+  count_radius, first_lane, marks_of, place_in_hop, route_line, second_lane, starter_radius,
+}
 
 pub view Forecast(before: Seating, exchange: Exchange) {
   count = before.seat_count()

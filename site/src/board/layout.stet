@@ -26,10 +26,11 @@ pub fn outward_at(seat: Size, seat_count: Size) -> F64 {
 
 // Where things go round a guest: their wish, the two dots that lead to it, and their badge once
 // they're picked. Each is measured from the face, outward and then down.
-pub table Spot | wish: (Int, Int) | big_dot: (Int, Int) | small_dot: (Int, Int) | badge: (Int, Int) {
-  beside | (106, -16) | (62, 12) | (48, 21) | (-52, -22)
-  aslant | (86, -62) | (60, -16) | (52, 1) | (-52, -22)
-  above | (37, -125) | (46, -70) | (42, -52) | (58, 4)
+pub table Spot | wish: (Int, Int) | big_dot: (Int, Int) | small_dot: (Int, Int)
+    | badge: (Int, Int) {
+  beside | (106, -16) | (62, 12)  | (48, 21)  | (-52, -22)
+  aslant | (86, -62)  | (60, -16) | (52, 1)   | (-52, -22)
+  above  | (37, -125) | (46, -70) | (42, -52) | (58, 4)
 }
 
 // A wish goes on its guest's outer side, and rises as the picture's edge leaves less room there.
@@ -41,7 +42,10 @@ pub fn spot_for(chair: Point) -> Spot {
 // is on that side too.
 pub fn arrival_point(seat: Size, seat_count: Size) -> Point {
   mat = point_at(F64(seat), seat_count, gift_radius)
-  Point { x: mat.x + 65.0 * outward_at(seat, seat_count), y: mat.y + if seat == 0 { -40.0 } else { 5.0 } }
+  Point {
+    x: mat.x + 65.0 * outward_at(seat, seat_count),
+    y: mat.y + if seat == 0 { -40.0 } else { 5.0 },
+  }
 }
 
 expect point_at(1.0, 4, 100.0).text() == "100 0"

@@ -14,7 +14,9 @@ pub view Help(on.close) {
     </p>
     <Rules/>
     <h3>"The forecast"</h3>
-    <p>"Once two guests are picked, the table shows each runner’s route, and counts off its seats."</p>
+    <p>
+      "Once two guests are picked, the table shows each runner’s route, and counts off its seats."
+    </p>
     <div class="key"><TagKey/></div>
     <h3>"From slowest to fastest"</h3>
     <ul class="line-up">

@@ -44,6 +44,7 @@ pub fn resume(start: Seating, transcript: Transcript) -> Attempt? {
     attempt.play(pair)
   }
 
+  // Every exchange has now been played, including those that are about to be undone.
   prove seating_after(start, transcript.exchanges) == attempt.round().seating
   while attempt.made_count > transcript.made_count { attempt.undo() }
   if attempt.is_won() { none } else { attempt }

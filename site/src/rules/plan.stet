@@ -35,13 +35,21 @@ pub fn Plan.of(chapter: Chapter, wishes: [Gift], gifts: [Gift], marks: [Bool]) -
   }
 
   if not (min_guests <= wishes.size <= max_guests) or gifts.size != wishes.size { return none }
-  sleep = match chapter {
-    :tea_time => Sleep.nobody
-    :nap_time => Sleep.nappers(nappers(wishes, gifts, marks))
-    :bedtime => Sleep.bedtime
-  }
+  Plan { chapter, seating: try Seating.of(wishes, gifts, sleep_at(chapter, wishes, gifts, marks)) }
+}
 
-  Plan { chapter, seating: try Seating.of(wishes, gifts, sleep) }
+pub fn Plan.sleep(self) -> Sleep {
+  claim Seating.of(@seating.wishes, @seating.gifts, result) == @seating
+
+  sleep_at(@chapter, @seating.wishes, @seating.gifts, @seating.asleep)
+}
+
+fn sleep_at(chapter: Chapter, wishes: [Gift], gifts: [Gift], marks: [Bool]) -> Sleep {
+  match chapter {
+    :tea_time => :nobody
+    :nap_time => :nappers(nappers(wishes, gifts, marks))
+    :bedtime => :bedtime
+  }
 }
 
 fn nappers(wishes: [Gift], gifts: [Gift], marks: [Bool]) -> List<Size> {

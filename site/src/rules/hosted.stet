@@ -1,0 +1,50 @@
+// Whether a plan can be played, and at what par.
+import ./party { Party }
+import ./plan { Plan }
+import ./seating { Pair, Seating, Sleep }
+import ./solver { is_dead_end, is_shortest_solution, solve }
+
+// Only `check` makes one, so this holds of any hosted party that opens, wherever it came from.
+pub type Hosted { pub readonly plan: Plan, pub readonly par: Int }
+  claim @par >= 1 and @plan.seating.asleep.count_of(false) <= 7
+  claim any way: List<Pair> {
+    way.size == @par and is_shortest_solution(@plan.seating, way)
+  }
+
+pub type Verdict = playable(Hosted) | already_happy | too_many_awake | unsolvable
+
+// Each gift that's awake multiplies the seatings that a search has to try.
+const max_awake = 7
+
+pub fn has_too_many_awake(seating: Seating) -> Bool {
+  claim result == (seating.asleep.count_of(false) > 7)
+
+  seating.asleep.count(is_asleep => not is_asleep) > max_awake
+}
+
+pub fn check(plan: Plan) -> Verdict {
+  spec is_happy = plan.seating.gifts == plan.seating.wishes
+  spec is_crowded = plan.seating.asleep.count_of(false) > 7
+  claim (result == :already_happy) == is_happy
+  claim (result == :too_many_awake) == (not is_happy and is_crowded)
+  claim (result == :unsolvable) == (not is_happy and not is_crowded and is_dead_end(plan.seating))
+  claim if result is :playable(hosted) { hosted.plan == plan }
+
+  if plan.seating.is_solved() { return :already_happy }
+  if has_too_many_awake(plan.seating) { return :too_many_awake }
+  way = solve(plan.seating) else return :unsolvable
+  :playable(Hosted { plan, par: way.size })
+}
+
+pub fn Hosted.party(self) -> Party {
+  claim result.start() == @plan.seating and result.par == @par
+
+  Party {
+    title: "A party for you",
+    tip: @plan.chapter.summary,
+    par: @par,
+    wishes: @plan.seating.wishes,
+    gifts: @plan.seating.gifts,
+    sleep: @plan.sleep(),
+  }
+}

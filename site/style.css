@@ -52,6 +52,13 @@
   outline-color: var(--gold);
 }
 
+/* A host's title keeps its spaces, and stays in its box whatever is in it. */
+.as-typed {
+  overflow: clip;
+  overflow-wrap: anywhere;
+  white-space: pre-wrap;
+}
+
 @keyframes pop-in {
   from { scale: 0.2; opacity: 0; }
   70% { scale: 1.12; opacity: 1; }

@@ -1,5 +1,6 @@
 // The page shows the party that its address asks for, or else the first that isn't solved yet.
 import router
+import ./address { party_asked_for, title_asked_for }
 import ./room { Room }
 import ./rules/invitation { Invitation }
 import ./saved
@@ -10,8 +11,9 @@ with Speaker = BrowserSpeaker {}
 view Page() {
   // This is a var so that solving the party doesn't whisk it away.
   var usual = Invitation.numbered(saved.progress.first_unsolved() else 1)
-  live asked_for = Invitation.from_code(router.query("party") else "")
+  live asked_for = party_asked_for()
   live invitation = @asked_for else @usual
+  live title = if @invitation is :hosted(_) { title_asked_for() else "" } else { "" }
   var shows_notice = false
 
   // Otherwise the address would give a friend some other party.
@@ -29,5 +31,10 @@ view Page() {
     @shows_notice = false
   }
 
-  <Room key={@invitation.code()} invitation={@invitation} shows_notice={edit @shows_notice}/>
+  <Room
+    key={@invitation.code()}
+    invitation={@invitation}
+    title={@title}
+    shows_notice={edit @shows_notice}
+  />
 }

@@ -2,17 +2,18 @@
 // over another party's game, and damage to one costs nothing else.
 import json { Json }
 import ./rules/attempt { Attempt }
+import ./rules/campaign { PartyNumber }
 import ./rules/invitation { Invitation }
 import ./rules/seating { Seating }
 import ./rules/transcript { Transcript, resume, transcript_of }
 
 const key_prefix = "gifts-got-loose.game."
 
-// The numbered parties' games are all kept. Daily and surprise parties never run out, so only this
-// many of theirs are.
-const max_dealt_games = 20
+// The numbered parties' games are all kept. Daily, surprise and hosted parties never run out, so
+// only this many of theirs are.
+const max_other_games = 20
 
-// Of two dealt games, the one that was played later has the higher turn. The clock wouldn't do,
+// Of two such games, the one that was played later has the higher turn. The clock wouldn't do,
 // since it can be put back.
 data Kept { turn: Int, game: Transcript }
 Kept is Json { is_saved = true }
@@ -54,19 +55,24 @@ pub fn keep(invitation: Invitation, edit attempt: Attempt) {
     return
   }
 
-  rivals: List<(Int, Text)> = if invitation is :numbered(_) { [] } else { dealt_games_besides(key) }
+  rivals: List<(Int, Text)> = if invitation is :numbered(_) { [] } else { other_games_besides(key) }
   latest = rivals.last()?.0 else 0
   turn = latest.checked_add(1) else latest
   if not save(key, Kept { turn, game: transcript_of(attempt) }) { return }
-  for (_, oldest) in rivals[..max(rivals.size + 1 - max_dealt_games, 0)] { save(oldest, none) }
+  for (_, oldest) in rivals[..max(rivals.size + 1 - max_other_games, 0)] { save(oldest, none) }
+}
+
+// Invitation.from_code would solve every hosted party that has a game.
+fn is_numbered(code: Str) -> Bool {
+  code.to_int() is some(number) and PartyNumber.of(number) is not none
 }
 
 // Their turns and keys, from the earliest played. Any that can't be read come first.
-fn dealt_games_besides(key: Str) -> List<(Int, Text)> {
+fn other_games_besides(key: Str) -> List<(Int, Text)> {
   var games = List<(Int, Text)>()
   for other in Storage.keys(:local) {
     code = other.strip_prefix(key_prefix) else continue
-    if other == key or Invitation.from_code(code) is some(:numbered(_)) { continue }
+    if other == key or is_numbered(code) { continue }
     games.push((kept_under(other)?.turn else 0, other))
   }
 

@@ -9,12 +9,14 @@ import ./notice { Notice }
 import ./panel/coach { Coach }
 import ./panel/controls { Score, Tools }
 import ./rules/invitation { Invitation }
+import ./rules/title { title_or }
 import ./saved
 import ./top_bar { TopBar }
 
 type Dialog = parties | help
 
-pub view Room(invitation: Invitation, edit shows_notice: Bool) {
+// Only a hosted party has a title in its address.
+pub view Room(invitation: Invitation, title: Str, edit shows_notice: Bool) {
   var open_dialog: Dialog? = none
   var listener = shortcuts.Listener()
   live party = invitation.party()
@@ -52,7 +54,7 @@ pub view Room(invitation: Invitation, edit shows_notice: Bool) {
       <header>
         if @shows_notice { <Notice/> }
         <small>{invitation.caption()}</small>
-        <h2>{@party.title}</h2>
+        <h2 class="as-typed"><bdi>{title_or(title, @party.title)}</bdi></h2>
         <p>{@party.tip}</p>
       </header>
       <div class="table"><Board play={@play}/></div>

@@ -10,7 +10,7 @@ pub live progress = @progress_slot.value
 
 pub fn record_stars(invitation: Invitation, stars: Stars) {
   // Surprise parties never run out, and no list shows their stars.
-  if invitation is :surprise(_, _) { return }
+  if invitation is :surprise(_, _) | :hosted(_) { return }
 
   code = invitation.code()
   @progress_slot.change(it => it.record(code, stars))

@@ -2,7 +2,7 @@
 import ./party { Party }
 import ./plan { Plan }
 import ./seating { Pair, Seating, Sleep }
-import ./solver { is_dead_end, is_shortest_solution, solve }
+import ./solver { is_dead_end, is_shortest_solution, is_solution, solve, takes_at_least }
 
 // Only `check` makes one, so this holds of any hosted party that opens, wherever it came from.
 pub type Hosted { pub readonly plan: Plan, pub readonly par: Int }
@@ -34,6 +34,20 @@ pub fn check(plan: Plan) -> Verdict {
   if has_too_many_awake(plan.seating) { return :too_many_awake }
   way = solve(plan.seating) else return :unsolvable
   :playable(Hosted { plan, par: way.size })
+}
+
+// A plan has only one par, so every friend is given the one that its host saw.
+pub proof fn checks_the_same(hosted: Hosted) {
+  claim if check(hosted.plan) returns verdict { verdict == :playable(hosted) }
+
+  seating = hosted.plan.seating
+  prove not is_dead_end(seating)
+  prove takes_at_least(seating, hosted.par)
+  prove not seating.is_solved() by {
+    prove not is_solution(seating, []) or not takes_at_least(seating, hosted.par)
+  }
+
+  prove if solve(seating) returns some(way) { way.size == hosted.par }
 }
 
 pub fn Hosted.party(self) -> Party {

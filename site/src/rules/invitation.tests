@@ -43,6 +43,15 @@ test "a date still gives the party that it first did" {
     == "mouse teeth puppy train tortoise to puppy mouse train tortoise teeth in 2"
 }
 
+test "a hosted party's address still gives the party that it first did" {
+  expect party_at("hosted-tea_time-1850-5180")
+    == "mouse robot hare tortoise to robot hare mouse tortoise in 2"
+  expect party_at("hosted-nap_time-860234-48z623")
+    == "kitten hare tortoise* puppy duckling teeth to hare puppy tortoise duckling teeth kitten in 1"
+  expect party_at("hosted-bedtime-069327184-128z0976z")
+    == "robot duckling hare teeth* tortoise racer train puppy kitten* to tortoise puppy racer teeth duckling train robot hare kitten in 3 at bedtime"
+}
+
 // A change to which deals are thrown away may alter only one party in dozens, so many are pinned.
 fn digest_of(codes: [Text]) -> Text {
   parties_given = codes.map(code => party_at(code))

@@ -38,7 +38,8 @@ fn gift_at(digits: Str, seat: Size, wishes: [Gift]) -> Gift? {
 fn gifts_in(digits: Str, wishes: [Gift]) -> List<Gift>? {
   claim (result is none) == any seat in 0..digits.size { gift_at(digits, seat, wishes) is none }
   claim if result is some(gifts) {
-    gifts.size == digits.size and every seat, gift in gifts { gift_at(digits, seat, wishes) == gift }
+    gifts.size == digits.size
+      and every seat, gift in gifts { gift_at(digits, seat, wishes) == gift }
   }
 
   var gifts = List<Gift>()
@@ -61,7 +62,9 @@ pub proof fn plan_reads_back(plan: Plan) {
   seating = plan.seating
   (wanted, held) = (spell(seating.wishes, []), spell(seating.gifts, seating.asleep))
   prove not wanted.has('-')
-  prove code_of(plan).cut('-') is (name, some(rest)) and name == plan.chapter.name and rest.cut('-') == (wanted, some(held))
+  prove code_of(plan).cut('-') is (name, some(rest))
+    and name == plan.chapter.name
+    and rest.cut('-') == (wanted, some(held))
   prove gifts_in(wanted, []) == seating.wishes
   prove gifts_in(held, seating.wishes) == seating.gifts
   prove held.bytes.map(digit => digit == sleeper) == seating.asleep

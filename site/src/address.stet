@@ -1,0 +1,18 @@
+// What the page's address says. README.md gives its forms.
+import router
+import url
+import ./rules/invitation { Invitation }
+import ./rules/title { Title }
+
+pub fn party_asked_for() -> Invitation? {
+  invitation = try Invitation.from_code(try router.query("party"))
+  if invitation is :hosted(_) and title_asked_for() is none { none } else { invitation }
+}
+
+// None if it's too long, or cut off in the middle of a character, which router.query would hide.
+pub fn title_asked_for() -> Title? {
+  (_, query) = router.url.cut('#').0.cut('?')
+  params = url.parse_query_bytes(query else "", :ampersand)
+  param = params.first_where(it => it.name == "title".bytes) else return ""
+  Title.of(try param.value.utf8())
+}

@@ -1,0 +1,78 @@
+// Hosted parties, opened by their addresses.
+import test_tabs { css, role }
+import ./playing { exchange, gifts_drawn, open_quietly, score, sleepers, stars_shown }
+
+with test_tabs
+
+// Ada then Bo, and Cleo then Bo, wins this one.
+const address = "/?party=hosted-tea_time-1850-5180"
+
+test "a hosted party's address gives its table, its title and its par" {
+  tab = open_quietly("/?party=hosted-nap_time-860234-48z623&title=Shh%21")
+  expect tab.texts(css("main header > *"))
+    == ["Nap time · Hosted party", "Shh!", "Runners skip the sleepers."]
+  expect gifts_drawn(tab) == [:kitten, :hare, :tortoise, :puppy, :duckling, :teeth]
+  expect sleepers(tab) == ["Cleo is happy with the tortoise, which is asleep"]
+  expect score(tab) == ["0", "1", "1 of 6"]
+}
+
+test "a blank title gives the usual one, and no other kind of party takes a title" {
+  tab = open_quietly("/")
+  for title in ["", "&title=", "&title=%20%E3%80%80"] {
+    tab.visit("{address}{title}")
+    expect tab.texts(css("h2")) == ["A party for you"]
+  }
+
+  for title in ["Mine", "x".repeat(31)] {
+    tab.visit("/?party=4&title={title}")
+    expect tab.texts(css("h2")) == ["Second helpings"] and tab.count(role(:alert)) == 0
+  }
+}
+
+test "an address that's malformed, or that the planner would refuse, gets the notice" {
+  tab = open_quietly("/")
+  for refused in [
+    "/?party=hosted-",
+    "/?party=hosted-tea_time-1850-518",
+    "/?party=hosted-tea_time-1850-5181",
+    "/?party=hosted-tea_time-1850-1850",
+    "/?party=hosted-tea_time-01234567-10234567",
+    "/?party=hosted-bedtime-0251-z52z",
+    "/?party=hosted-tea_time-185-518",
+    "{address}&title={"x".repeat(31)}",
+    "{address}&title=Zo%C3",
+  ] {
+    tab.visit(refused)
+    expect tab.texts(role(:alert)) == ["That address names no party, so here’s another."]
+    expect tab.address() == "/?party=1" and tab.texts(css("h2")) == ["Just one swap"]
+  }
+}
+
+test "hosted parties that differ only in title have one game, and its stars aren't among the 54" {
+  tab = open_quietly("{address}&title=One")
+  exchange(tab, 0, 1)
+  tab.visit("{address}&title=Two")
+  expect tab.texts(css("h2")) == ["Two"] and score(tab)[0] == "1"
+  for label in ["Undo", "Redo"] { tab.click(label) }
+  exchange(tab, 2, 1)
+  expect stars_shown(tab, ".coach") == "3 of 3 stars"
+  expect tab.stored(:local, "gifts-got-loose.progress") is none
+}
+
+test "a hosted party's game counts among the twenty" {
+  set_time_limit(120s)
+  tab = open_quietly("/")
+  for code in ["hosted-tea_time-1850-5180"] + List.filled_by(19, seed => "tea_time-{seed}") {
+    tab.visit("/?party={code}")
+    for pressed in ["a", "b", "l"] { tab.press(pressed) }
+  }
+
+  tab.visit(address)
+  expect score(tab)[0] == "1"
+  tab.visit("/?party=hosted-nap_time-1850-5180")
+  expect score(tab)[0] == "0"
+  exchange(tab, 0, 1)
+  expect tab.stored_keys(:local).count(key => key.contains(".game.")) == 20
+  tab.visit(address)
+  expect score(tab)[0] == "0"
+}

@@ -4,6 +4,11 @@ import url
 import ./rules/invitation { Invitation }
 import ./rules/title { Title }
 
+pub fn address_of(invitation: Invitation, title: Str) -> Href {
+  code = invitation.code()
+  if title.is_empty() { "?party={code}" } else { "?party={code}&title={title}" }
+}
+
 pub fn party_asked_for() -> Invitation? {
   invitation = try Invitation.from_code(try router.query("party"))
   if invitation is :hosted(_) and title_asked_for() is none { none } else { invitation }

@@ -4,9 +4,11 @@ import ./address { party_asked_for, title_asked_for }
 import ./room { Room }
 import ./rules/invitation { Invitation }
 import ./saved
+import ./share { BrowserCopier, Copier }
 import ./sound { BrowserSpeaker, Speaker }
 
 with Speaker = BrowserSpeaker {}
+with Copier = BrowserCopier {}
 
 view Page() {
   // This is a var so that solving the party doesn't whisk it away.

@@ -9,7 +9,7 @@ const address = "/?party=hosted-tea_time-1850-5180"
 
 test "a hosted party's address gives its table, its title and its par" {
   tab = open_quietly("/?party=hosted-nap_time-860234-48z623&title=Shh%21")
-  expect tab.texts(css("main header > *"))
+  expect tab.texts(css("main header :is(small, h2, p)"))
     == ["Nap time · Hosted party", "Shh!", "Runners skip the sleepers."]
   expect gifts_drawn(tab) == [:kitten, :hare, :tortoise, :puppy, :duckling, :teeth]
   expect sleepers(tab) == ["Cleo is happy with the tortoise, which is asleep"]

@@ -11,6 +11,12 @@ pub fn open_quietly(address: Str, browser: Str = "tab", time_zone: Str = "UTC") 
   tab
 }
 
+// Opens the address that Share has copied, in a new browser.
+pub fn send_to_friend(tab: BrowserTab) -> BrowserTab {
+  address = tab.copied()?.strip_prefix("https://page.test") else panic("no address was copied")
+  open_quietly(address, browser: "friend")
+}
+
 pub fn pick(tab: BrowserTab, seat: Int) { tab.click(css("#seat-{seat} .portrait")) }
 
 pub fn start_exchange(tab: BrowserTab, first: Int, second: Int) {

@@ -12,6 +12,13 @@ header,
   padding-inline: 0.9rem;
 }
 
+.heading {
+  display: grid;
+  grid-template-columns: minmax(0, 1fr) auto;
+  gap: 0.5rem;
+  align-items: center;
+}
+
 small {
   color: var(--trim);
   font-weight: 700;

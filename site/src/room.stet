@@ -1,5 +1,6 @@
 // One party's screen: the table, the panel beside it, and the dialogs that open over them.
 import widgets/shortcuts
+import widgets/toasts
 import ./board/board { Board }
 import ./dialogs/help { Help }
 import ./dialogs/party_list { PartyList }
@@ -11,6 +12,7 @@ import ./panel/controls { Score, Tools }
 import ./rules/invitation { Invitation }
 import ./rules/title { title_or }
 import ./saved
+import ./share { Share }
 import ./top_bar { TopBar }
 
 type Dialog = parties | help
@@ -53,8 +55,13 @@ pub view Room(invitation: Invitation, title: Str, edit shows_notice: Bool) {
     <main>
       <header>
         if @shows_notice { <Notice/> }
-        <small>{invitation.caption()}</small>
-        <h2 class="as-typed"><bdi>{title_or(title, @party.title)}</bdi></h2>
+        <div class="heading">
+          <hgroup>
+            <small>{invitation.caption()}</small>
+            <h2 class="as-typed"><bdi>{title_or(title, @party.title)}</bdi></h2>
+          </hgroup>
+          <Share invitation={invitation} title={title}/>
+        </div>
         <p>{@party.tip}</p>
       </header>
       <div class="table"><Board play={@play}/></div>
@@ -75,5 +82,6 @@ pub view Room(invitation: Invitation, title: Str, edit shows_notice: Bool) {
       some(:help) => <Help on.close={@open_dialog = none}/>
       none => {}
     }
+    <toasts.ToastList/>
   </div>
 }

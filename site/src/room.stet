@@ -13,7 +13,7 @@ import ./rules/invitation { Invitation }
 import ./rules/title { title_or }
 import ./saved
 import ./share { Share }
-import ./top_bar { TopBar }
+import ./stage { Heading, Stage }
 
 type Dialog = parties | help
 
@@ -44,44 +44,44 @@ pub view Room(invitation: Invitation, title: Str, edit shows_notice: Bool) {
     }
   }
 
-  <div
-    class="room light {invitation.chapter().name}"
+  <Stage
+    chapter={invitation.chapter()}
+    on.parties={@open_dialog = :parties}
+    on.help={@open_dialog = :help}
     on.keydown={
       pressed = @listener.press(event, @commands) else return
       if pressed.may_repeat() or not event.repeat { obey(pressed) }
     }
   >
-    <TopBar on.parties={@open_dialog = :parties} on.help={@open_dialog = :help}/>
-    <main>
-      <header>
-        if @shows_notice { <Notice/> }
-        <div class="heading">
-          <hgroup>
-            <small>{invitation.caption()}</small>
-            <h2 class="as-typed"><bdi>{title_or(title, @party.title)}</bdi></h2>
-          </hgroup>
-          <Share invitation={invitation} title={title}/>
-        </div>
-        <p>{@party.tip}</p>
-      </header>
-      <div class="table"><Board play={@play}/></div>
-      <div class="panel">
-        <Score play={@play} par={@party.par}/>
-        <Tools play={@play}/>
-        <Coach play={@play} invitation={invitation} par={@party.par}/>
-      </div>
-    </main>
-    match @open_dialog {
-      some(:parties) => {
-        <PartyList
-          current={invitation}
-          on.choose_current={@play.open_again()}
-          on.close={@open_dialog = none}
-        />
-      }
-      some(:help) => <Help on.close={@open_dialog = none}/>
-      none => {}
+    view heading() {
+      if @shows_notice { <Notice/> }
+      <Heading caption={invitation.caption()} title={title_or(title, @party.title)}>
+        <Share invitation={invitation} title={title}/>
+      </Heading>
+      <p class="tip">{@party.tip}</p>
     }
-    <toasts.ToastList/>
-  </div>
+
+    view board() { <Board play={@play}/> }
+
+    view panel() {
+      <Score play={@play} par={@party.par}/>
+      <Tools play={@play}/>
+      <Coach play={@play} invitation={invitation} par={@party.par}/>
+    }
+
+    view dialogs() {
+      match @open_dialog {
+        some(:parties) => {
+          <PartyList
+            current={invitation}
+            on.choose_current={@play.open_again()}
+            on.close={@open_dialog = none}
+          />
+        }
+        some(:help) => <Help on.close={@open_dialog = none}/>
+        none => {}
+      }
+      <toasts.ToastList/>
+    }
+  </Stage>
 }

@@ -6,7 +6,7 @@ import ./confetti { Confetti }
 import ./forecast { Forecast }
 import ./furniture { Balloons, Cake, Tablecloth }
 import ./place { Place }
-import ./poses { poses_in, resting_poses }
+import ./poses { Pose, poses_in, resting_poses }
 import ./present { Present }
 
 fn mood_at(seating: Seating, seat: Size, are_gifts_loose: Bool) -> Mood {
@@ -17,16 +17,16 @@ fn mood_at(seating: Seating, seat: Size, are_gifts_loose: Bool) -> Mood {
 pub view Board(play: game) {
   seating = play.seating
 
-  <div class="board" id="board" tabindex="-1">
-    <svg viewBox="-440 -440 880 880" role="group" aria-label="The party table">
-      <Balloons/>
-      <Tablecloth/>
+  <Table>
+    view picture() {
       if play.forecast is none { <Cake/> }
       for seat in 0..seating.seat_count() {
         <Place
           seating={seating}
           seat={seat}
           mood={mood_at(seating, seat, play.scene is not none)}
+          is_picked={play.choice.direction_of(seat) is not none}
+          can_be_picked={seating.is_awake(seat) and not seating.is_solved()}
           direction={play.choice.direction_of(seat)}
           on.pick={play.pick(seat)}
           on.pointerenter={if not event.touch { play.consider(seat) }}
@@ -35,24 +35,39 @@ pub view Board(play: game) {
           on.blur={play.consider(none)}
         />
       }
-      <Presents play={play}/>
+      <MovingPresents play={play}/>
       if play.forecast is some(exchange) { <Forecast before={seating} exchange={exchange}/> }
       if play.is_won { <Confetti/> }
-    </svg>
+    }
     if play.choice is :two(_) {
       <button class="plain go" on.click={play.exchange()}>"Go!"</button>
     }
+  </Table>
+}
+
+view Table(picture: view(), children: view()) {
+  <div class="board" id="board" tabindex="-1">
+    <svg viewBox="-440 -440 880 880" role="group" aria-label="The party table">
+      <Balloons/>
+      <Tablecloth/>
+      picture()
+    </svg>
+    children()
   </div>
 }
 
-view Presents(play: game) {
-  seating = play.seating
+// This is a view of its own so that nothing else is drawn again for each frame of a run.
+view MovingPresents(play: game) {
   poses = if play.scene is some(scene) {
     poses_in(scene.beat, play.scene_share)
   } else {
-    resting_poses(seating.gifts)
+    resting_poses(play.seating.gifts)
   }
 
+  <Presents seating={play.seating} poses={poses}/>
+}
+
+view Presents(seating: Seating, poses: [Pose]) {
   <g aria-hidden="true">
     // A gift that's loose is drawn last, so that it passes in front of the others.
     for pose in poses.sorted_by(it => it.freedom > 0.0) key pose.gift.name {

@@ -23,7 +23,16 @@ fn description(seating: Seating, seat: Size) -> Text {
   }
 }
 
-pub view Place(seating: Seating, seat: Size, mood: Mood, direction: Direction?, on.pick, ...g) {
+pub view Place(
+  seating: Seating,
+  seat: Size,
+  mood: Mood,
+  is_picked: Bool,
+  can_be_picked: Bool = true,
+  direction: Direction? = none,
+  on.pick,
+  ...g,
+) {
   count = seating.seat_count()
   wish = seating.wishes[seat]
   mat = point_at(F64(seat), count, gift_radius)
@@ -36,8 +45,8 @@ pub view Place(seating: Seating, seat: Size, mood: Mood, direction: Direction?, 
     role="button"
     tabindex="0"
     aria-label={description(seating, seat)}
-    aria-pressed={direction is not none}
-    aria-disabled={seating.asleep[seat] or seating.is_solved()}
+    aria-pressed={is_picked}
+    aria-disabled={not can_be_picked}
     on.click={on.pick()}
     on.keydown.enter.prevent={if not event.repeat { on.pick() }}
     on.keydown.space.prevent={if not event.repeat { on.pick() }}

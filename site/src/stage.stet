@@ -1,0 +1,35 @@
+// How a screen is laid out: the top bar, a table, and a header and a panel beside it.
+import ./rules/campaign { Chapter }
+import ./top_bar { TopBar }
+
+pub view Stage(
+  chapter: Chapter,
+  on.parties,
+  on.help,
+  heading: view(),
+  board: view(),
+  panel: view(),
+  dialogs: view(),
+  ...div,
+) {
+  <div class="room light {chapter.name}" ...>
+    <TopBar on.parties={on.parties()} on.help={on.help()}/>
+    <main>
+      <header>heading()</header>
+      <div class="table">board()</div>
+      <div class="panel">panel()</div>
+    </main>
+    dialogs()
+  </div>
+}
+
+// The screen's name, with a control beside it.
+pub view Heading(caption: Str, title: Str, children: view()) {
+  <div class="heading">
+    <hgroup>
+      <small>{caption}</small>
+      <h2 class="as-typed"><bdi>{title}</bdi></h2>
+    </hgroup>
+    children()
+  </div>
+}

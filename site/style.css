@@ -36,6 +36,11 @@
   background: radial-gradient(circle at 38% 52%, var(--wall) 25%, var(--wall-edge) 95%);
 }
 
+/* The planner's bar mustn't cover a control that takes the focus. */
+:root:has(.verdict-bar) {
+  scroll-padding-bottom: 4.75rem;
+}
+
 /* A button that sits straight on the wall, and not on a card. */
 .on-wall {
   border: none;

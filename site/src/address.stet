@@ -2,11 +2,24 @@
 import router
 import url
 import ./rules/invitation { Invitation }
+import ./rules/plan { Plan }
+import ./rules/plan_code { code_of, plan_from }
 import ./rules/title { Title }
 
 pub fn address_of(invitation: Invitation, title: Str) -> Href {
   code = invitation.code()
   if title.is_empty() { "?party={code}" } else { "?party={code}&title={title}" }
+}
+
+pub fn address_of_plan(plan: Plan, title: Str) -> Href {
+  code = code_of(plan)
+  if title.is_empty() { "?plan={code}" } else { "?plan={code}&title={title}" }
+}
+
+// An address that asks for a party gives that, whatever else is in it.
+pub fn plan_asked_for() -> Plan? {
+  if router.query("party") is not none or title_asked_for() is none { return none }
+  plan_from(try router.query("plan"))
 }
 
 pub fn party_asked_for() -> Invitation? {

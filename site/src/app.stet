@@ -1,6 +1,8 @@
-// The page shows the party that its address asks for, or else the first that isn't solved yet.
+// The page shows the party or the plan that its address asks for, or else the first party that
+// isn't solved yet.
 import router
-import ./address { party_asked_for, title_asked_for }
+import ./address { party_asked_for, plan_asked_for, title_asked_for }
+import ./planner/planner { Planner }
 import ./room { Room }
 import ./rules/invitation { Invitation }
 import ./saved
@@ -14,29 +16,34 @@ view Page() {
   // This is a var so that solving the party doesn't whisk it away.
   var usual = Invitation.numbered(saved.progress.first_unsolved() else 1)
   live asked_for = party_asked_for()
+  live planned = plan_asked_for()
   live invitation = @asked_for else @usual
-  live title = if @invitation is :hosted(_) { title_asked_for() else "" } else { "" }
+  live title = title_asked_for() else ""
   var shows_notice = false
 
   // Otherwise the address would give a friend some other party.
   task put_party_in_address {
-    run while @asked_for is none
+    run while @asked_for is none and @planned is none
 
     // The plain front page asks for no party, so it has nothing to explain.
-    @shows_notice = router.query("party") is not none
+    @shows_notice = router.query("party") is not none or router.query("plan") is not none
     router.replace("?party={@usual.code()}")
   }
 
   task drop_notice_on_leaving {
-    run while @invitation != @usual
+    run while @invitation != @usual or @planned is not none
 
     @shows_notice = false
   }
 
-  <Room
-    key={@invitation.code()}
-    invitation={@invitation}
-    title={@title}
-    shows_notice={edit @shows_notice}
-  />
+  if @planned is some(plan) {
+    <Planner plan={plan} title={@title}/>
+  } else {
+    <Room
+      key={@invitation.code()}
+      invitation={@invitation}
+      title={if @invitation is :hosted(_) { @title } else { "" }}
+      shows_notice={edit @shows_notice}
+    />
+  }
 }

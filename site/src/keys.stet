@@ -28,6 +28,10 @@ pub const listed_commands: List<Command<Key>> = [
   Command { id: :help, label: "How to play", keys: "?" },
 ]
 
+pub fn planner_commands_for(seat_count: Size) -> List<Command<Key>> {
+  commands_for(seat_count).filter(it => it.id is :pick(_) | :drop_picks | :undo | :parties | :help)
+}
+
 pub fn commands_for(seat_count: Size) -> List<Command<Key>> {
   listed_commands + List.filled_by(seat_count, seat => {
     guest = Guest.all[seat]

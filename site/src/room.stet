@@ -9,13 +9,13 @@ import ./keys { Key, commands_for }
 import ./notice { Notice }
 import ./panel/coach { Coach }
 import ./panel/controls { Score, Tools }
+import ./planner/planning { start_planning }
 import ./rules/invitation { Invitation }
+import ./rules/plan { Plan }
 import ./rules/title { title_or }
 import ./saved
 import ./share { Share }
-import ./stage { Heading, Stage }
-
-type Dialog = parties | help
+import ./stage { Dialog, Heading, Stage }
 
 // Only a hosted party has a title in its address.
 pub view Room(invitation: Invitation, title: Str, edit shows_notice: Bool) {
@@ -75,6 +75,7 @@ pub view Room(invitation: Invitation, title: Str, edit shows_notice: Bool) {
           <PartyList
             current={invitation}
             on.choose_current={@play.open_again()}
+            on.host={start_planning(Plan.copy_of(@party.start(), invitation.chapter()))}
             on.close={@open_dialog = none}
           />
         }

@@ -2,6 +2,8 @@
 import ./rules/campaign { Chapter }
 import ./top_bar { TopBar }
 
+pub type Dialog = parties | help
+
 pub view Stage(
   chapter: Chapter,
   on.parties,
@@ -23,7 +25,7 @@ pub view Stage(
   </div>
 }
 
-// The screen's name, with a control beside it.
+// The screen's name, with any control beside it.
 pub view Heading(caption: Str, title: Str, children: view()) {
   <div class="heading">
     <hgroup>

@@ -45,6 +45,25 @@ pub view Board(play: game) {
   </Table>
 }
 
+// A plan's table, where anyone can be picked and nothing runs.
+pub view PlanBoard(seating: Seating, picked: Size?, on.pick: Size) {
+  <Table>
+    view picture() {
+      <Cake/>
+      for seat in 0..seating.seat_count() {
+        <Place
+          seating={seating}
+          seat={seat}
+          mood={mood_at(seating, seat, false)}
+          is_picked={picked == seat}
+          on.pick={on.pick(seat)}
+        />
+      }
+      <Presents seating={seating} poses={resting_poses(seating.gifts)}/>
+    }
+  </Table>
+}
+
 view Table(picture: view(), children: view()) {
   <div class="board" id="board" tabindex="-1">
     <svg viewBox="-440 -440 880 880" role="group" aria-label="The party table">

@@ -35,6 +35,10 @@ header button {
   flex: none;
 }
 
+.summary {
+  margin-top: 0.4rem;
+}
+
 h3 {
   margin: 0;
   font-size: 1.05rem;

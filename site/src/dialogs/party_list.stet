@@ -7,7 +7,8 @@ import ../saved
 import ../travel { go_to_surprise, party_of_the_day }
 import ./frame { Frame }
 
-pub view PartyList(current: Invitation, on.choose_current, on.close) {
+// No party is current in the planner.
+pub view PartyList(current: read Invitation?, on.choose_current, on.host, on.close) {
   var today = party_of_the_day()
 
   // A link to the party that's open leaves the address as it is, so the room has to be told.
@@ -17,7 +18,16 @@ pub view PartyList(current: Invitation, on.choose_current, on.close) {
   }
 
   <Frame title="Parties" on.close={on.close()}>
-    <p id="star-total">"You have {saved.progress.campaign_stars()} of {3 * parties.size} stars."</p>
+    <header class="summary">
+      <p id="star-total">
+        "You have {saved.progress.campaign_stars()} of {3 * parties.size} stars."
+      </p>
+      if current is not none {
+        <button class="primary" on.click={on.host()}>
+          <Icon name={icons.pencil_ruler}/>"Host a party"
+        </button>
+      }
+    </header>
     <a class="daily" id="daily" href="?party={@today.code()}" on.click={choose(@today)}>
       <Icon name={icons.calendar_heart}/>
       <span><b>"Party of the day"</b><br/>{@today.caption()}</span>

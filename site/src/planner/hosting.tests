@@ -1,0 +1,49 @@
+// Steps and questions that the planner's tests share.
+import test_tabs { BrowserTab, css }
+import ../playing { open_quietly, pick }
+
+pub fn host(tab: BrowserTab) {
+  for label in ["Parties", "Host a party"] { tab.click(label) }
+}
+
+pub fn host_from(number: Int) -> BrowserTab {
+  tab = open_quietly("/?party={number}")
+  host(tab)
+  tab
+}
+
+pub fn swap(tab: BrowserTab, a: Int, b: Int) {
+  for seat in [a, b] { pick(tab, seat) }
+}
+
+pub fn wish(tab: BrowserTab, seat: Int, label: Str) {
+  pick(tab, seat)
+  tab.click("Wish for the {label}")
+}
+
+pub fn give_title(tab: BrowserTab, title: Str) { tab.type(css("#title"), title) }
+
+pub fn verdict(tab: BrowserTab) -> Text { tab.texts(css("#verdict"))[0] }
+
+// What a screen reader says of each guest.
+pub fn guests(tab: BrowserTab) -> List<Text> {
+  List.filled_by(tab.count(css(".place")), seat => tab.name_of(css("#seat-{seat}")))
+}
+
+// The plan that the ticket's first case makes. Ada then Bo, and Cleo then Bo, wins it.
+pub const first_plan: List<Text> = [
+  "Ada has the tin mouse, which runs 3, and wants the robot",
+  "Bo has the robot, which runs 1, and wants the hare",
+  "Cleo has the hare, which runs 5, and wants the tin mouse",
+  "Dev is happy with the tortoise, which runs 1",
+]
+
+pub fn make_first_plan() -> BrowserTab {
+  tab = host_from(4)
+  tab.click("Add a guest")
+  swap(tab, 0, 4)
+  wish(tab, 1, "hare")
+  wish(tab, 0, "robot")
+  tab.click("Remove last guest")
+  tab
+}

@@ -1,0 +1,143 @@
+import test_tabs { css, role }
+import ../playing {
+  choose_party, exchange, gifts_drawn, open_quietly, pick, picked, score, sleepers,
+}
+import ./hosting { first_plan, give_title, guests, host, host_from, swap, verdict, wish }
+
+with test_tabs
+
+const notice = "That address names no party, so here’s another."
+
+test "guests, boxes and wishes can be changed, and the plan survives a reload" {
+  tab = host_from(4)
+  expect verdict(tab) == "Par 2" and tab.is_disabled("Remove last guest")
+  tab.click("Add a guest")
+  expect guests(tab)[4] == "Esme is happy with the chatterbox, which runs 2"
+  expect verdict(tab) == "Par 3"
+  swap(tab, 0, 4)
+  expect verdict(tab) == "Par 2"
+  wish(tab, 1, "hare")
+  expect gifts_drawn(tab)[2] == :hare
+  wish(tab, 0, "robot")
+  expect guests(tab)[3] == "Dev is happy with the tortoise, which runs 1"
+  tab.click("Remove last guest")
+  tab.reload()
+  expect guests(tab) == first_plan and verdict(tab) == "Par 2"
+}
+
+test "a plan with no par says why, and can't be played from the planner or an address" {
+  tab = host_from(4)
+  tab.click("Bedtime")
+  swap(tab, 0, 3)
+  expect sleepers(tab) == ["Ada is happy with the tortoise, which is asleep"]
+  expect verdict(tab) == "Par 1" and tab.is_enabled("Play it")
+  swap(tab, 2, 3)
+  expect verdict(tab) == "This party can’t be solved" and tab.is_disabled("Play it")
+  expect tab.address() == "/?plan=bedtime-0251-z1z2"
+
+  other = open_quietly("/?party=hosted-bedtime-0251-z1z2")
+  expect other.is_visible(notice) and other.is_visible("Tea time · Party 1 of 18")
+
+  swap(tab, 1, 3)
+  expect verdict(tab) == "Everyone’s happy already" and tab.is_disabled("Play it")
+  for label in ["Undo", "Tea time"] { tab.click(label) }
+  expect sleepers(tab) == [] and verdict(tab) == "Par 2"
+}
+
+test "at nap time, a gift that's home can be put to sleep or woken, and wakes if it's moved" {
+  tab = host_from(7)
+  asleep: List<Text> = ["Cleo is happy with the tortoise, which is asleep"]
+  expect verdict(tab) == "Par 1" and sleepers(tab) == asleep
+  pick(tab, 0)
+  expect tab.is_disabled("Put it to sleep")
+  pick(tab, 2)
+  expect sleepers(tab) == [] and verdict(tab) == "Par 3"
+  swap(tab, 0, 2)
+  expect sleepers(tab) == [] and verdict(tab) == "Par 2"
+  pick(tab, 2)
+  tab.click("Put it to sleep")
+  expect sleepers(tab) == asleep and verdict(tab) == "Par 1"
+  pick(tab, 2)
+  tab.click("Wake it up")
+  expect sleepers(tab) == [] and verdict(tab) == "Par 2"
+}
+
+test "the plan is a copy of the party's start, and is separate from it" {
+  tab = open_quietly("/?party=16")
+  exchange(tab, 0, 3)
+  host(tab)
+  expect gifts_drawn(tab) == [:robot, :puppy, :kitten, :mouse, :racer, :duckling]
+  tab.click("Play it")
+  expect tab.texts(css("h2")) == ["A party for you"] and score(tab) == ["0", "3", "0 of 6"]
+  choose_party(tab, 16)
+  expect score(tab)[0] == "1"
+  tab.click("Share")
+  expect tab.copied() == "https://page.test/?party=16"
+}
+
+test "Undo takes back each change to the table, even after a reload, and leaves the title" {
+  tab = host_from(7)
+  start = guests(tab)
+  tab.click("Add a guest")
+  added = guests(tab)
+  tab.click("Tea time")
+  give_title(tab, "Mine")
+
+  // These change nothing, so they aren't steps.
+  tab.click("Tea time")
+  wish(tab, 0, "hare")
+  swap(tab, 1, 1)
+
+  tab.reload()
+  tab.click("Undo")
+  expect guests(tab) == added and tab.is_visible("Nap time · Planner")
+  tab.press("ctrl+z")
+  expect guests(tab) == start and tab.is_disabled("Undo") and tab.value(css("#title")) == "Mine"
+}
+
+test "Back returns to the plan, and hosting again starts afresh" {
+  tab = host_from(4)
+  tab.click("Add a guest")
+  give_title(tab, "Mine")
+  tab.click("Play it")
+  tab.back()
+  expect verdict(tab) == "Par 3" and tab.value(css("#title")) == "Mine" and tab.is_enabled("Undo")
+  tab.click("Play it")
+  host(tab)
+  expect verdict(tab) == "Par 3" and tab.value(css("#title")) == "" and tab.is_disabled("Undo")
+}
+
+test "each tab has its own plan, which needs no room in the browser" {
+  (one, other) = (host_from(4), host_from(7))
+  one.set_storage_full(each(true, false))
+  for tab in [one, other, one] { tab.click("Add a guest") }
+  one.click("Undo")
+  for tab in [one, other] { tab.reload() }
+  expect guests(one).size == 5 and guests(other).size == 7
+}
+
+test "typing a title sets off no shortcut, and stops at thirty characters" {
+  tab = host_from(4)
+  tab.click("Add a guest")
+  before = guests(tab)
+  give_title(tab, "a hat trick")
+  for pressed in ["p", "?", "ctrl+z"] { tab.press(pressed) }
+  expect picked(tab) == [] and guests(tab) == before and not tab.is_visible(role(:dialog))
+
+  pick(tab, 0)
+  give_title(tab, "🎂".repeat(31))
+  tab.press("escape")
+  expect picked(tab) == ["Ada"] and tab.value(css("#title")) == "🎂".repeat(30)
+  tab.click("Play it")
+  expect tab.texts(css("h2")) == ["🎂".repeat(30)]
+}
+
+test "a mangled plan gets the notice, which hosting leaves behind" {
+  tab = open_quietly("/?plan=tea_time-0251-512")
+  expect tab.is_visible(notice) and tab.address() == "/?party=1"
+  host(tab)
+  tab.back()
+  expect not tab.is_visible(notice) and tab.address() == "/?party=1"
+  tab.visit("/?party=5&plan=tea_time-0251-5120")
+  expect tab.texts(css("h2")) == ["Pass the jelly"]
+}

@@ -222,7 +222,8 @@ fn seat_of(gift: Gift, gifts: [Gift]) -> Size {
   gifts.find(gift) else panic("a gift has left the table")
 }
 
-fn Seating.settled(self, take gifts: List<Gift>) -> Seating {
+// The same table with its awake gifts moved, and at bedtime with those that are home asleep.
+pub fn Seating.settled(self, take gifts: List<Gift>) -> Seating {
   proved require is_permutation(gifts, @gifts) and gifts.size == @gifts.size
   proved require every seat in 0..gifts.size {
     if @asleep[seat] { gifts[seat] == @gifts[seat] }

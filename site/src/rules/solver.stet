@@ -109,7 +109,7 @@ fn search(start: Seating) -> List<Pair>? {
 }
 
 // A number with a digit for each seat's gift. Within one party, that also settles who's asleep.
-fn fingerprint(gifts: [Gift]) -> Int {
+pub fn fingerprint(gifts: [Gift]) -> Int {
   claim result == digits(gifts)
 
   var number = 0

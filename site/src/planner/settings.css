@@ -3,19 +3,19 @@
   gap: 0.5rem;
 }
 
-.choices {
+.settings :global(.choices) {
   display: flex;
   gap: 0.4rem;
   align-items: center;
 }
 
-.choices button {
+.settings :global(.choices button) {
   flex: auto;
   padding-inline: 0.4rem;
 }
 
-.choices button[aria-pressed="true"],
-.choices button[aria-pressed="true"]:hover {
+.settings :global(.choices button[aria-pressed="true"]),
+.settings :global(.choices button[aria-pressed="true"]:hover) {
   color: var(--ink);
   background: var(--trim);
 }
@@ -35,7 +35,7 @@ input:focus-visible {
 }
 
 @media (max-width: 40rem) {
-  .choices button {
+  .settings :global(.choices button) {
     gap: 0.25rem;
     font-size: 0.85rem;
   }

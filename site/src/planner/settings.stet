@@ -3,6 +3,7 @@ import icons { Icon }
 import ../rules/campaign { Chapter }
 import ../rules/title { max_title_length }
 import ./planning { planning }
+import ./shuffler { Shuffler }
 
 pub view Settings(host: planning) {
   plan = host.plan
@@ -35,6 +36,7 @@ pub view Settings(host: planning) {
         </button>
       }
     </div>
+    <Shuffler host={host}/>
     <label>
       "Title, of up to {max_title_length} characters"
       <input

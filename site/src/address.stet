@@ -6,8 +6,8 @@ import ./rules/plan { Plan }
 import ./rules/plan_code { code_of, plan_from }
 import ./rules/title { Title }
 
-pub fn address_of(invitation: Invitation, title: Str) -> Href {
-  code = invitation.code()
+// The code is an invitation's.
+pub fn address_of(code: Str, title: Str) -> Href {
   if title.is_empty() { "?party={code}" } else { "?party={code}&title={title}" }
 }
 

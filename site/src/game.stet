@@ -7,7 +7,7 @@ import ./rules/party { Party, Stars }
 import ./sound
 import ./tunes
 
-pub helper game(invitation: Invitation, party: Party, on.exchange, on.win: Stars) {
+pub helper game(invitation: Invitation, party: Party, on.play, on.exchange, on.win: Stars) {
   var attempt = kept_games.open(invitation, party.start())
   pub var choice = Choice.nobody
 
@@ -50,6 +50,7 @@ pub helper game(invitation: Invitation, party: Party, on.exchange, on.win: Stars
   // This is only for when the game has changed, or it would write over another tab's later change.
   fn keep() {
     kept_games.keep(invitation, edit @attempt)
+    on.play()
     if @attempt.is_won() { on.win(@stars) }
   }
 

@@ -6,6 +6,7 @@ import ./rules/campaign { PartyNumber }
 import ./rules/invitation { Invitation }
 import ./rules/seating { Seating }
 import ./rules/transcript { Transcript, resume, transcript_of }
+import ./shelf
 
 const key_prefix = "gifts-got-loose.game."
 
@@ -18,23 +19,12 @@ const max_other_games = 20
 data Kept { turn: Int, game: Transcript }
 Kept is Json { is_saved = true }
 
-// What the browser wouldn't save, which then lasts as long as the page does.
-var unsaved = Map<Text, Text?>()
-
 fn key_for(invitation: Invitation) -> Text { "{key_prefix}{invitation.code()}" }
 
-fn kept_under(key: Str) -> Kept? {
-  text = if @unsaved.get(key) is some(held) { held } else { Storage.get(:local, key) }
-  json.try_decode<Kept>(try text)
-}
+fn kept_under(key: Str) -> Kept? { json.try_decode<Kept>(try shelf.get(key)) }
 
 // None removes the game. Returns false if the browser wouldn't save the change.
-fn save(key: Str, kept: Kept?) -> ignorable Bool {
-  text = kept.map(it => json.encode(it))
-  is_saved = Storage.set(:local, key, text)
-  if is_saved { _ = @unsaved.swap_remove(key) } else { @unsaved[key] = text }
-  is_saved
-}
+fn save(key: Str, kept: Kept?) -> ignorable Bool { shelf.set(key, kept.map(it => json.encode(it))) }
 
 // The game that was left at this party, or else a new one.
 pub fn open(invitation: Invitation, start: Seating) -> Attempt {

@@ -11,11 +11,13 @@ import ./panel/coach { Coach }
 import ./panel/controls { Score, Tools }
 import ./planner/planning { start_planning }
 import ./rules/invitation { Invitation }
+import ./rules/party { Stars }
 import ./rules/plan { Plan }
 import ./rules/title { title_or }
 import ./saved
 import ./share { Share }
 import ./stage { Dialog, Heading, Stage }
+import ./your_parties
 
 // Only a hosted party has a title in its address.
 pub view Room(invitation: Invitation, title: Str, edit shows_notice: Bool) {
@@ -25,10 +27,21 @@ pub view Room(invitation: Invitation, title: Str, edit shows_notice: Bool) {
   live play = game(
     invitation,
     @party,
-    on.exchange: @shows_notice = false,
-    on.win: saved.record_stars(invitation, value),
+    on.play: your_parties.move_to_top(invitation, title),
+    on.exchange: note_exchange(),
+    on.win: note_win(value),
   )
   live commands = commands_for(@party.wishes.size)
+
+  fn note_exchange() {
+    @shows_notice = false
+    your_parties.add(invitation, title)
+  }
+
+  fn note_win(stars: Stars) {
+    saved.record_stars(invitation, stars)
+    your_parties.add(invitation, title, stars: stars)
+  }
 
   fn obey(pressed: Key) {
     match pressed {

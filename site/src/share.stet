@@ -25,7 +25,7 @@ pub view Share(invitation: Invitation, title: Str) {
   action share() {
     restart if running
 
-    link = "{window.origin}{window.location.pathname}{address_of(invitation, title)}"
+    link = "{window.origin}{window.location.pathname}{address_of(invitation.code(), title)}"
     if await Copier.write(link) == :copied {
       toasts.show("This party’s address is copied.", kind: :success)
     } else {

@@ -6,14 +6,16 @@ import ../rules/invitation { Invitation }
 import ../saved
 import ../travel { go_to_surprise, party_of_the_day }
 import ./frame { Frame }
+import ./your_list { YourList }
 
 // No party is current in the planner.
 pub view PartyList(current: read Invitation?, on.choose_current, on.host, on.close) {
   var today = party_of_the_day()
+  live current_code = current?.code()
 
   // A link to the party that's open leaves the address as it is, so the room has to be told.
-  fn choose(chosen: Invitation) {
-    if chosen == current { on.choose_current() }
+  fn choose(code: Str) {
+    if code == @current_code { on.choose_current() }
     on.close()
   }
 
@@ -28,7 +30,7 @@ pub view PartyList(current: read Invitation?, on.choose_current, on.host, on.clo
         </button>
       }
     </header>
-    <a class="daily" id="daily" href="?party={@today.code()}" on.click={choose(@today)}>
+    <a class="daily" id="daily" href="?party={@today.code()}" on.click={choose(@today.code())}>
       <Icon name={icons.calendar_heart}/>
       <span><b>"Party of the day"</b><br/>{@today.caption()}</span>
       <StarRow stars={saved.progress.stars_at(@today.code())} class="stars"/>
@@ -53,12 +55,13 @@ pub view PartyList(current: read Invitation?, on.choose_current, on.host, on.clo
             <Tile
               number={number}
               is_current={current == :numbered(number)}
-              on.click={choose(:numbered(number))}
+              on.click={choose(Invitation.numbered(number).code())}
             />
           }
         </div>
       </section>
     }
+    <YourList current={@current_code} on.choose={choose(value)}/>
   </Frame>
 }
 

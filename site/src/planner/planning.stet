@@ -5,9 +5,11 @@ import router
 import storage
 import ../address { address_of, address_of_plan }
 import ../rules/hosted { check }
+import ../rules/invitation { Invitation }
 import ../rules/plan { Plan }
 import ../rules/plan_code { code_of, plan_from }
 import ../rules/title { title_from }
+import ../your_parties
 
 // The codes of the tables that led to this tab's plan, ending with its own.
 data Trail { codes: List<Text> = [] }
@@ -68,6 +70,8 @@ pub helper planning(given: Plan, given_title: Str) {
 
   pub fn play() {
     :playable(hosted) = @verdict else return
-    router.push(address_of(:hosted(hosted), @title))
+    invitation = Invitation.hosted(hosted)
+    your_parties.add(invitation, @title)
+    router.push(address_of(invitation.code(), @title))
   }
 }

@@ -1,6 +1,7 @@
 // What can be changed for the whole party.
 import icons { Icon }
 import ../rules/campaign { Chapter }
+import ../rules/hosted { usual_title }
 import ../rules/title { max_title_length }
 import ./planning { planning }
 import ./shuffler { Shuffler }
@@ -43,7 +44,7 @@ pub view Settings(host: planning) {
         id="title"
         dir="auto"
         autocomplete="off"
-        placeholder="A party for you"
+        placeholder={usual_title}
         value={host.title}
         on.input={host.rename(value)}
       />

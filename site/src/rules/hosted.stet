@@ -50,11 +50,13 @@ pub proof fn checks_the_same(hosted: Hosted) {
   prove if solve(seating) returns some(way) { way.size == hosted.par }
 }
 
+pub const usual_title = "A party for you"
+
 pub fn Hosted.party(self) -> Party {
   claim result.start() == @plan.seating and result.par == @par
 
   Party {
-    title: "A party for you",
+    title: usual_title,
     tip: @plan.chapter.summary,
     par: @par,
     wishes: @plan.seating.wishes,

@@ -1,0 +1,160 @@
+import test_tabs { BrowserTab, css }
+import ./planner/hosting { first_plan, give_title, guests, host, host_from, make_first_plan }
+import ./playing { exchange, open_quietly, score, send_to_friend, stars_shown }
+
+with test_tabs
+
+// Ada then Bo, and Cleo then Bo, wins the first two.
+const first = "/?party=hosted-tea_time-1850-5180"
+const second = "/?party=hosted-nap_time-1850-5180"
+const third = "/?party=hosted-nap_time-860234-48z623"
+
+// Each row's title and how many of its stars are lit.
+fn rows(tab: BrowserTab) -> List<(Text, Int)> {
+  tab.click("Parties")
+  titles = tab.texts(css("#your-parties b"))
+  shown = List.filled_by(titles.size, at => {
+    (titles[at], tab.count(css("#your-parties li:nth-of-type({at + 1}) .lit")))
+  })
+
+  expect tab.is_visible(css("#your-parties p")) == titles.is_empty()
+  tab.click("Close")
+  shown
+}
+
+fn titles(tab: BrowserTab) -> List<Text> { rows(tab).map(row => row.0) }
+
+fn remove_row(tab: BrowserTab, title: Str) {
+  for label in ["Parties", "Remove {title}", "Close"] { tab.click(label) }
+}
+
+test "a friend gets the party that was shared, and it's listed once they've played" {
+  title = "Zoë & <b>Bo</b> #1 🎂"
+  tab = make_first_plan()
+  give_title(tab, title)
+  for label in ["Play it", "Share"] { tab.click(label) }
+  expect rows(tab) == [(title, 0)]
+
+  friend = send_to_friend(tab)
+  expect guests(friend) == first_plan and friend.texts(css("h2")) == [title]
+  expect score(friend)[1] == "2" and rows(friend) == []
+  for (a, b) in [(0, 1), (2, 1)] { exchange(friend, a, b) }
+  expect stars_shown(friend, ".coach") == "3 of 3 stars" and rows(friend) == [(title, 3)]
+  friend.click("Parties")
+  expect friend.texts(css("#your-parties small")) == ["Par 2 · Tea time · 4 guests"]
+  expect friend.is_visible("You have 0 of 54 stars.")
+}
+
+test "a new title leaves the game and the hint's cost, and Remove lasts" {
+  tab = make_first_plan()
+  give_title(tab, "One")
+  for label in ["Play it", "Hint"] { tab.click(label) }
+  tab.press("escape")
+  exchange(tab, 0, 1)
+  host(tab)
+  give_title(tab, "Two")
+  tab.click("Play it")
+  expect score(tab)[0] == "1"
+  exchange(tab, 2, 1)
+  expect stars_shown(tab, ".coach") == "2 of 3 stars" and rows(tab) == [("Two", 2)]
+  remove_row(tab, "Two")
+  tab.reload()
+  expect rows(tab) == []
+}
+
+test "the list is in order of play, and a look changes nothing" {
+  tab = open_quietly("/")
+  for address in ["{second}&title=B", "{first}&title=A", third] {
+    tab.visit(address)
+    exchange(tab, 0, 3)
+  }
+
+  tab.visit("{second}&title=C")
+  expect titles(tab) == ["A party for you", "A", "B"]
+  tab.click(each("Undo", "Restart", "Hint"))
+  expect titles(tab) == ["C", "A party for you", "A"]
+}
+
+test "only an exchange lists a friend's party, and no other kind is ever listed" {
+  tab = open_quietly(first)
+  for pressed in ["t", "t", "escape"] { tab.press(pressed) }
+  tab.click("Share")
+  for code in ["4", "2027-01-09", "tea_time-1"] {
+    tab.visit("/?party={code}")
+    exchange(tab, 0, 1)
+  }
+
+  expect rows(tab) == []
+}
+
+test "a row opens its party, or opens it again, and keeps its best stars" {
+  tab = open_quietly("{first}&title=A")
+  for (a, b) in [(0, 1), (2, 1)] { exchange(tab, a, b) }
+  for target in ["Parties", css("#your-parties a")] { tab.click(target) }
+  expect score(tab)[0] == "0"
+  for pressed in ["t", "escape"] { tab.press(pressed) }
+  for (a, b) in [(0, 1), (2, 1)] { exchange(tab, a, b) }
+  expect stars_shown(tab, ".coach") == "2 of 3 stars" and rows(tab) == [("A", 3)]
+
+  host(tab)
+  for target in ["Parties", css("#your-parties a")] { tab.click(target) }
+  expect tab.address() == "{first}&title=A" and tab.texts(css("h2")) == ["A"]
+}
+
+test "Remove forgets a party's stars and leaves its game, and only new play brings it back" {
+  tab = open_quietly("{first}&title=A")
+  for (a, b) in [(0, 1), (2, 1)] { exchange(tab, a, b) }
+  tab.click("Undo")
+  remove_row(tab, "A")
+  tab.reload()
+  expect score(tab)[0] == "1"
+  for label in ["Undo", "Redo"] { tab.click(label) }
+  expect rows(tab) == []
+  if each(true, false) {
+    exchange(tab, 0, 3)
+    expect rows(tab) == [("A", 0)]
+  } else {
+    tab.click("Redo")
+    expect rows(tab) == [("A", 3)]
+  }
+}
+
+test "two tabs never lose each other's entries or stars" {
+  (one, other) = (open_quietly("{first}&title=A"), open_quietly("{second}&title=B"))
+  (twin, planner) = (open_quietly("{first}&title=A"), host_from(7))
+  for (a, b) in [(0, 1), (2, 1)] {
+    for tab in [one, other] { exchange(tab, a, b) }
+  }
+
+  one.click("Parties")
+  exchange(twin, 0, 3)
+  planner.click("Play it")
+  expect one.texts(css("#your-parties b")) == ["A party for you", "A", "B"]
+  one.click("Remove A party for you")
+  expect rows(other) == [("A", 3), ("B", 3)]
+}
+
+test "a party stays listed when its game is dropped, and beside entries that are damaged" {
+  set_time_limit(120s)
+  tab = open_quietly("{first}&title=A")
+  tab.store(:local, "{key_prefix}hosted-nap_time-1850-5180", "nonsense")
+  tab.store(:local, "{key_prefix}nonsense", `{"turn":1,"title":"B","par":1,"stars":0}`)
+  exchange(tab, 0, 1)
+  for seed in 0..20 {
+    tab.visit("/?party=tea_time-{seed}")
+    for pressed in ["a", "b", "l"] { tab.press(pressed) }
+  }
+
+  tab.visit(first)
+  expect score(tab)[0] == "0" and rows(tab) == [("A", 0)]
+}
+
+test "if the browser can't save, the list lasts as long as the page" {
+  tab = make_first_plan()
+  tab.set_storage_full(true)
+  tab.click("Play it")
+  for (a, b) in [(0, 1), (2, 1)] { exchange(tab, a, b) }
+  expect rows(tab) == [("A party for you", 3)]
+  remove_row(tab, "A party for you")
+  expect rows(tab) == []
+}

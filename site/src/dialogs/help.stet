@@ -33,12 +33,32 @@ pub view Help(on.close) {
     <p>
       "A hint that finds a solution costs the third star. That stays with the game through Undo, Restart, reloads and choosing it from Parties. It ends only when you win the party and start it again, by Restart or by opening it again."
     </p>
+    <Hosting/>
     <details>
       <summary>"Keys"</summary>
-      <p>"Type a guest’s initial to pick them."</p>
+      <p>
+        "Type a guest’s initial to pick them. That works in the planner too, and so do Undo and Escape."
+      </p>
       <shortcuts.Sheet commands={listed_commands}/>
     </details>
   </Frame>
+}
+
+view Hosting() {
+  <h3>"Hosting"</h3>
+  <p>
+    <b>"Host a party"</b>
+    ", in Parties, opens a planner with a copy of the party that you’re at. Pick a guest to change their wish, or at nap time to put a gift that’s home to sleep. Pick two to swap their boxes, with no running. There can be four to nine guests, with up to seven gifts awake."
+  </p>
+  <p>
+    "The planner shows the par after each change, and "
+    <b>"Shuffle"</b>
+    " rearranges the awake gifts for a par that you choose. "
+    <b>"Play it"</b>
+    " opens your party, and "
+    <b>"Share"</b>
+    " copies its address for a friend. It stays under Your parties until you remove it, and its stars don’t count toward your total."
+  </p>
 }
 
 view Rules() {

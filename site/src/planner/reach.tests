@@ -1,0 +1,101 @@
+// The planner on a small phone, and by keyboard alone.
+import test_tabs { BrowserTab, css, open_blank_tab }
+import ../playing { open_quietly, picked }
+import ./hosting { first_plan, guests, host_from, verdict }
+
+with test_tabs
+
+fn open_on_phone(address: Str, width: Int) -> BrowserTab {
+  tab = open_blank_tab()
+  tab.add_touch_screen()
+  tab.resize(width, 640)
+  tab.visit(address)
+  tab
+}
+
+fn seat(number: Int) -> Text { css("#seat-{number} .portrait") }
+
+test "a plan can be made by touch on a small phone, with its par always on the screen" {
+  set_time_limit(120s)
+  tab = open_on_phone("/?party=4", 360)
+  for target in ["Parties", "Host a party"] { tab.tap(target) }
+  for target in [
+    "Add a guest", seat(0), seat(4), seat(1), "Wish for the hare", seat(0), "Wish for the robot",
+    "Remove last guest",
+  ] {
+    tab.tap(target)
+    box = tab.bounding_box(css("#verdict"))
+    expect box.y >= 0.0 and box.y + box.height <= 640.0
+    expect not tab.overflows_horizontally(css("html"))
+  }
+
+  tab.reload()
+  expect guests(tab) == first_plan and verdict(tab) == "Par 2"
+}
+
+test "the widest title and the largest plan fit a small phone" {
+  set_time_limit(120s)
+  tab = open_on_phone("/?plan=nap_time-069327184-128z0976z&title={"W".repeat(30)}", each(320, 360))
+  for target in ["Tea time", "Undo", "Play it", "Share", "Parties"] {
+    tab.tap(target)
+    expect not tab.overflows_horizontally(css("html, dialog, h2"))
+  }
+}
+
+test "on a phone, the news that no arrangement would do is clear of the bar" {
+  tab = open_on_phone("/?plan=bedtime-0251-zzzz", 360)
+  tab.tap("Shuffle")
+  excuse = tab.bounding_box(css("#excuse p"))
+  expect excuse.y >= 0.0 and excuse.y + excuse.height <= tab.bounding_box(css(".verdict-bar")).y
+}
+
+fn tab_to_and_press(tab: BrowserTab, target: Str) {
+  for _ in 0..60 {
+    if tab.is_focused(target) { return tab.press("enter") }
+    tab.press("tab")
+  }
+
+  panic("Tab never got there")
+}
+
+test "a plan can be made and played by keyboard alone" {
+  set_time_limit(120s)
+  tab = open_quietly("/?party=4")
+  tab.press("p")
+  for target in ["Host a party", "Add a guest", css("#seat-0"), css("#seat-4")] {
+    tab_to_and_press(tab, target)
+  }
+
+  tab.press("b")
+  tab_to_and_press(tab, "Wish for the hare")
+  expect tab.is_focused(css("#seat-1"))
+  tab.press("a")
+  for target in ["Wish for the robot", "Remove last guest"] { tab_to_and_press(tab, target) }
+  tab.reload()
+  expect guests(tab) == first_plan and verdict(tab) == "Par 2"
+  tab_to_and_press(tab, "Play it")
+  for pressed in ["a", "b", "l", "c", "b", "l", "escape"] { tab.press(pressed) }
+  expect tab.is_visible("Everyone’s happy!")
+}
+
+test "in the planner a held key acts once, and only Undo repeats" {
+  tab = host_from(4)
+  tab.focus("Add a guest")
+  for key in ["enter", "a"] {
+    tab.key_down(key)
+    tab.key_repeat(key)
+    tab.key_up(key)
+  }
+
+  expect guests(tab).size == 5 and picked(tab) == ["Ada"]
+  for _ in 0..2 { tab.click("Add a guest") }
+  for key in ["ctrl", "z"] { tab.key_down(key) }
+  tab.key_repeat("z")
+  expect guests(tab).size == 5
+}
+
+test "How to play explains hosting, and opens from the planner" {
+  tab = host_from(4)
+  tab.press("?")
+  expect tab.is_visible("Hosting") and tab.has_text(css("dialog"), "opens a planner with a copy")
+}

@@ -64,6 +64,13 @@
   white-space: pre-wrap;
 }
 
+.toast {
+  border: none;
+  color: var(--ink);
+  background: var(--gold);
+  font-weight: 700;
+}
+
 @keyframes pop-in {
   from { scale: 0.2; opacity: 0; }
   70% { scale: 1.12; opacity: 1; }

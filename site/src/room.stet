@@ -1,6 +1,5 @@
 // One party's screen: the table, the panel beside it, and the dialogs that open over them.
 import widgets/shortcuts
-import widgets/toasts
 import ./board/board { Board }
 import ./dialogs/help { Help }
 import ./dialogs/party_list { PartyList }
@@ -95,7 +94,6 @@ pub view Room(invitation: Invitation, title: Str, edit shows_notice: Bool) {
         some(:help) => <Help on.close={@open_dialog = none}/>
         none => {}
       }
-      <toasts.ToastList/>
     }
   </Stage>
 }

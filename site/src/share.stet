@@ -27,7 +27,7 @@ pub view Share(invitation: Invitation, title: Str) {
 
     link = "{window.origin}{window.location.pathname}{address_of(invitation.code(), title)}"
     if await Copier.write(link) == :copied {
-      toasts.show("This party’s address is copied.", kind: :success)
+      toasts.show("The address is copied.", kind: :success, duration: 4s)
     } else {
       @uncopied = link
     }

@@ -3,7 +3,7 @@ import ./playing { gifts_drawn, open_quietly, picked, send_to_friend }
 
 with test_tabs
 
-const copied = "This party’s address is copied."
+const copied = "The address is copied."
 
 test "every kind of party has Share, which copies its address and says so" {
   code = each("16", "2027-01-09", "nap_time-42", "hosted-tea_time-1850-5180")

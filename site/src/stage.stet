@@ -1,4 +1,5 @@
 // How a screen is laid out: the top bar, a table, and a header and a panel beside it.
+import widgets/toasts
 import ./rules/campaign { Chapter }
 import ./top_bar { TopBar }
 
@@ -22,6 +23,7 @@ pub view Stage(
       <div class="panel">panel()</div>
     </main>
     dialogs()
+    <toasts.ToastList/>
   </div>
 }
 

@@ -41,7 +41,7 @@ test "a friend gets the party that was shared, and it's listed once they've play
   for (a, b) in [(0, 1), (2, 1)] { exchange(friend, a, b) }
   expect stars_shown(friend, ".coach") == "3 of 3 stars" and rows(friend) == [(title, 3)]
   friend.click("Parties")
-  expect friend.texts(css("#your-parties small")) == ["Par 2 · Tea time · 4 guests"]
+  expect friend.texts(css("#your-parties small")) == ["Par 2 · Tea time"]
   expect friend.is_visible("You have 0 of 54 stars.")
 }
 

@@ -36,6 +36,7 @@ header button {
 }
 
 .summary {
+  flex-wrap: nowrap;
   margin-top: 0.4rem;
 }
 

@@ -48,11 +48,14 @@ a[aria-current] {
   border-color: var(--ink);
 }
 
+b {
+  grid-column: span 2;
+}
+
 small {
   color: inherit;
 }
 
 .stars {
-  grid-area: 1 / 2 / 3;
   width: 3.4rem;
 }

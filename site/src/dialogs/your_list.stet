@@ -49,7 +49,7 @@ view Row(code: Str, entry: Entry, is_current: Bool, on.choose, on.remove) {
       on.click={on.choose()}
     >
       <b class="as-typed"><bdi>{title}</bdi></b>
-      <small>"Par {entry.par} · {plan.chapter.title} · {plan.seating.seat_count()} guests"</small>
+      <small>"Par {entry.par} · {plan.chapter.title}"</small>
       <StarRow stars={entry.stars} class="stars"/>
     </a>
     <button class="ghost small" aria-label="Remove {title}" on.click={on.remove()}>

@@ -1,12 +1,12 @@
 // Why the search misses no solution, and why the first that it finds is a shortest one.
 part of solver
 
-spec fn digits(gifts: [Gift]) -> Int {
+pub spec fn digits(gifts: [Gift]) -> Int {
   last = gifts.last() else return 0
   digits(gifts[..gifts.size - 1]) * Gift.all.size + Int(last)
 }
 
-proof fn digits_settle_gifts(a: [Gift], b: [Gift]) {
+pub proof fn digits_settle_gifts(a: [Gift], b: [Gift]) {
   require a.size == b.size and digits(a) == digits(b)
   claim a == b
 
@@ -14,11 +14,11 @@ proof fn digits_settle_gifts(a: [Gift], b: [Gift]) {
 }
 
 // What no exchange changes.
-spec fn is_same_party(a: Seating, b: Seating) -> Bool {
+pub spec fn is_same_party(a: Seating, b: Seating) -> Bool {
   a.wishes == b.wishes and a.is_bedtime == b.is_bedtime and (a.is_bedtime or a.asleep == b.asleep)
 }
 
-proof fn digits_settle_seating(a: Seating, b: Seating) {
+pub proof fn digits_settle_seating(a: Seating, b: Seating) {
   require is_same_party(a, b) and digits(a.gifts) == digits(b.gifts)
   claim a == b
 

@@ -41,13 +41,9 @@ pub proof fn checks_the_same(hosted: Hosted) {
   claim if check(hosted.plan) returns verdict { verdict == :playable(hosted) }
 
   seating = hosted.plan.seating
-  prove not is_dead_end(seating)
-  prove takes_at_least(seating, hosted.par)
   prove not seating.is_solved() by {
     prove not is_solution(seating, []) or not takes_at_least(seating, hosted.par)
   }
-
-  prove if solve(seating) returns some(way) { way.size == hosted.par }
 }
 
 pub const usual_title = "A party for you"

@@ -45,7 +45,6 @@ pub proof fn reads_back(invitation: Invitation) {
   claim if Invitation.from_code(invitation.code()) returns back { back == invitation }
 
   if invitation is :hosted(hosted) {
-    prove invitation.code().strip_prefix("hosted-") == code_of(hosted.plan)
     plan_reads_back(hosted.plan)
     checks_the_same(hosted)
   }

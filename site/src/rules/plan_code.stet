@@ -61,10 +61,6 @@ pub proof fn plan_reads_back(plan: Plan) {
 
   seating = plan.seating
   (wanted, held) = (spell(seating.wishes, []), spell(seating.gifts, seating.asleep))
-  prove not wanted.has('-')
-  prove code_of(plan).cut('-') is (name, some(rest))
-    and name == plan.chapter.name
-    and rest.cut('-') == (wanted, some(held))
   prove gifts_in(wanted, []) == seating.wishes
   prove gifts_in(held, seating.wishes) == seating.gifts
   prove held.bytes.map(digit => digit == sleeper) == seating.asleep

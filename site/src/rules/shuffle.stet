@@ -71,7 +71,11 @@ fn arrangements_with_par(start: Seating, par: ShufflePar) -> List<Seating> {
   var newest = List<Seating>()
   proof starts_with_the_win(start, winnable)
   for done in 0..par {
+    // The set has all that can be won in `done` exchanges, and the newest are those that take that
+    // many.
     invariant holds_wins_within(start, winnable, done)
+
+    // Before the first turn, none are new.
     invariant done == 0 or holds_just_par(start, newest, done)
 
     newest = one_exchange_further(all, winnable)
@@ -91,12 +95,7 @@ fn one_exchange_further(all: [Seating], winnable: Set<Int>) -> List<Seating> {
   }
 
   var found = List<Seating>()
-  for at, seating in all {
-    invariant every it: Seating {
-      found.has(it)
-        == (all[..at].has(it) and not winnable.has(digits(it.gifts)) and can_reach(it, winnable))
-    }
-
+  for seating in all {
     if not winnable.has(fingerprint(seating.gifts)) and leads_into(seating, winnable) {
       found.push(copy seating)
     }
@@ -134,7 +133,6 @@ fn arrangements(start: Seating) -> List<Seating> {
       found.has(it) == (is_same_party(start, it) and all[..at].has(it.gifts))
     }
 
-    prove is_reordering(start.gifts, gifts, start.asleep, 0)
     found.push(start.settled(copy gifts))
   }
 

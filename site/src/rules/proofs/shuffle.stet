@@ -41,13 +41,6 @@ spec fn is_joined(before: Set<Int>, seatings: [Seating], after: Set<Int>) -> Boo
     }
 }
 
-proof fn same_digits(a: [Gift], b: [Gift]) {
-  require a == b
-  claim digits(a) == digits(b)
-
-  if a.size > 0 { same_digits(a[..a.size - 1], b[..b.size - 1]) }
-}
-
 proof fn one_exchange_sooner(seating: Seating, pair: Pair, count: ShufflePar) {
   require seating.allows(pair) and takes_at_least(seating, count + 1)
   claim takes_at_least(seating.exchange(pair).after, count)
@@ -57,7 +50,6 @@ proof fn one_exchange_sooner(seating: Seating, pair: Pair, count: ShufflePar) {
     if plan.size < count { not is_solution(after, plan) }
   } by {
     longer = [pair] + plan
-    prove longer[0] == pair and longer[1..] == plan
     prove not is_solution(seating, longer)
   }
 }
@@ -74,7 +66,6 @@ proof fn starts_with_the_win(start: Seating, fingerprints: Set<Int>) {
   } by {
     if digits(it.gifts) == digits(start.wishes) { digits_settle_gifts(it.gifts, start.wishes) }
     prove is_solution(it, []) == (it.gifts == it.wishes)
-    if it.gifts == it.wishes { same_digits(it.gifts, start.wishes) }
   }
 }
 
@@ -89,7 +80,6 @@ proof fn takes_one_more(start: Seating, fingerprints: Set<Int>, count: Count, se
   } by {
     after = seating.exchange(plan[0]).after
     prove is_arrangement(start, after) and is_solution(after, plan[1..])
-    prove not takes_at_least(after, count + 1)
   }
 
   prove every pair: Pair {
@@ -145,13 +135,7 @@ proof fn takes_in_next_par(
     }
   } by {
     if found.first_where(other => digits(other.gifts) == digits(it.gifts)) is some(twin) {
-      prove found.has(twin)
       digits_settle_seating(twin, it)
-      prove after.has(digits(it.gifts))
-    } else {
-      prove not found.has(it)
-      prove after.has(digits(it.gifts)) == before.has(digits(it.gifts))
-      prove takes_at_least(it, count + 1) == takes_at_least(it, count + 2)
     }
   }
 }

@@ -67,6 +67,8 @@ pub fn Invitation.party(self) -> Party {
     way.size == result.par and is_shortest_solution(result.start(), way)
   }
 
+  claim if self is :hosted(hosted) { result.start() == hosted.plan.seating }
+
   // A party that's dealt is never won already, or in one exchange.
   claim self is :numbered(_) | :hosted(_) or result.par >= 2
 

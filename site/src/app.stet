@@ -1,7 +1,7 @@
 // The page shows the party or the plan that its address asks for, or else the first party that
 // isn't solved yet.
 import router
-import ./address { party_asked_for, plan_asked_for, title_asked_for }
+import ./address { exchanges_asked_for, party_asked_for, plan_asked_for, title_asked_for }
 import ./planner/planner { Planner }
 import ./room { Room }
 import ./rules/invitation { Invitation }
@@ -43,6 +43,7 @@ view Page() {
       key={@invitation.code()}
       invitation={@invitation}
       title={if @invitation is :hosted(_) { @title } else { "" }}
+      shared={if @asked_for is none { none } else { exchanges_asked_for() }}
       shows_notice={edit @shows_notice}
     />
   }

@@ -4,11 +4,30 @@ import ./playback { playback }
 import ./rules/choice { Choice }
 import ./rules/invitation { Invitation }
 import ./rules/party { Party, Stars }
+import ./rules/shared_game { game_from }
 import ./sound
 import ./tunes
 
-pub helper game(invitation: Invitation, party: Party, on.play, on.exchange, on.win: Stars) {
-  var attempt = kept_games.open(invitation, party.start())
+// The shared code is that of a friend's exchanges, while they're in the address. on.leave_shared
+// says that they're no longer the game on show.
+pub helper game(
+  invitation: Invitation,
+  party: Party,
+  shared: Text?,
+  on.leave_shared,
+  on.play,
+  on.exchange,
+  on.win: Stars,
+) {
+  live friends_game = if shared is some(code) { game_from(party.start(), code) } else { none }
+  var attempt = @friends_game else kept_games.open(invitation, party.start())
+
+  // Whether the game is a friend's, just as they left it.
+  pub var is_as_shared = @friends_game is not none
+
+  // Whether the address had exchanges that couldn't be played. That's said until one is made.
+  pub var was_shared_in_vain = false
+
   pub var choice = Choice.nobody
 
   // A guest who was just picked in vain, because their gift is asleep.
@@ -47,11 +66,31 @@ pub helper game(invitation: Invitation, party: Party, on.play, on.exchange, on.w
     sound.play(tunes.fanfare)
   }
 
+  // Back, Forward or a pasted address can change the shared game without leaving the party.
+  task follow_address {
+    restart on shared
+
+    if shared is none and not @is_as_shared { return }
+    calm_down()
+    @attempt = @friends_game else kept_games.open(invitation, party.start())
+    @is_as_shared = @friends_game is not none
+    @was_shared_in_vain = shared is not none and not @is_as_shared
+    if @was_shared_in_vain { on.leave_shared() }
+  }
+
   // This is only for when the game has changed, or it would write over another tab's later change.
   fn keep() {
     kept_games.keep(invitation, edit @attempt)
     on.play()
     if @attempt.is_won() { on.win(@stars) }
+  }
+
+  // From its first move on, a friend's game is the player's own.
+  fn keep_move() {
+    keep()
+    if not @is_as_shared { return }
+    @is_as_shared = false
+    on.leave_shared()
   }
 
   pub fn consider(seat: Size?) { @considered = seat }
@@ -81,7 +120,8 @@ pub helper game(invitation: Invitation, party: Party, on.play, on.exchange, on.w
     calm_down()
     @player.show(@round.seating, @round.seating.exchange(pair))
     @attempt.play(pair)
-    keep()
+    @was_shared_in_vain = false
+    keep_move()
     on.exchange()
   }
 
@@ -105,20 +145,20 @@ pub helper game(invitation: Invitation, party: Party, on.play, on.exchange, on.w
     calm_down()
     if not @can_undo { return }
     @attempt.undo()
-    keep()
+    keep_move()
   }
 
   pub fn redo_exchange() {
     calm_down()
     if not @can_redo { return }
     @attempt.redo()
-    keep()
+    keep_move()
   }
 
   pub fn start_over() {
     calm_down()
     @attempt.restart()
-    keep()
+    keep_move()
   }
 
   // A game that's partway through is left alone, with its picks and its hint's words.

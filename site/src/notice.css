@@ -7,3 +7,7 @@
   font-size: 0.9rem;
   font-weight: 700;
 }
+
+.welcome {
+  background: var(--trim);
+}

@@ -1,6 +1,6 @@
-// Tells the player that this isn't the party that their address asked for.
+// Tells the player what came of the address that they opened.
 
-pub view Notice() {
+pub view Notice(words: Str, is_welcome: Bool = false) {
   var has_page_loaded = false
 
   // A screen reader passes over an alert that comes with the page, so the words are put in afresh.
@@ -9,7 +9,7 @@ pub view Notice() {
     @has_page_loaded = true
   }
 
-  <p class="notice" role="alert">
-    <span key={@has_page_loaded}>"That address names no party, so here’s another."</span>
+  <p class="notice" class.welcome={is_welcome} role="alert">
+    <span key={@has_page_loaded}>{words}</span>
   </p>
 }

@@ -1,5 +1,7 @@
 // One party's screen: the table, the panel beside it, and the dialogs that open over them.
+import router
 import widgets/shortcuts
+import ./address { address_of }
 import ./board/board { Board }
 import ./dialogs/help { Help }
 import ./dialogs/party_list { PartyList }
@@ -18,14 +20,17 @@ import ./share { Share }
 import ./stage { Dialog, Heading, Stage }
 import ./your_parties
 
-// Only a hosted party has a title in its address.
-pub view Room(invitation: Invitation, title: Str, edit shows_notice: Bool) {
+// Only a hosted party has a title in its address, and only a shared game has a code for its exchanges.
+pub view Room(invitation: Invitation, title: Str, shared: Text?, edit shows_notice: Bool) {
   var open_dialog: Dialog? = none
   var listener = shortcuts.Listener()
   live party = invitation.party()
   live play = game(
     invitation,
     @party,
+    shared,
+    // Otherwise a reload would bring the friend's exchanges back.
+    on.leave_shared: router.replace(address_of(invitation.code(), title)),
     on.play: your_parties.move_to_top(invitation, title),
     on.exchange: note_exchange(),
     on.win: note_win(value),
@@ -66,7 +71,13 @@ pub view Room(invitation: Invitation, title: Str, edit shows_notice: Bool) {
     }
   >
     view heading() {
-      if @shows_notice { <Notice/> }
+      if @shows_notice { <Notice words="That address names no party, so here’s another."/> }
+      if @play.was_shared_in_vain {
+        <Notice words="That game can’t be played, so here’s the party."/>
+      }
+      if @play.is_as_shared {
+        <Notice words="A friend got this far. Can you finish?" is_welcome={true}/>
+      }
       <Heading caption={invitation.caption()} title={title_or(title, @party.title)}>
         <Share invitation={invitation} title={title}/>
       </Heading>

@@ -1,5 +1,6 @@
 // Every party that there is to go to, with the stars earned at each.
 import icons { Icon }
+import ../address { link_to }
 import ../art/stars { StarRow }
 import ../rules/campaign { Chapter, PartyNumber, chapter_of, parties }
 import ../rules/invitation { Invitation }
@@ -30,7 +31,12 @@ pub view PartyList(current: read Invitation?, on.choose_current, on.host, on.clo
         </button>
       }
     </header>
-    <a class="daily" id="daily" href="?party={@today.code()}" on.click={choose(@today.code())}>
+    <a
+      class="daily"
+      id="daily"
+      href={link_to(@today.code(), current == @today)}
+      on.click={choose(@today.code())}
+    >
       <Icon name={icons.calendar_heart}/>
       <span><b>"Party of the day"</b><br/>{@today.caption()}</span>
       <StarRow stars={saved.progress.stars_at(@today.code())} class="stars"/>
@@ -69,7 +75,7 @@ view Tile(number: PartyNumber, is_current: Bool, ...a) {
   <a
     class="tile"
     id="party-{number}"
-    href="?party={number}"
+    href={link_to(Invitation.numbered(number).code(), is_current)}
     aria-current={if is_current { "page" }}
     ...
   >

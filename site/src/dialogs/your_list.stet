@@ -1,7 +1,7 @@
 // The part of Parties that lists the hosted ones.
 import icons { Icon }
 import storage
-import ../address { address_of }
+import ../address { link_to }
 import ../art/stars { StarRow }
 import ../rules/hosted { usual_title }
 import ../rules/plan_code { plan_from }
@@ -44,7 +44,7 @@ view Row(code: Str, entry: Entry, is_current: Bool, on.choose, on.remove) {
 
   <li class="{plan.chapter.name}">
     <a
-      href={address_of(code, entry.title)}
+      href={link_to(code, is_current, title: entry.title)}
       aria-current={if is_current { "page" }}
       on.click={on.choose()}
     >

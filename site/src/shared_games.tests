@@ -1,0 +1,178 @@
+// Opening a game that a friend has shared, and playing on from it.
+import test_tabs { BrowserTab, css, role, wait }
+import ./playing {
+  choose_party, exchange, gifts_drawn, open_quietly, picked, score, sleepers, stars_shown,
+  start_exchange,
+}
+
+with test_tabs
+
+const welcome = "A friend got this far. Can you finish?"
+const refusal = "That game can’t be played, so here’s the party."
+const no_party = "That address names no party, so here’s another."
+
+fn notices(tab: BrowserTab) -> List<Text> { tab.texts(role(:alert)) }
+
+test "a shared game opens with its exchanges made, and nothing running" {
+  tab = open_quietly("/?party=shared-16#ad-ba")
+  expect notices(tab) == [welcome] and not tab.is_visible("They’re loose!")
+  expect score(tab) == ["2", "3", "2 of 6"] and tab.is_disabled("Redo")
+  expect sleepers(tab) == [
+    "Dev is happy with the race car, which is asleep",
+    "Finn is happy with the puppy, which is asleep",
+  ]
+
+  for count in ["1", "0"] {
+    tab.click("Undo")
+    expect score(tab)[0] == count
+  }
+}
+
+test "the welcome lasts until an exchange, Undo or Restart, and then a reload keeps the change" {
+  tab = open_quietly("/?party=shared-16#ad")
+  for pressed in ["t", "a", "r", "escape", "l", "ctrl+shift+z", "?", "escape"] {
+    tab.press(pressed)
+  }
+
+  choose_party(tab, 16)
+  wait(1m)
+  expect notices(tab) == [welcome] and score(tab)[0] == "1"
+  tab.reload()
+  expect notices(tab) == [welcome] and score(tab)[0] == "1"
+
+  (step, count) = each(("Go!", "2"), ("Undo", "0"), ("Restart", "0"))
+  if step == "Go!" { start_exchange(tab, 1, 0) } else { tab.click(step) }
+  expect notices(tab) == [] and tab.address() == "/?party=16"
+  expect tab.is_visible("They’re loose!") == (step == "Go!")
+  tab.reload()
+  expect notices(tab) == [] and score(tab)[0] == count
+  expect tab.is_enabled("Redo") == (step == "Undo")
+}
+
+test "your own game outlasts a look at a friend's, and gives way once you play in that" {
+  tab = open_quietly("/?party=4")
+  for _ in 0..3 { exchange(tab, 0, 1) }
+  own = gifts_drawn(tab)
+  tab.visit("/?party=shared-4#ac")
+  expect score(tab) == ["1", "2", "2 of 4"]
+  for number in [5, 4] {
+    choose_party(tab, number)
+    expect notices(tab) == []
+  }
+
+  expect score(tab)[0] == "3" and gifts_drawn(tab) == own
+  for _ in 0..2 { tab.back() }
+  expect notices(tab) == [welcome] and score(tab)[0] == "1"
+  exchange(tab, 0, 1)
+  for number in [5, 4] { choose_party(tab, number) }
+  expect score(tab)[0] == "2"
+}
+
+// A test starts on 1 March 2027.
+test "choosing the open party from the list leaves a shared game be, whatever kind it is" {
+  (code, link) = each(
+    ("4", "#party-4"),
+    ("2027-03-01", "#daily"),
+    ("hosted-tea_time-1850-5180", "#your-parties a"),
+  )
+  tab = open_quietly("/?party={code}")
+  for pressed in ["t", "t", "l", "ctrl+z"] { tab.press(pressed) }
+  tab.visit("/?party=shared-{code}#bd")
+  for target in ["Parties", css(link)] { tab.click(target) }
+  expect notices(tab) == [welcome] and score(tab)[0] == "1"
+  expect tab.address() == "/?party=shared-{code}#bd"
+}
+
+test "the game follows the address, even when the party stays the same" {
+  tab = open_quietly("/?party=shared-4#ac")
+  tab.press("a")
+  tab.visit("/?party=shared-4#ab-ab")
+  expect notices(tab) == [welcome] and score(tab)[0] == "2" and picked(tab) == []
+  exchange(tab, 0, 1)
+  tab.back()
+  expect notices(tab) == [welcome] and score(tab) == ["1", "2", "2 of 4"]
+  tab.forward()
+  expect notices(tab) == [] and score(tab)[0] == "3"
+  tab.back()
+  tab.visit("/?party=shared-4#aa")
+  expect notices(tab) == [refusal] and score(tab)[0] == "3"
+  tab.back()
+  expect notices(tab) == [welcome] and score(tab)[0] == "1"
+}
+
+test "a hint in a shared game, or in your own at that party, still costs the third star" {
+  tab = open_quietly(each("/?party=4", "/?party=shared-4#ac"))
+  tab.click("Hint")
+  tab.visit("/?party=5")
+  tab.visit("/?party=shared-4#ac")
+  exchange(tab, 2, 3)
+  expect stars_shown(tab, ".coach") == "2 of 3 stars"
+}
+
+test "a hosted party isn't listed for its shared exchanges, but only for one of your own" {
+  tab = open_quietly("/?party=shared-hosted-tea_time-1850-5180&title=Zo%C3%AB#ab")
+  for label in ["Undo", "Redo", "Parties"] { tab.click(label) }
+  expect tab.texts(css("#your-parties b")) == []
+  expect tab.address() == "/?party=hosted-tea_time-1850-5180&title=Zo%C3%AB"
+  tab.click("Close")
+  exchange(tab, 2, 1)
+  tab.click("Parties")
+  expect tab.texts(css("#your-parties b")) == ["Zoë"]
+  expect stars_shown(tab, "#your-parties") == "3 of 3 stars"
+}
+
+// At party 7, Cleo's gift is asleep, there's no Gus, and Bo then Finn wins.
+test "exchanges that are malformed, break the rules or win aren't made, and the page says so" {
+  set_time_limit(120s)
+  tab = open_quietly("/?party=7")
+  start = gifts_drawn(tab)
+  for exchanges in ["#ac", "#aa", "#ag", "#bf", "#ab-ac", "#ab-", "#AB", "#a%FF", "#", ""] {
+    tab.visit("/?party=shared-7{exchanges}")
+    expect notices(tab) == [refusal] and tab.address() == "/?party=7"
+    expect gifts_drawn(tab) == start and score(tab)[0] == "0" and tab.is_disabled("Redo")
+    tab.click("Parties")
+    expect stars_shown(tab, "#party-7") == "0 of 3 stars"
+  }
+}
+
+test "a refused game gives your own, and its notice stays until an exchange or leaving" {
+  tab = open_quietly("/?party=4")
+  exchange(tab, 0, 2)
+  tab.visit("/?party=shared-4#aa")
+  expect score(tab) == ["1", "2", "2 of 4"]
+  for label in ["Hint", "Undo", "Redo", "Restart"] { tab.click(label) }
+  choose_party(tab, 4)
+  wait(1m)
+  expect notices(tab) == [refusal]
+
+  if each(true, false) {
+    start_exchange(tab, 0, 1)
+  } else {
+    choose_party(tab, 2)
+    expect notices(tab) == []
+    tab.back()
+  }
+
+  expect tab.is_visible("Tea time · Party 4 of 18") and notices(tab) == []
+}
+
+test "an address that names no party gets the usual notice, whatever its exchanges" {
+  tab = open_quietly("/?party=1")
+  start = gifts_drawn(tab)
+  for rest in [
+    "19#ab",
+    "19#aa",
+    "#ab",
+    "shared-1#ab",
+    "hosted-tea_time-1850-5180&title={"x".repeat(31)}#ab",
+  ] {
+    tab.visit("/?party=shared-{rest}")
+    expect notices(tab) == [no_party] and tab.address() == "/?party=1"
+    expect gifts_drawn(tab) == start and score(tab)[0] == "0"
+  }
+}
+
+test "a fragment means nothing in a party's own address" {
+  tab = open_quietly(each("/?party=4#ac", "/?party=4#aa", "/#ab"))
+  expect notices(tab) == [] and score(tab)[0] == "0"
+}

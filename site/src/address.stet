@@ -23,7 +23,8 @@ pub fn address_of_game(code: Str, title: Str, game: Str) -> Href {
   if title.is_empty() { "?party={shared}#{game}" } else { "?party={shared}&title={title}#{game}" }
 }
 
-// A link in a list of parties. The open party's doesn't drop a shared game, which is partway through.
+// A link in a list of parties. The open party's doesn't drop a shared game, which is partway
+// through.
 pub fn link_to(code: Str, is_current: Bool, title: Str = "") -> Href {
   match exchanges_asked_for() {
     some(game) if is_current => address_of_game(code, title, game)

@@ -4,7 +4,7 @@ import ./playback { playback }
 import ./rules/choice { Choice }
 import ./rules/invitation { Invitation }
 import ./rules/party { Party, Stars }
-import ./rules/shared_game { game_from }
+import ./rules/shared_game { code_of, game_from }
 import ./sound
 import ./tunes
 
@@ -49,6 +49,7 @@ pub helper game(
   pub live stars = @attempt.stars(party.par)
   pub live can_undo = @attempt.can_undo()
   pub live can_redo = @attempt.can_redo()
+  pub live code_to_share = code_of(@attempt)
 
   // What the picked pair would do. With one guest picked, the one being considered makes the pair.
   pub live forecast = {

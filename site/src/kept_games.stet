@@ -32,8 +32,8 @@ pub fn open(invitation: Invitation, start: Seating) -> Attempt {
   resume(start, kept.game) else Attempt(start)
 }
 
-// This takes the place of any game that was kept at the party. If a hint was taken in that one, it's
-// charged to this, or a second tab or a game shared with yourself would make hints free.
+// This takes the place of any game that was kept at the party. If a hint was taken in that one,
+// it's charged to this, or a second tab or a game shared with yourself would make hints free.
 pub fn keep(invitation: Invitation, edit attempt: Attempt) {
   key = key_for(invitation)
   if not attempt.was_hinted and kept_under(key) is some(kept) and kept.game.was_hinted {

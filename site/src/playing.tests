@@ -11,7 +11,7 @@ pub fn open_quietly(address: Str, browser: Str = "tab", time_zone: Str = "UTC") 
   tab
 }
 
-// Opens the address that Share has copied, in a new browser.
+// Opens the address that Share or Share my game has copied, in a new browser.
 pub fn send_to_friend(tab: BrowserTab) -> BrowserTab {
   address = tab.copied()?.strip_prefix("https://page.test") else panic("no address was copied")
   open_quietly(address, browser: "friend")

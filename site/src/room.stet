@@ -16,11 +16,12 @@ import ./rules/party { Stars }
 import ./rules/plan { Plan }
 import ./rules/title { title_or }
 import ./saved
-import ./share { Share }
+import ./share { Share, ShareGame }
 import ./stage { Dialog, Heading, Stage }
 import ./your_parties
 
-// Only a hosted party has a title in its address, and only a shared game has a code for its exchanges.
+// Only a hosted party has a title in its address, and only a shared game has a code for its
+// exchanges.
 pub view Room(invitation: Invitation, title: Str, shared: Text?, edit shows_notice: Bool) {
   var open_dialog: Dialog? = none
   var listener = shortcuts.Listener()
@@ -71,7 +72,9 @@ pub view Room(invitation: Invitation, title: Str, shared: Text?, edit shows_noti
     }
   >
     view heading() {
-      if @shows_notice { <Notice words="That address names no party, so here’s another."/> }
+      if @shows_notice {
+        <Notice words="That address names no party, so here’s another."/>
+      }
       if @play.was_shared_in_vain {
         <Notice words="That game can’t be played, so here’s the party."/>
       }
@@ -90,6 +93,7 @@ pub view Room(invitation: Invitation, title: Str, shared: Text?, edit shows_noti
       <Score play={@play} par={@party.par}/>
       <Tools play={@play}/>
       <Coach play={@play} invitation={invitation} par={@party.par}/>
+      <ShareGame invitation={invitation} title={title} game={@play.code_to_share}/>
     }
 
     view dialogs() {

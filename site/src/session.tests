@@ -183,6 +183,7 @@ fn Session.expect_shown(self, tab: BrowserTab) {
   expect picks_shown(tab) == @picks
   expect tab.is_disabled("Undo") == (@exchange_count == 0)
   expect tab.is_disabled("Redo") == (@exchange_count + 1 == @tables.size)
+  expect tab.is_enabled("Share my game") == (@exchange_count > 0 and not @now().is_won())
   saved = tab.stored(:local, "gifts-got-loose.progress")
   expect saved == if @best_stars > 0 { "\{\"stars\":\{\"{@number}\":{@best_stars}}}" } else { none }
   expect tab.is_visible("They’re loose!") == @is_running

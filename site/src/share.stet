@@ -1,8 +1,8 @@
-// Copies a party's address, or else shows it to be copied by hand.
+// Copies the address of a party or a game, or else shows it to be copied by hand.
 import browser
 import icons { Icon }
 import widgets/toasts
-import ./address { address_of }
+import ./address { address_of, address_of_game }
 import ./dialogs/frame { Frame }
 import ./rules/invitation { Invitation }
 
@@ -20,12 +20,28 @@ pub BrowserCopier is Copier {
 }
 
 pub view Share(invitation: Invitation, title: Str) {
+  <CopyButton address={address_of(invitation.code(), title)} heading="Share this party">
+    <Icon name={icons.share_2}/>"Share"
+  </CopyButton>
+}
+
+// The game's code is none while there's nothing to share.
+pub view ShareGame(invitation: Invitation, title: Str, game: Text?) {
+  <CopyButton
+    address={game.map(it => address_of_game(invitation.code(), title, it))}
+    heading="Share this game"
+  >
+    <Icon name={icons.send}/>"Share my game"
+  </CopyButton>
+}
+
+view CopyButton(address: Href?, heading: Str, children: view()) {
   var uncopied: Text? = none
 
   action share() {
     restart if running
 
-    link = "{window.origin}{window.location.pathname}{address_of(invitation.code(), title)}"
+    link = "{window.origin}{window.location.pathname}{address else return}"
     if await Copier.write(link) == :copied {
       toasts.show("The address is copied.", kind: :success, duration: 4s)
     } else {
@@ -33,9 +49,9 @@ pub view Share(invitation: Invitation, title: Str) {
     }
   }
 
-  <button class="on-wall share" on.click={share()}><Icon name={icons.share_2}/>"Share"</button>
+  <button class="on-wall share" disabled={address is none} on.click={share()}>children()</button>
   if @uncopied is some(link) {
-    <Frame title="Share this party" on.close={@uncopied = none}>
+    <Frame title={heading} on.close={@uncopied = none}>
       <label>
         "This browser wouldn’t copy the address, so select it and copy it yourself."
         <textarea readonly autofocus value={link} on.mount={element.select()}></textarea>

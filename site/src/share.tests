@@ -1,5 +1,8 @@
-import test_tabs { css, role }
-import ./playing { gifts_drawn, open_quietly, picked, send_to_friend }
+import test_tabs { BrowserTab, css, role }
+import ./playing {
+  exchange, gifts_drawn, open_quietly, picked, score, send_to_friend, sleepers, stars_shown,
+  start_exchange,
+}
 
 with test_tabs
 
@@ -35,4 +38,131 @@ test "a browser that can't copy shows the address" with Copier = NoClipboard {} 
   expect tab.value(role(:field)) == "https://page.test/?party=16" and tab.is_focused(role(:field))
   for pressed in ["a", "escape"] { tab.press(pressed) }
   expect not tab.is_visible(copied) and picked(tab) == [] and tab.is_focused("Share")
+}
+
+const share_game = "Share my game"
+const welcome = "A friend got this far. Can you finish?"
+
+// A test serves each of its browsers from an origin of its own.
+const friends_origin = "https://browser-2.page.test"
+
+fn send_game(tab: BrowserTab) -> BrowserTab {
+  tab.click(share_game)
+  send_to_friend(tab)
+}
+
+test "a friend can finish a shared game at par, whatever hints its sender took" {
+  tab = open_quietly("/?party=16")
+  if each(false, true) {
+    for pressed in ["t", "escape"] { tab.press(pressed) }
+  }
+
+  exchange(tab, 0, 3)
+  friend = send_game(tab)
+  expect tab.is_visible(copied) and tab.address() == "/?party=16" and not tab.is_visible(welcome)
+  expect friend.is_visible(welcome) and score(friend) == ["1", "3", "0 of 6"]
+  expect gifts_drawn(friend) == [:duckling, :puppy, :kitten, :mouse, :racer, :robot]
+  exchange(friend, 1, 0)
+  expect not friend.is_visible(welcome)
+  exchange(friend, 1, 0)
+  expect score(friend)[0] == "3" and stars_shown(friend, ".coach") == "3 of 3 stars"
+}
+
+test "exchanges that were undone aren't shared, and Share still gives the party's start" {
+  tab = open_quietly("/?party=4")
+  exchange(tab, 0, 2)
+  exchange(tab, 0, 1)
+  tab.click("Undo")
+  friend = send_game(tab)
+  expect score(friend)[0] == "1" and gifts_drawn(friend)[0] == :robot and friend.is_disabled("Redo")
+  friend.click("Share")
+  expect friend.copied() == "{friends_origin}/?party=4"
+  friend.click("Undo")
+  expect score(friend)[0] == "0" and gifts_drawn(friend)[0] == :mouse
+  for label in ["Redo", "Share"] { friend.click(label) }
+  expect friend.copied() == "{friends_origin}/?party=4"
+}
+
+test "Share my game is enabled just while there's an exchange and no win" {
+  tab = open_quietly("/?party=4")
+  expect tab.is_disabled(share_game)
+  exchange(tab, 0, 2)
+  expect tab.is_enabled(share_game)
+  tab.click("Undo")
+  expect tab.is_disabled(share_game)
+  tab.click("Redo")
+  expect tab.is_enabled(share_game)
+  start_exchange(tab, 2, 3)
+  expect tab.is_visible("They’re loose!") and tab.is_disabled(share_game)
+  tab.click("Skip")
+  expect tab.is_visible("Everyone’s happy!") and tab.is_disabled(share_game)
+}
+
+test "a hosted party's game is shared with its title" {
+  tab = open_quietly("/?party=hosted-tea_time-1850-5180&title=Zo%C3%AB%20%26%20Bo")
+  exchange(tab, 0, 1)
+  friend = send_game(tab)
+  expect friend.texts(css("h2")) == ["Zoë & Bo"] and score(friend) == ["1", "2", "2 of 4"]
+  exchange(friend, 2, 1)
+  expect friend.is_visible("Everyone’s happy!") and friend.texts(css("h2")) == ["Zoë & Bo"]
+}
+
+test "every kind of party's game can be shared, and passed on" {
+  (code, title) = each(
+    ("16", ""),
+    ("2027-03-01", ""),
+    ("bedtime-42", ""),
+    ("hosted-tea_time-1850-5180", "&title=%23ab%26"),
+  )
+  tab = open_quietly("/?from=mail&party={code}{title}")
+  exchange(tab, 1, 3)
+  friend = send_game(tab)
+  expect tab.copied() == "https://page.test/?party=shared-{code}{title}#bd"
+  expect gifts_drawn(friend) == gifts_drawn(tab) and sleepers(friend) == sleepers(tab)
+  expect score(friend) == score(tab) and friend.texts(css("h2")) == tab.texts(css("h2"))
+  friend.click(share_game)
+  expect friend.copied() == "{friends_origin}/?party=shared-{code}{title}#bd"
+}
+
+test "a dead end is shared with its sleepers, and Restart goes to the party's start" {
+  tab = open_quietly("/?party=13")
+  exchange(tab, 1, 0)
+  friend = send_game(tab)
+  expect sleepers(friend) == [
+    "Bo is happy with the duckling, which is asleep",
+    "Dev is happy with the robot, which is asleep",
+    "Esme is happy with the tortoise, which is asleep",
+  ]
+
+  friend.click("Hint")
+  expect friend.has_text(css(".hint"), "No solution was found")
+  friend.click("Restart")
+  expect score(friend)[0] == "0" and sleepers(friend) == []
+  exchange(friend, 1, 3)
+  exchange(friend, 2, 0)
+  expect friend.is_visible("Everyone’s happy!") and score(friend)[0] == "2"
+}
+
+test "a game of 200 exchanges is shared whole" {
+  set_time_limit(240s)
+  tab = open_quietly("/?party=4")
+  for _ in 0..200 {
+    for pressed in ["a", "b", "l"] { tab.press(pressed) }
+  }
+
+  friend = send_game(tab)
+  expect score(friend)[0] == "200" and gifts_drawn(friend) == [:mouse, :duckling, :robot, :tortoise]
+  exchange(friend, 0, 2)
+  exchange(friend, 2, 1)
+  expect stars_shown(friend, ".coach") == "1 of 3 stars"
+}
+
+test "a browser that can't copy shows the game's address" with Copier = NoClipboard {} {
+  tab = open_quietly("/?party=16")
+  exchange(tab, 0, 3)
+  tab.click(share_game)
+  expect tab.value(role(:field)) == "https://page.test/?party=shared-16#ad"
+  expect tab.is_visible("Share this game") and tab.is_focused(role(:field))
+  tab.press("escape")
+  expect not tab.is_visible(copied) and tab.is_focused(share_game)
 }

@@ -35,10 +35,11 @@ fn exchanges_in(code: Str) -> List<Pair>? {
   exchanges
 }
 
-pub fn can_share(attempt: Attempt) -> Bool { attempt.can_undo() and not attempt.is_won() }
-
-// Those that were undone are left out.
-pub fn code_of(attempt: Attempt) -> Text { spell(attempt.exchanges[..attempt.made_count]) }
+// None if there's nothing for a friend to finish. Exchanges that were undone are left out.
+pub fn code_of(attempt: Attempt) -> Text? {
+  if attempt.made_count == 0 or attempt.is_won() { return none }
+  spell(attempt.exchanges[..attempt.made_count])
+}
 
 // None if the exchanges are malformed, break the rules or win the party.
 pub fn game_from(start: Seating, code: Str) -> Attempt? {

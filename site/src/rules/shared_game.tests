@@ -6,10 +6,10 @@ fn pair_of(clockwise: Size, counterclockwise: Size) -> Pair { Pair { clockwise, 
 
 test "a code has the initials of each exchange that wasn't undone, first pick first" {
   var attempt = Attempt(parties[15].start())
-  expect not can_share(attempt)
+  expect code_of(attempt) is none
   for pair in [pair_of(0, 3), pair_of(1, 0), pair_of(2, 4)] { attempt.play(pair) }
   attempt.undo()
-  expect can_share(attempt) and code_of(attempt) == "ad-ba"
+  expect code_of(attempt) == "ad-ba"
 }
 
 test "a code that's malformed gives no game" {

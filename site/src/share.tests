@@ -1,7 +1,7 @@
-import test_tabs { BrowserTab, css, role }
+import test_tabs { BrowserTab, css, role, wait }
 import ./playing {
-  exchange, gifts_drawn, open_quietly, picked, score, send_to_friend, sleepers, stars_shown,
-  start_exchange,
+  copied_address, exchange, gifts_drawn, open_on_phone, tab_to_and_press, open_quietly, picked,
+  score, send_to_friend, sleepers, stars_shown, start_exchange,
 }
 
 with test_tabs
@@ -165,4 +165,55 @@ test "a browser that can't copy shows the game's address" with Copier = NoClipbo
   expect tab.is_visible("Share this game") and tab.is_focused(role(:field))
   tab.press("escape")
   expect not tab.is_visible(copied) and tab.is_focused(share_game)
+}
+
+fn expect_no_sideways_scroll(tab: BrowserTab) { expect not tab.overflows_horizontally(css("html")) }
+
+fn exchange_by_touch(tab: BrowserTab, first: Int, second: Int) {
+  for target in [css("#seat-{first} .portrait"), css("#seat-{second} .portrait"), "Go!"] {
+    tab.tap(target)
+    expect_no_sideways_scroll(tab)
+  }
+
+  wait(30s)
+}
+
+test "a game can be shared and finished by touch on a small phone" {
+  set_time_limit(240s)
+  tab = open_on_phone("/?party=16", 360)
+  tab.set_frame_rate(4)
+  exchange_by_touch(tab, 0, 3)
+  tab.tap(share_game)
+  expect tab.is_visible(copied)
+  expect_no_sideways_scroll(tab)
+
+  friend = open_on_phone(copied_address(tab), 360, browser: "friend")
+  friend.set_frame_rate(4)
+  expect friend.texts(role(:alert)) == [welcome]
+  words = friend.bounding_box(role(:alert))
+  expect words.y >= 0.0 and words.y + words.height <= 640.0
+  expect_no_sideways_scroll(friend)
+  for _ in 0..2 { exchange_by_touch(friend, 1, 0) }
+  expect stars_shown(friend, ".coach") == "3 of 3 stars"
+}
+
+test "a game can be shared and finished by keyboard alone" {
+  set_time_limit(120s)
+  tab = open_quietly("/?party=16")
+  for pressed in ["a", "d", "l", "escape"] { tab.press(pressed) }
+  tab_to_and_press(tab, share_game)
+  friend = send_to_friend(tab)
+  expect friend.is_visible(welcome)
+  for pressed in ["b", "a", "l", "b", "a", "l", "escape"] { friend.press(pressed) }
+  expect stars_shown(friend, ".coach") == "3 of 3 stars"
+
+  // Undo disables the button that has the focus, and the keys have to go on working.
+  for pressed in ["ctrl+z", "ctrl+shift+z"] { tab.press(pressed) }
+  expect score(tab)[0] == "1"
+}
+
+test "How to play explains Share my game" {
+  tab = open_quietly("/?party=4")
+  tab.press("?")
+  expect tab.has_text(css("dialog"), "Share my game copies an address")
 }

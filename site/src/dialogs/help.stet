@@ -33,6 +33,12 @@ pub view Help(on.close) {
     <p>
       "A hint that finds a solution costs the third star. That stays with the game through Undo, Restart, reloads and choosing it from Parties. It ends only when you win the party and start it again, by Restart or by opening it again."
     </p>
+    <h3>"Asking a friend"</h3>
+    <p>
+      "Stuck? Once you’ve made an exchange, "
+      <b>"Share my game"</b>
+      " copies an address that opens your game just as it stands, for a friend to finish. Your exchanges count as theirs, and they can undo them. Playing on from a friend’s game replaces any game of your own at that party."
+    </p>
     <Hosting/>
     <details>
       <summary>"Keys"</summary>

@@ -1,17 +1,9 @@
 // The planner on a small phone, and by keyboard alone.
-import test_tabs { BrowserTab, css, open_blank_tab }
-import ../playing { open_quietly, picked }
+import test_tabs { css }
+import ../playing { open_on_phone, open_quietly, picked, tab_to_and_press }
 import ./hosting { first_plan, guests, host_from, verdict }
 
 with test_tabs
-
-fn open_on_phone(address: Str, width: Int) -> BrowserTab {
-  tab = open_blank_tab()
-  tab.add_touch_screen()
-  tab.resize(width, 640)
-  tab.visit(address)
-  tab
-}
 
 fn seat(number: Int) -> Text { css("#seat-{number} .portrait") }
 
@@ -47,15 +39,6 @@ test "on a phone, the news that no arrangement would do is clear of the bar" {
   tab.tap("Shuffle")
   excuse = tab.bounding_box(css("#excuse p"))
   expect excuse.y >= 0.0 and excuse.y + excuse.height <= tab.bounding_box(css(".verdict-bar")).y
-}
-
-fn tab_to_and_press(tab: BrowserTab, target: Str) {
-  for _ in 0..60 {
-    if tab.is_focused(target) { return tab.press("enter") }
-    tab.press("tab")
-  }
-
-  panic("Tab never got there")
 }
 
 test "a plan can be made and played by keyboard alone" {

@@ -30,12 +30,13 @@ pub view ShareGame(invitation: Invitation, title: Str, game: Text?) {
   <CopyButton
     address={game.map(it => address_of_game(invitation.code(), title, it))}
     heading="Share this game"
+    class="share-game"
   >
     <Icon name={icons.send}/>"Share my game"
   </CopyButton>
 }
 
-view CopyButton(address: Href?, heading: Str, children: view()) {
+view CopyButton(address: Href?, heading: Str, children: view(), ...button) {
   var uncopied: Text? = none
 
   action share() {
@@ -49,7 +50,9 @@ view CopyButton(address: Href?, heading: Str, children: view()) {
     }
   }
 
-  <button class="on-wall share" disabled={address is none} on.click={share()}>children()</button>
+  <button class="on-wall share" disabled={address is none} on.click={share()} ...>
+    children()
+  </button>
   if @uncopied is some(link) {
     <Frame title={heading} on.close={@uncopied = none}>
       <label>

@@ -185,6 +185,7 @@ test "a game can be shared and finished by touch on a small phone" {
   exchange_by_touch(tab, 0, 3)
   tab.tap(share_game)
   expect tab.is_visible(copied)
+  expect not tab.bounding_box(css(".toast")).overlaps(tab.bounding_box(share_game))
   expect_no_sideways_scroll(tab)
 
   friend = open_on_phone(copied_address(tab), 360, browser: "friend")

@@ -4,9 +4,8 @@ import url
 import ./rules/invitation { Invitation }
 import ./rules/plan { Plan }
 import ./rules/plan_code { code_of, plan_from }
+import ./rules/shared_game { shared_prefix }
 import ./rules/title { Title }
-
-const shared_prefix = "shared-"
 
 // These change less often than the address, which saves solving a hosted party again.
 live party_code: Text? = router.query("party").map(it => it.strip_prefix(shared_prefix) else it)

@@ -157,6 +157,15 @@ test "a game of 200 exchanges is shared whole" {
   expect stars_shown(friend, ".coach") == "1 of 3 stars"
 }
 
+test "a game far too long for a server to take in an address is shared whole" {
+  set_time_limit(120s)
+  address = "/?party=shared-4#{List.filled(10_000, "ab").join("-")}"
+  tab = open_quietly(address)
+  expect score(tab)[0] == "10000"
+  tab.click(share_game)
+  expect copied_address(tab) == address
+}
+
 test "a browser that can't copy shows the game's address" with Copier = NoClipboard {} {
   tab = open_quietly("/?party=16")
   exchange(tab, 0, 3)

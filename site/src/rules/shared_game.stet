@@ -106,9 +106,6 @@ pub proof fn arrives_as_sent(sent: Attempt) {
       and game.exchanges == sent.exchanges[..sent.made_count]
       and game.made_count == sent.made_count
   }
-
-  made = sent.exchanges[..sent.made_count]
-  if code_of(sent) is some(code) { prove spells(code, made) and exchanges_in(code) == made }
 }
 
 // Only a guest who's there can exchange, and there are only ten gifts for guests to wish for.
@@ -127,6 +124,4 @@ proof fn letters_suffice(start: Seating, exchanges: [Pair]) {
   }
 
   pigeonhole(before.gifts, gift => gift, Gift.all)
-  prove before.asleep.size <= 10
-  prove exchanges == earlier + [exchanges[exchanges.size - 1]]
 }

@@ -55,7 +55,9 @@ test "your own game outlasts a look at a friend's, and gives way once you play i
   own = gifts_drawn(tab)
   tab.visit("/?party=shared-4#ac")
   expect score(tab) == ["1", "2", "2 of 4"]
-  for number in [5, 4] {
+
+  // The same exchange breaks the rules at party 7, which Back is about to pass through.
+  for number in [7, 4] {
     choose_party(tab, number)
     expect notices(tab) == []
   }

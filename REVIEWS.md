@@ -51,3 +51,46 @@ Asking a friend leads to it too. At party 16, exchange Ada then Dev. Paste the f
   on a desktop and on a phone. At `?party=shared-16#ad-ba`, two presses on one spot undo only once.
 - **A surprise party's stars aren't kept.** That looks deliberate, but the top of README.md says that stars
   are kept, and its rules make no exception.
+
+## 9 January 2027, a second look, at 7122aac
+
+I drove the released page in Chromium, and looked where the review above didn't.
+
+- 2,100 random steps among 102 hosted parties, beside a model that I wrote, with runs cut short. They took
+  in Play it, titles, Your parties and its order and stars, Remove, hints and their cost, and the limit of
+  twenty games. None differed.
+- All eighteen parties won in turn by keyboard, and the counts of solutions in the tips of parties 11 and 12.
+- Stars across Back, a frozen tab and a restart of the browser. Full storage, and damaged stars.
+- Shortcuts behind dialogs and with modifiers, double presses on Remove and on a party in the list, bursts
+  of presses in a slowed planner, and the planner's Undo across Play it, Back and a reload.
+- Dates from year 0 to 9999, the day's party in two far time zones, extra parameters in an address, and a
+  script that's slow to load.
+- Forecasts at hosted tables where both runners lap, dark mode, forced colors, 320 by 568, phones on their
+  side, and large text.
+
+Only Chromium was tried, with no screen reader.
+
+### Bugs
+
+I found no new one. Bug 1 above is still there: Back showed 1 exchange in place of 4.
+
+### For the owner to decide
+
+- **Nothing warns that a game or a hosted party couldn't be saved.** With the browser's storage full, plan
+  a party, press Play it and win. It's in Your parties, and after a reload it's gone, with its stars.
+  Exchanges are lost as quietly. README.md allows the loss, but a numbered party's stars do get a warning,
+  "Your changes couldn't be saved on this device."
+- **Remove and Restart take one press, and can't be taken back.** Remove forgets a party that you designed,
+  and its stars, and after that only its address brings the party back. Restart is next to Hint, and
+  leaves nothing for Undo or Redo.
+- **Hint in a forgotten tab wipes out the game in another.** Open party 16 in two tabs, make three exchanges
+  in the second, and press Hint in the first. Reload the second, and it has 0 exchanges. README.md says
+  that the later change is kept, but a player may not think of a hint as a change.
+- **Another link to your own party renames it.** Play `?plan=tea_time-1850-5180&title=Mine`, then open
+  `?party=hosted-tea_time-1850-5180` and press Hint. Your parties now has "A party for you", and not "Mine".
+  That follows README.md's rule on titles.
+- **Surprises push out the party of the day.** Make an exchange at today's party, and then one at each of
+  twenty surprises. Today's game is dropped with no notice, for games that no list leads back to.
+- **Large text doesn't fit a small phone.** At 360 by 640, with the browser's text at 24 pixels in place
+  of 16, party 18 is 405 pixels wide and its planner 455. Hint and Shuffle run off the side, as pale words
+  on white. A narrower font than the one that I had may fare better.

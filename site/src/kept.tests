@@ -226,3 +226,27 @@ test "a win that couldn't be saved gets its stars when it's redone on a later vi
   tab.click("Redo")
   expect tab.stored(:local, "gifts-got-loose.progress") == `{"stars":{"1":3}}`
 }
+
+test "Back and Forward show the latest game, even where they don't load the page again" {
+  tab = open_quietly("/?party=4")
+  tab.visit("/?party=4#again")
+  other = open_quietly("/?party=4")
+  exchange(other, 0, 1)
+  tab.back()
+  expect score(tab)[0] == "1"
+  other.click("Undo")
+  tab.forward()
+  expect score(tab)[0] == "0" and tab.is_enabled("Redo")
+}
+
+test "a game that couldn't be saved doesn't hide one that was saved later" {
+  tab = open_quietly("/?party=4")
+  tab.set_storage_full(true)
+  exchange(tab, 0, 1)
+  choose_party(tab, 5)
+  tab.set_storage_full(false)
+  later = open_quietly("/?party=4")
+  for _ in 0..3 { exchange(later, 0, 1) }
+  tab.back()
+  expect score(tab)[0] == "3"
+}

@@ -8,6 +8,7 @@ import functools
 import http.server
 import json
 import os
+import random
 import shutil
 import signal
 import subprocess
@@ -122,7 +123,7 @@ class Tab:
     def press(self, keys):
         for key in keys:
             for kind in ["keyDown", "keyUp"]:
-                self.call("Input.dispatchKeyEvent", type=kind, key=key, code=f"Key{key.upper()}")
+                self.call("Input.dispatchKeyEvent", type=kind, key=key)
         self.settle()
 
     def button(self, label):
@@ -137,14 +138,17 @@ class Tab:
         count = self.ask("document.querySelector('#exchanges').textContent")
         return int(count), not self.ask(f"{self.button('Redo')}.disabled")
 
+    def stars(self):
+        return self.ask("document.querySelector('.coach svg[role=img]').ariaLabel")
+
     def gifts(self):
         return self.ask("""[...document.querySelectorAll(".place .mat")].map(mat =>
             document.querySelector(`.present[transform="${mat.getAttribute("transform")}"]`)
                 .dataset.gift)""")
 
 
-def expect(found, wanted):
-    assert found == wanted, f"found {found}, and not {wanted}"
+def expect(found, wanted, steps=()):
+    assert found == wanted, f"found {found}, and not {wanted}. {' '.join(steps)}"
 
 
 def back_and_forward_show_the_latest_game(chromium):
@@ -175,7 +179,56 @@ def back_shows_what_was_played_on_from_a_friends_game(chromium):
     expect(tab.game(), (4, False))
 
 
-TESTS = [back_and_forward_show_the_latest_game, back_shows_what_was_played_on_from_a_friends_game]
+def wander(chromium, seed):
+    """At party 4, Ada then Bo never wins. From the start, Ada then Cleo, and Cleo then Dev, does."""
+    rng = random.Random(seed)
+    tab = Tab(chromium, "/?party=4")
+    made, undone, was_hinted = 0, 0, False
+    is_shared, thaws, steps = False, 0, []
+    for turn in range(80):
+        step = rng.choice(["exchange", "visit", "travel"] * 3 + ["undo", "redo", "hint", "win"])
+        steps.append(step)
+        if is_shared and step in ["exchange", "undo", "win"]:
+            made, undone = 1, 0
+        if step == "visit":
+            rest = rng.choice([f"4&turn={turn}", f"4#{turn}", f"shared-4&turn={turn}#ab"])
+            tab.visit(f"/?party={rest}")
+        elif step == "travel":
+            thaws += tab.travel(rng.choice([-2, -1, -1, 1])) == "thawed"
+        elif step == "exchange":
+            tab.press("abl")
+            made, undone = made + 1, 0
+        elif step == "undo" and made > 0:
+            tab.click("Undo")
+            made, undone = made - 1, undone + 1
+        elif step == "redo" and undone > 0 and not is_shared:
+            tab.click("Redo")
+            made, undone = made + 1, undone - 1
+        elif step == "hint" and not is_shared:
+            # The hint picks a guest, who is then dropped.
+            tab.press(["t", "Escape"])
+            was_hinted = True
+        elif step == "win":
+            tab.click("Restart")
+            tab.press("aclcdl")
+            expect(tab.stars(), f"{2 if was_hinted else 3} of 3 stars", steps)
+            tab.click("Restart")
+            made, undone, was_hinted = 0, 0, False
+        is_shared = "shared" in tab.ask("location.search")
+        expect(tab.game(), (1, False) if is_shared else (made, undone > 0), steps)
+    assert thaws > 0
+
+
+def an_own_address_always_shows_the_game_as_it_was_left(chromium):
+    for seed in range(3):
+        wander(chromium, seed)
+
+
+TESTS = [
+    an_own_address_always_shows_the_game_as_it_was_left,
+    back_and_forward_show_the_latest_game,
+    back_shows_what_was_played_on_from_a_friends_game,
+]
 
 
 def give_up(*_):

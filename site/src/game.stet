@@ -79,6 +79,19 @@ pub helper game(
     if @was_shared_in_vain { on.leave_shared() }
   }
 
+  // A browser may freeze a page that's left, and bring it back after the game has moved on.
+  task follow_history {
+    loop {
+      await Window.wait_for(["pageshow", "popstate"])
+      if not @is_as_shared { open_own_game() }
+    }
+  }
+
+  fn open_own_game() {
+    calm_down()
+    @attempt = kept_games.open(invitation, party.start())
+  }
+
   // This is only for when the game has changed, or it would write over another tab's later change.
   fn keep() {
     kept_games.keep(invitation, edit @attempt)
@@ -164,8 +177,6 @@ pub helper game(
 
   // A game that's partway through is left alone, with its picks and its hint's words.
   pub fn open_again() {
-    if @exchange_count > 0 and not @attempt.is_won() { return }
-    calm_down()
-    @attempt = kept_games.open(invitation, party.start())
+    if @exchange_count == 0 or @attempt.is_won() { open_own_game() }
   }
 }

@@ -1,15 +1,24 @@
-// The browser's storage. What it wouldn't save is held here, and lasts as long as the page does.
+// The browser's storage. What it wouldn't save is held here, and lasts as long as the page does, or
+// until another page saves something later under that key.
 
-var unsaved = Map<Text, Text?>()
+data Held { text: Text?, in_place_of: Text? }
+
+var unsaved = Map<Text, Held>()
 
 pub fn get(key: Str) -> Text? {
-  if @unsaved.get(key) is some(held) { held } else { Storage.get(:local, key) }
+  saved = Storage.get(:local, key)
+  if @unsaved.get(key) is some(held) and held.in_place_of == saved { held.text } else { saved }
 }
 
 // None removes the key. Returns false if the browser wouldn't save the change.
 pub fn set(key: Str, text: Text?) -> ignorable Bool {
   is_saved = Storage.set(:local, key, text)
-  if is_saved { _ = @unsaved.swap_remove(key) } else { @unsaved[key] = text }
+  if is_saved {
+    _ = @unsaved.swap_remove(key)
+  } else {
+    @unsaved[key] = Held { text, in_place_of: Storage.get(:local, key) }
+  }
+
   is_saved
 }
 

@@ -201,6 +201,18 @@ test "a change in a second tab doesn't wipe out the cost of a hint" {
   expect stars_shown(reader, ".coach") == "2 of 3 stars"
 }
 
+test "a hint in a forgotten tab leaves the game in another, and costs it the third star" {
+  (forgotten, busy) = (open_quietly("/?party=16"), open_quietly("/?party=16"))
+  for (first, second) in [(0, 3), (1, 0)] { exchange(busy, first, second) }
+  busy.click("Undo")
+  forgotten.click("Hint")
+  busy.reload()
+  expect score(busy)[0] == "1" and busy.is_enabled("Redo")
+  busy.click("Redo")
+  exchange(busy, 1, 0)
+  expect stars_shown(busy, ".coach") == "2 of 3 stars"
+}
+
 // All that a player can do at the first party, short of starting it again once it's won.
 type Dodge = exchange | undo | redo | restart | win_and_undo | reload | choose | look_elsewhere
 

@@ -111,6 +111,27 @@ test "a hint in a shared game, or in your own at that party, still costs the thi
   expect stars_shown(tab, ".coach") == "2 of 3 stars"
 }
 
+test "a hint in a shared game leaves your own game's exchanges, and costs it the third star" {
+  tab = open_quietly("/?party=16")
+  for (first, second) in [(0, 3), (1, 0)] { exchange(tab, first, second) }
+  tab.visit("/?party=shared-16#ab")
+  tab.click("Hint")
+  expect tab.has_text(css(".hint"), "From here it can be done")
+  tab.visit("/?party=16")
+  expect score(tab)[0] == "2"
+  exchange(tab, 1, 0)
+  expect score(tab)[0] == "3" and stars_shown(tab, ".coach") == "2 of 3 stars"
+}
+
+test "a hint in a shared game costs the third star of a game that you haven't begun" {
+  tab = open_quietly("/?party=shared-4#ab")
+  tab.click("Hint")
+  tab.visit("/?party=4")
+  expect score(tab)[0] == "0" and tab.is_disabled("Redo")
+  for (first, second) in [(0, 2), (2, 3)] { exchange(tab, first, second) }
+  expect stars_shown(tab, ".coach") == "2 of 3 stars"
+}
+
 test "a hosted party isn't listed for its shared exchanges, but only for one of your own" {
   tab = open_quietly("/?party=shared-hosted-tea_time-1850-5180&title=Zo%C3%AB#ab")
   for label in ["Undo", "Redo", "Parties"] { tab.click(label) }

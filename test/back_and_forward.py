@@ -204,8 +204,7 @@ def wander(chromium, seed):
         elif step == "redo" and undone > 0 and not is_shared:
             tab.click("Redo")
             made, undone = made + 1, undone - 1
-        elif step == "hint" and not is_shared:
-            # The hint picks a guest, who is then dropped.
+        elif step == "hint":
             tab.press(["t", "Escape"])
             was_hinted = True
         elif step == "win":

@@ -1,0 +1,108 @@
+// Plays one party at random in two tabs and from friends' links, beside a plain model of which game
+// each tab shows and which is kept.
+import random { Rng }
+import test_tabs { BrowserTab }
+import ./playing { choose_party, open_quietly, score, stars_shown }
+
+with test_tabs
+
+type Step = exchange | undo | redo | restart | hint | win | own_link | friends_link | reload | back
+
+// At party 4, Ada then Bo never wins or leads to a dead end, so counting the exchanges is enough.
+data Game { made: Int = 0, undone: Int = 0, was_hinted: Bool = false }
+
+data Visitor { tab: BrowserTab, shown: Game = Game {}, is_shared: Bool = false }
+
+fn Visitor.press(self, keys: [Str]) {
+  for key in keys { @tab.press(key) }
+}
+
+fn Visitor.arrive(edit self, kept: Game) {
+  @is_shared = @tab.address().contains("shared-")
+  @shown = if @is_shared {
+    Game { made: @tab.address().cut('#').1?.split('-').list().size else 0 }
+  } else {
+    kept
+  }
+}
+
+// Only a move changes which exchanges are kept.
+fn Visitor.move_to(edit self, edit kept: Game, made: Int, undone: Int) {
+  @shown = Game { made, undone, was_hinted: @shown.was_hinted or kept.was_hinted }
+  @is_shared = false
+  kept = @shown
+}
+
+fn Visitor.restart(edit self, edit kept: Game) {
+  if @shown.made == 0 { return }
+  @tab.click("Restart")
+  @move_to(edit kept, 0, 0)
+}
+
+fn Visitor.take_step(edit self, edit kept: Game, edit rng: Rng, turn: Int) {
+  (made, undone) = (@shown.made, @shown.undone)
+  match rng.choice(Step.all) else panic("no steps") {
+    :exchange => {
+      @press(["a", "b", "l", "escape"])
+      @move_to(edit kept, made + 1, 0)
+    }
+    :undo => {
+      @press(["ctrl+z"])
+      if made > 0 { @move_to(edit kept, made - 1, undone + 1) }
+    }
+    :redo => {
+      @press(["ctrl+shift+z"])
+      if undone > 0 { @move_to(edit kept, made + 1, undone - 1) }
+    }
+    :restart => @restart(edit kept)
+    :hint => {
+      @press(["t", "escape"])
+      @shown.was_hinted = true
+      kept.was_hinted = true
+    }
+    :win => {
+      @restart(edit kept)
+      @press(["a", "c", "l", "c", "d", "l", "escape"])
+      stars = if @shown.was_hinted or kept.was_hinted { 2 } else { 3 }
+      expect stars_shown(@tab, ".coach") == "{stars} of 3 stars"
+      @tab.click("Restart")
+      @shown = Game {}
+      kept = Game {}
+    }
+    :own_link => {
+      @tab.visit("/?party=4&turn={turn}")
+      @arrive(kept)
+    }
+    :friends_link => {
+      @tab.visit("/?party=shared-4&turn={turn}#ab{"-ab".repeat(rng.below(2))}")
+      @arrive(kept)
+    }
+    :reload => {
+      @tab.reload()
+      @arrive(kept)
+    }
+    :back => {
+      choose_party(@tab, 5)
+      @tab.back()
+      @arrive(kept)
+    }
+  }
+}
+
+fn expect_game(tab: BrowserTab, game: Game) {
+  expect score(tab)[0] == "{game.made}" and tab.is_enabled("Redo") == (game.undone > 0)
+}
+
+test "only a move changes which exchanges are kept, and no hint is ever free" {
+  set_time_limit(120s)
+  var rng = random.new(each(0..6))
+  var visitors = List.filled_by(2, _ => Visitor { tab: open_quietly("/?party=4") })
+  var kept = Game {}
+  onlooker = open_quietly("/?party=4")
+  for turn in 0..50 {
+    visitors[rng.below(2)].take_step(edit kept, edit rng, turn)
+    for visitor in visitors { expect_game(visitor.tab, visitor.shown) }
+    onlooker.reload()
+    expect_game(onlooker, kept)
+  }
+}

@@ -92,16 +92,12 @@ pub helper game(
     @attempt = kept_games.open(invitation, party.start())
   }
 
-  // This is only for when the game has changed, or it would write over another tab's later change.
-  fn keep() {
+  // This is only for a move, since it takes the place of any other game at the party. From its first
+  // move on, a friend's game is the player's own.
+  fn keep_move() {
     kept_games.keep(invitation, edit @attempt)
     on.play()
     if @attempt.is_won() { on.win(@stars) }
-  }
-
-  // From its first move on, a friend's game is the player's own.
-  fn keep_move() {
-    keep()
     if not @is_as_shared { return }
     @is_as_shared = false
     on.leave_shared()
@@ -147,7 +143,8 @@ pub helper game(
     is_first_ask = @round.hint == :unasked
     if is_first_ask { @attempt.ask_for_hint() }
     if @round.hint is :solution(plan) {
-      keep()
+      kept_games.charge_for_hint(invitation, party.start())
+      on.play()
       @choice = if is_first_ask { :one(plan[0].clockwise) } else { :two(plan[0]) }
     }
 

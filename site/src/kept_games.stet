@@ -52,6 +52,13 @@ pub fn keep(invitation: Invitation, edit attempt: Attempt) {
   for (_, oldest) in rivals[..max(rivals.size + 1 - max_other_games, 0)] { save(oldest, none) }
 }
 
+// The hint may have been taken in some other game, such as a friend's, so only its cost is kept.
+pub fn charge_for_hint(invitation: Invitation, start: Seating) {
+  var own = open(invitation, start)
+  own.charge_for_hint()
+  keep(invitation, edit own)
+}
+
 // Invitation.from_code would solve every hosted party that has a game.
 fn is_numbered(code: Str) -> Bool {
   code.to_int() is some(number) and PartyNumber.of(number) is not none

@@ -1,5 +1,5 @@
 import test_tabs { BrowserTab, css, role }
-import ./playing { open_quietly, pick }
+import ./playing { open_quietly, pick, score }
 
 with test_tabs
 
@@ -76,4 +76,21 @@ test "the notice of a mangled link is on the screen without scrolling" {
       expect is_in_window(tab, role(:alert), height) and not tab.overflows_horizontally(css("html"))
     }
   }
+}
+
+fn press_twice_on_spot(tab: BrowserTab, target: Str) {
+  tab.point_at(target, 30.0, 20.0)
+  for _ in 0..2 {
+    tab.pointer_down()
+    tab.pointer_up()
+  }
+}
+
+test "two presses on Undo's spot undo two exchanges of a shared game" {
+  (width, height) = each((1280, 900), (360, 640))
+  tab = open_quietly("/?party=shared-16#ad-ba")
+  tab.resize(width, height)
+  expect tab.bounding_box("Undo").height > 20.0
+  press_twice_on_spot(tab, "Undo")
+  expect score(tab)[0] == "0"
 }

@@ -94,3 +94,34 @@ test "two presses on Undo's spot undo two exchanges of a shared game" {
   press_twice_on_spot(tab, "Undo")
   expect score(tab)[0] == "0"
 }
+
+test "no notice moves the buttons or leaves a gap, and each is on the screen and off the table" {
+  set_time_limit(240s)
+  (width, height) = each((1280, 900), (360, 640), (320, 568), (667, 375), (768, 1024))
+  tab = open_quietly("/?party=1")
+  tab.resize(width, height)
+  parts = css(".tools button, .board")
+  usual = tab.bounding_boxes(parts)
+  buttons = tab.bounding_boxes(css(".tools button"))
+  for rest in ["shared-1#ab", "shared-1#aa", "19"] {
+    tab.visit("/?party={rest}")
+    expect tab.bounding_boxes(css(".tools button")) == buttons
+    expect is_in_window(tab, css(".notice"), height) and not tab.overflows_horizontally(css("html"))
+    expect not tab.bounding_box(css(".notice")).overlaps(tab.bounding_box(css(".board")))
+    for pressed in ["a", "b", "l", "escape"] { tab.press(pressed) }
+    expect not tab.is_visible(css(".notice")) and tab.bounding_boxes(parts) == usual
+    tab.click("Restart")
+    tab.scroll_by(css(".board"), 0.0, -2000.0)
+  }
+}
+
+// A browser scrolls to keep what's at the top of the window still, which may be the table.
+test "the buttons stay where they are when the welcome goes from a page that's scrolled" {
+  set_time_limit(120s)
+  tab = open_quietly("/?party=shared-16#ad-ba")
+  tab.resize(360, 640)
+  tab.scroll_by(css(".board"), 0.0, each(100.0, 170.0, 240.0))
+  buttons = tab.bounding_boxes(css(".tools button"))
+  tab.press("ctrl+z")
+  expect score(tab)[0] == "1" and tab.bounding_boxes(css(".tools button")) == buttons
+}

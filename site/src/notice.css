@@ -1,5 +1,5 @@
 .notice {
-  margin: 0 0 0.5rem;
+  margin: 0 0.9rem 0.25rem;
   padding: 0.45rem 0.7rem;
   border-radius: 0.7rem;
   color: var(--ink);

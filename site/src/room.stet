@@ -72,6 +72,13 @@ pub view Room(invitation: Invitation, title: Str, shared: Text?, edit shows_noti
     }
   >
     view heading() {
+      <Heading caption={invitation.caption()} title={title_or(title, @party.title)}>
+        <Share invitation={invitation} title={title}/>
+      </Heading>
+      <p class="tip">{@party.tip}</p>
+    }
+
+    view notices() {
       if @shows_notice {
         <Notice words="That address names no party, so here’s another."/>
       }
@@ -81,10 +88,6 @@ pub view Room(invitation: Invitation, title: Str, shared: Text?, edit shows_noti
       if @play.is_as_shared {
         <Notice words="A friend got this far. Can you finish?" is_welcome={true}/>
       }
-      <Heading caption={invitation.caption()} title={title_or(title, @party.title)}>
-        <Share invitation={invitation} title={title}/>
-      </Heading>
-      <p class="tip">{@party.tip}</p>
     }
 
     view board() { <Board play={@play}/> }

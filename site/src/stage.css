@@ -29,6 +29,25 @@ h2 {
   font-size: 1.5rem;
 }
 
+/* A notice borrows its room from the board, so that nothing else moves or scrolls when it goes. */
+.table {
+  display: flex;
+  flex-direction: column;
+  aspect-ratio: 1;
+  overflow-anchor: none;
+}
+
+.floor {
+  flex: 1;
+  min-height: 160px;
+  container-type: size;
+}
+
+.square {
+  width: 100cqmin;
+  margin-inline: auto;
+}
+
 .panel {
   display: grid;
   gap: 0.75rem;

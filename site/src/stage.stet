@@ -10,6 +10,7 @@ pub view Stage(
   on.parties,
   on.help,
   heading: view(),
+  notices: view(),
   board: view(),
   panel: view(),
   dialogs: view(),
@@ -19,7 +20,10 @@ pub view Stage(
     <TopBar on.parties={on.parties()} on.help={on.help()}/>
     <main>
       <header>heading()</header>
-      <div class="table">board()</div>
+      <div class="table">
+        notices()
+        <div class="floor"><div class="square">board()</div></div>
+      </div>
       <div class="panel">panel()</div>
     </main>
     dialogs()

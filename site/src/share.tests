@@ -42,6 +42,7 @@ test "a browser that can't copy shows the address" with Copier = NoClipboard {} 
 
 const share_game = "Share my game"
 const welcome = "A friend got this far. Can you finish?"
+const cost = "A hint was used, so two stars is the most."
 
 // A test serves each of its browsers from an origin of its own.
 const friends_origin = "https://browser-2.page.test"
@@ -51,9 +52,10 @@ fn send_game(tab: BrowserTab) -> BrowserTab {
   send_to_friend(tab)
 }
 
-test "a friend can finish a shared game at par, whatever hints its sender took" {
+test "a friend can finish a shared game at par, for three stars unless its sender took a hint" {
   tab = open_quietly("/?party=16")
-  if each(false, true) {
+  (was_hinted, stars) = each((false, 3), (true, 2))
+  if was_hinted {
     for pressed in ["t", "escape"] { tab.press(pressed) }
   }
 
@@ -65,7 +67,65 @@ test "a friend can finish a shared game at par, whatever hints its sender took" 
   exchange(friend, 1, 0)
   expect not friend.is_visible(welcome)
   exchange(friend, 1, 0)
-  expect score(friend)[0] == "3" and stars_shown(friend, ".coach") == "3 of 3 stars"
+  expect score(friend)[0] == "3" and stars_shown(friend, ".coach") == "{stars} of 3 stars"
+}
+
+test "a hint's cost is passed from friend to friend, until the party is won and started again" {
+  tab = open_quietly("/?party=18")
+  for pressed in ["t", "escape"] { tab.press(pressed) }
+  exchange(tab, 0, 4)
+  friend = send_game(tab)
+  expect score(friend)[0] == "1" and friend.texts(role(:alert)) == [welcome, cost]
+  exchange(friend, 0, 5)
+  expect not friend.is_visible(cost)
+
+  friend.click(share_game)
+  address = friend.copied()?.strip_prefix(friends_origin) else panic("no address was copied")
+  third = open_quietly(address, browser: "third")
+  expect third.is_visible(cost)
+  exchange(third, 4, 7)
+  expect score(third)[0] == "3" and stars_shown(third, ".coach") == "2 of 3 stars"
+  third.click("Restart")
+  for (first, second) in [(0, 4), (0, 5), (4, 7)] { exchange(third, first, second) }
+  expect stars_shown(third, ".coach") == "3 of 3 stars"
+}
+
+test "an address from before hints were shared costs nothing" {
+  tab = open_quietly("/?party=shared-18#ae-af")
+  expect tab.texts(role(:alert)) == [welcome]
+  exchange(tab, 4, 7)
+  expect stars_shown(tab, ".coach") == "3 of 3 stars"
+}
+
+test "a look at a game with a hint's cost costs your own game nothing" {
+  tab = open_quietly("/?party=4")
+  for pressed in ["t", "escape"] { tab.press(pressed) }
+  exchange(tab, 0, 2)
+  friend = send_game(tab)
+  expect friend.is_visible(cost)
+  friend.visit("/?party=4")
+  for (first, second) in [(0, 2), (2, 3)] { exchange(friend, first, second) }
+  expect stars_shown(friend, ".coach") == "3 of 3 stars"
+}
+
+test "a hint that found nothing costs a friend nothing" {
+  tab = open_quietly("/?party=13")
+  exchange(tab, 1, 0)
+  tab.click("Hint")
+  friend = send_game(tab)
+  expect friend.texts(role(:alert)) == [welcome]
+  friend.click("Restart")
+  for (first, second) in [(1, 3), (2, 0)] { exchange(friend, first, second) }
+  expect stars_shown(friend, ".coach") == "3 of 3 stars"
+}
+
+test "a friend's game that's passed on carries the cost of a hint in your own" {
+  tab = open_quietly(each("/?party=4", "/?party=shared-4#ac"))
+  tab.click("Hint")
+  for address in ["/?party=5", "/?party=shared-4#ac"] { tab.visit(address) }
+  friend = send_game(tab)
+  exchange(friend, 2, 3)
+  expect stars_shown(friend, ".coach") == "2 of 3 stars"
 }
 
 test "exchanges that were undone aren't shared, and Share still gives the party's start" {

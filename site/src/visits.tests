@@ -1,35 +1,40 @@
 // Plays one party at random in two tabs and from friends' links, beside a plain model of which game
 // each tab shows and which is kept.
 import random { Rng }
-import test_tabs { BrowserTab }
-import ./playing { choose_party, open_quietly, score, stars_shown }
+import test_tabs { BrowserTab, role }
+import ./playing { choose_party, copied_address, open_quietly, score, stars_shown }
 
 with test_tabs
 
-type Step = exchange | undo | redo | restart | hint | win | own_link | friends_link | reload | back
+type Step =
+  | exchange
+  | undo
+  | redo
+  | restart
+  | hint
+  | win
+  | own_link
+  | friends_link
+  | pass_on
+  | reload
+  | back
 
 // At party 4, Ada then Bo never wins or leads to a dead end, so counting the exchanges is enough.
 data Game { made: Int = 0, undone: Int = 0, was_hinted: Bool = false }
 
-data Visitor { tab: BrowserTab, shown: Game = Game {}, is_shared: Bool = false }
+// The friend's game is the one that's in the address, if any.
+data Visitor { tab: BrowserTab, shown: Game = Game {}, friends_game: Game? = none }
 
 fn Visitor.press(self, keys: [Str]) {
   for key in keys { @tab.press(key) }
 }
 
-fn Visitor.arrive(edit self, kept: Game) {
-  @is_shared = @tab.address().contains("shared-")
-  @shown = if @is_shared {
-    Game { made: @tab.address().cut('#').1?.split('-').list().size else 0 }
-  } else {
-    kept
-  }
-}
+fn Visitor.arrive(edit self, kept: Game) { @shown = @friends_game else kept }
 
 // Only a move changes which exchanges are kept.
 fn Visitor.move_to(edit self, edit kept: Game, made: Int, undone: Int) {
   @shown = Game { made, undone, was_hinted: @shown.was_hinted or kept.was_hinted }
-  @is_shared = false
+  @friends_game = none
   kept = @shown
 }
 
@@ -71,10 +76,18 @@ fn Visitor.take_step(edit self, edit kept: Game, edit rng: Rng, turn: Int) {
     }
     :own_link => {
       @tab.visit("/?party=4&turn={turn}")
+      @friends_game = none
       @arrive(kept)
     }
     :friends_link => {
-      @tab.visit("/?party=shared-4&turn={turn}#ab{"-ab".repeat(rng.below(2))}")
+      @tab.visit("/?party=shared-4&turn={turn}#ab-ab")
+      @friends_game = Game { made: 2 }
+      @arrive(kept)
+    }
+    :pass_on => if made > 0 {
+      @tab.click("Share my game")
+      @tab.visit(copied_address(@tab).replace("#", "&turn={turn}#"))
+      @friends_game = Game { made, was_hinted: @shown.was_hinted or kept.was_hinted }
       @arrive(kept)
     }
     :reload => {
@@ -93,15 +106,26 @@ fn expect_game(tab: BrowserTab, game: Game) {
   expect score(tab)[0] == "{game.made}" and tab.is_enabled("Redo") == (game.undone > 0)
 }
 
+fn Visitor.expect_shown(self) {
+  expect_game(@tab, @shown)
+  var words = List<Text>()
+  if @friends_game is some(game) {
+    words.push("A friend got this far. Can you finish?")
+    if game.was_hinted { words.push("A hint was used, so two stars is the most.") }
+  }
+
+  expect @tab.texts(role(:alert)) == words
+}
+
 test "only a move changes which exchanges are kept, and no hint is ever free" {
-  set_time_limit(120s)
+  set_time_limit(240s)
   var rng = random.new(each(0..6))
   var visitors = List.filled_by(2, _ => Visitor { tab: open_quietly("/?party=4") })
   var kept = Game {}
   onlooker = open_quietly("/?party=4")
   for turn in 0..50 {
     visitors[rng.below(2)].take_step(edit kept, edit rng, turn)
-    for visitor in visitors { expect_game(visitor.tab, visitor.shown) }
+    for visitor in visitors { visitor.expect_shown() }
     onlooker.reload()
     expect_game(onlooker, kept)
   }

@@ -105,6 +105,7 @@ pub proof fn arrives_as_sent(sent: Attempt) {
       and game.round().seating == sent.round().seating
       and game.exchanges == sent.exchanges[..sent.made_count]
       and game.made_count == sent.made_count
+      and game.was_hinted == sent.was_hinted
   }
 }
 

@@ -1,6 +1,8 @@
 // The state of the party that's being played, and all that the player can do to it.
+import storage
 import ./kept_games
 import ./playback { playback }
+import ./rules/attempt { Attempt }
 import ./rules/choice { Choice }
 import ./rules/invitation { Invitation }
 import ./rules/party { Party, Stars }
@@ -21,6 +23,11 @@ pub helper game(
 ) {
   live friends_game = if shared is some(code) { game_from(party.start(), code) } else { none }
   var attempt = @friends_game else kept_games.open(invitation, party.start())
+
+  // The game that's kept at this party, when a friend's is on show or another tab has played since.
+  var other_game: Attempt? = none
+  live other_tabs =
+    storage.watch(kept_games.key_for(invitation), on.outside_change: look_at_kept_game())
 
   // Whether the game is a friend's, just as they left it.
   pub var is_as_shared = @friends_game is not none
@@ -49,7 +56,8 @@ pub helper game(
   pub live stars = @attempt.stars(party.par)
   pub live can_undo = @attempt.can_undo()
   pub live can_redo = @attempt.can_redo()
-  pub live code_to_share = code_of(@attempt)
+  pub live code_to_share = code_of(@attempt, owes_for_hint: @other_game?.was_hinted else false)
+  pub live was_shared_with_hint = @friends_game?.was_hinted else false
 
   // What the picked pair would do. With one guest picked, the one being considered makes the pair.
   pub live forecast = {
@@ -72,8 +80,14 @@ pub helper game(
     restart on shared
 
     if shared is none and not @is_as_shared { return }
-    calm_down()
-    @attempt = @friends_game else kept_games.open(invitation, party.start())
+    if @friends_game is some(friends) {
+      calm_down()
+      @attempt = friends
+      look_at_kept_game()
+    } else {
+      open_own_game()
+    }
+
     @is_as_shared = @friends_game is not none
     @was_shared_in_vain = shared is not none and not @is_as_shared
     if @was_shared_in_vain { on.leave_shared() }
@@ -83,19 +97,23 @@ pub helper game(
   task follow_history {
     loop {
       await Window.wait_for(["pageshow", "popstate"])
-      if not @is_as_shared { open_own_game() }
+      if @is_as_shared { look_at_kept_game() } else { open_own_game() }
     }
   }
 
   fn open_own_game() {
     calm_down()
     @attempt = kept_games.open(invitation, party.start())
+    @other_game = none
   }
+
+  fn look_at_kept_game() { @other_game = kept_games.open(invitation, party.start()) }
 
   // This is only for a move, since it takes the place of any other game at the party. From its first
   // move on, a friend's game is the player's own.
   fn keep_move() {
     kept_games.keep(invitation, edit @attempt)
+    @other_game = none
     on.play()
     if @attempt.is_won() { on.win(@stars) }
     if not @is_as_shared { return }

@@ -19,7 +19,7 @@ const max_other_games = 20
 data Kept { turn: Int, game: Transcript }
 Kept is Json { is_saved = true }
 
-fn key_for(invitation: Invitation) -> Text { "{key_prefix}{invitation.code()}" }
+pub fn key_for(invitation: Invitation) -> Text { "{key_prefix}{invitation.code()}" }
 
 fn kept_under(key: Str) -> Kept? { json.try_decode<Kept>(try shelf.get(key)) }
 

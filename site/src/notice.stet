@@ -1,6 +1,17 @@
 // Tells the player what came of the address that they opened.
 
-pub view Notice(words: Str, is_welcome: Bool = false) {
+pub view Notice(words: Str) {
+  <div class="notice"><Alert words={words}/></div>
+}
+
+pub view Welcome(was_hinted: Bool) {
+  <div class="notice welcome">
+    <Alert words="A friend got this far. Can you finish?"/>
+    if was_hinted { <Alert words="A hint was used, so two stars is the most."/> }
+  </div>
+}
+
+view Alert(words: Str) {
   var has_page_loaded = false
 
   // A screen reader passes over an alert that comes with the page, so the words are put in afresh.
@@ -9,7 +20,5 @@ pub view Notice(words: Str, is_welcome: Bool = false) {
     @has_page_loaded = true
   }
 
-  <p class="notice" class.welcome={is_welcome} role="alert">
-    <span key={@has_page_loaded}>{words}</span>
-  </p>
+  <p role="alert"><span key={@has_page_loaded}>{words}</span></p>
 }

@@ -7,7 +7,7 @@ import ./dialogs/help { Help }
 import ./dialogs/party_list { PartyList }
 import ./game { game }
 import ./keys { Key, commands_for }
-import ./notice { Notice }
+import ./notice { Notice, Welcome }
 import ./panel/coach { Coach }
 import ./panel/controls { Score, Tools }
 import ./planner/planning { start_planning }
@@ -86,7 +86,7 @@ pub view Room(invitation: Invitation, title: Str, shared: Text?, edit shows_noti
         <Notice words="That game can’t be played, so here’s the party."/>
       }
       if @play.is_as_shared {
-        <Notice words="A friend got this far. Can you finish?" is_welcome={true}/>
+        <Welcome was_hinted={@play.was_shared_with_hint}/>
       }
     }
 

@@ -9,6 +9,10 @@ import ./transcript { Transcript, resume }
 // This goes before the party's code in a shared game's address.
 pub const shared_prefix = "shared-"
 
+// This goes before the exchanges of a game that has a hint's cost. At the end, it would be the
+// first thing to go from an address that's cut short.
+const hint_prefix = "hinted-"
+
 // So no address that names a party by itself is taken for a shared game's.
 pub proof fn prefix_is_unused(code: Str) {
   claim if code.starts_with(shared_prefix) { Invitation.from_code(code) is none }
@@ -22,6 +26,14 @@ spec fn spells(code: Str, exchanges: [Pair]) -> Bool {
       and code[3 * at] == 'a' + pair.clockwise
       and code[3 * at + 1] == 'a' + pair.counterclockwise
       and (at == 0 or code[3 * at - 1] == '-')
+  }
+}
+
+spec fn spells_game(code: Str, exchanges: [Pair], was_hinted: Bool) -> Bool {
+  if was_hinted {
+    code.strip_prefix("hinted-") is some(rest) and spells(rest, exchanges)
+  } else {
+    spells(code, exchanges)
   }
 }
 
@@ -64,21 +76,24 @@ fn exchanges_in(code: Str) -> List<Pair>? {
   exchanges
 }
 
-// None if there's nothing for a friend to finish. Exchanges that were undone are left out.
-pub fn code_of(attempt: Attempt) -> Text? {
+// None if there's nothing for a friend to finish. Exchanges that were undone are left out. A game
+// owes for a hint if it would take on another game's cost at its next move.
+pub fn code_of(attempt: Attempt, owes_for_hint: Bool = false) -> Text? {
   claim (result is not none) == (attempt.can_undo() and not attempt.round().seating.is_solved())
-  claim if result is some(code) { spells(code, attempt.exchanges[..attempt.made_count]) }
+  claim if result is some(code) {
+    spells_game(code, attempt.exchanges[..attempt.made_count], attempt.was_hinted or owes_for_hint)
+  }
 
   if attempt.made_count == 0 or attempt.is_won() { return none }
   made = attempt.exchanges[..attempt.made_count]
   proof letters_suffice(attempt.start, made)
-  spell(made)
+  if attempt.was_hinted or owes_for_hint { "{hint_prefix}{spell(made)}" } else { spell(made) }
 }
 
 // None if the exchanges are malformed, break the rules or win the party.
 pub fn game_from(start: Seating, code: Str) -> Attempt? {
   claim (result is not none) == any exchanges: List<Pair> {
-    spells(code, exchanges)
+    (spells_game(code, exchanges, false) or spells_game(code, exchanges, true))
       and seating_after(start, exchanges) is some(seating)
       and not seating.is_solved()
   }
@@ -86,26 +101,29 @@ pub fn game_from(start: Seating, code: Str) -> Attempt? {
   // The seating is what all the code's exchanges give from the start.
   claim if result is some(game) {
     game.start == start
-      and spells(code, game.exchanges)
+      and spells_game(code, game.exchanges, game.was_hinted)
       and game.made_count == game.exchanges.size
       and seating_after(start, game.exchanges) == game.round().seating
   }
 
-  // An address can't win a party for anyone, or cost them a star.
-  claim if result is some(game) { not game.is_won() and not game.was_hinted }
+  // An address can't win a party for anyone, and costs them a star just if it says so.
+  claim if result is some(game) {
+    not game.is_won() and game.was_hinted == code.starts_with("hinted-")
+  }
 
-  exchanges = try exchanges_in(code)
-  resume(start, Transcript { exchanges, made_count: exchanges.size, was_hinted: false })
+  was_hinted = code.starts_with(hint_prefix)
+  exchanges = try exchanges_in(code.strip_prefix(hint_prefix) else code)
+  resume(start, Transcript { exchanges, made_count: exchanges.size, was_hinted })
 }
 
 // A friend is never refused a game that was shared, and sees what its sender saw.
-pub proof fn arrives_as_sent(sent: Attempt) {
-  claim if code_of(sent) is some(code) {
+pub proof fn arrives_as_sent(sent: Attempt, owes_for_hint: Bool) {
+  claim if code_of(sent, owes_for_hint: owes_for_hint) is some(code) {
     game_from(sent.start, code) is some(game)
       and game.round().seating == sent.round().seating
       and game.exchanges == sent.exchanges[..sent.made_count]
       and game.made_count == sent.made_count
-      and game.was_hinted == sent.was_hinted
+      and game.was_hinted == (sent.was_hinted or owes_for_hint)
   }
 }
 

@@ -10,6 +10,9 @@ test "a code has the initials of each exchange that wasn't undone, first pick fi
   for pair in [pair_of(0, 3), pair_of(1, 0), pair_of(2, 4)] { attempt.play(pair) }
   attempt.undo()
   expect code_of(attempt) == "ad-ba"
+  expect code_of(attempt, owes_for_hint: true) == "hinted-ad-ba"
+  attempt.ask_for_hint()
+  expect code_of(attempt) == "hinted-ad-ba"
 }
 
 test "a code that's malformed gives no game" {
@@ -17,7 +20,7 @@ test "a code that's malformed gives no game" {
   expect game_from(start, "ab-ca")?.exchanges == [pair_of(0, 1), pair_of(2, 0)]
   for code in [
     "", "-", "a", "abc", "ab-", "-ab", "ab-c", "abca", "ab.ca", "abcca", "ab--ca", "AB", "01", "a-",
-    " ab", "ab-é", "a`", "a\{",
+    " ab", "ab-é", "a`", "a\{", "hinted", "hinted-", "hintedab", "ab-hinted", "hinted-hinted-ab",
   ] {
     expect game_from(start, code) is none
   }

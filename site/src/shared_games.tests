@@ -9,6 +9,8 @@ with test_tabs
 
 const welcome = "A friend got this far. Can you finish?"
 const refusal = "That game can’t be played, so here’s the party."
+const warning = "Playing on replaces your own game here."
+const offer = "Open my game"
 const no_party = "That address names no party, so here’s another."
 
 fn notices(tab: BrowserTab) -> List<Text> { tab.texts(role(:alert)) }
@@ -68,6 +70,24 @@ test "your own game outlasts a look at a friend's, and gives way once you play i
   exchange(tab, 0, 1)
   for number in [5, 4] { choose_party(tab, number) }
   expect score(tab)[0] == "2"
+}
+
+test "a friend's link says that you have a game of your own, and leads back to it" {
+  (code, title) = each(("4", ""), ("hosted-tea_time-1850-5180", "&title=Zo%C3%AB"))
+  link = "/?party=shared-{code}{title}#ab"
+  tab = open_quietly(link)
+  expect notices(tab) == [welcome] and not tab.is_visible(offer)
+  for _ in 0..3 { exchange(tab, 0, 1) }
+  own = gifts_drawn(tab)
+  tab.visit(link)
+  expect score(tab)[0] == "1" and notices(tab) == [welcome, warning]
+  tab.click(offer)
+  expect tab.address() == "/?party={code}{title}"
+    and score(tab)[0] == "4"
+    and gifts_drawn(tab) == own
+  expect notices(tab) == [] and not tab.is_visible(offer)
+  tab.back()
+  expect score(tab)[0] == "1" and notices(tab) == [welcome, warning]
 }
 
 // A test starts on 1 March 2027.

@@ -215,6 +215,8 @@ def wander(chromium, seed):
             made, undone, was_hinted = 0, 0, False
         is_shared = "shared" in tab.ask("location.search")
         expect(tab.game(), (1, False) if is_shared else (made, undone > 0), steps)
+        has_offer = tab.ask(f"Boolean({tab.button('Open my game')})")
+        expect(has_offer, is_shared and made + undone > 0, steps)
     assert thaws > 0
 
 

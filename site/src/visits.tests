@@ -31,6 +31,10 @@ fn Visitor.press(self, keys: [Str]) {
 
 fn Visitor.arrive(edit self, kept: Game) { @shown = @friends_game else kept }
 
+fn Visitor.hides(self, kept: Game) -> Bool {
+  @friends_game is not none and kept.made + kept.undone > 0
+}
+
 // Only a move changes which exchanges are kept.
 fn Visitor.move_to(edit self, edit kept: Game, made: Int, undone: Int) {
   @shown = Game { made, undone, was_hinted: @shown.was_hinted or kept.was_hinted }
@@ -75,7 +79,7 @@ fn Visitor.take_step(edit self, edit kept: Game, edit rng: Rng, turn: Int) {
       kept = Game {}
     }
     :own_link => {
-      @tab.visit("/?party=4&turn={turn}")
+      if @hides(kept) { @tab.click("Open my game") } else { @tab.visit("/?party=4&turn={turn}") }
       @friends_game = none
       @arrive(kept)
     }
@@ -106,7 +110,7 @@ fn expect_game(tab: BrowserTab, game: Game) {
   expect score(tab)[0] == "{game.made}" and tab.is_enabled("Redo") == (game.undone > 0)
 }
 
-fn Visitor.expect_shown(self) {
+fn Visitor.expect_shown(self, kept: Game) {
   expect_game(@tab, @shown)
   var words = List<Text>()
   if @friends_game is some(game) {
@@ -114,10 +118,11 @@ fn Visitor.expect_shown(self) {
     if game.was_hinted { words.push("A hint was used, so two stars is the most.") }
   }
 
-  expect @tab.texts(role(:alert)) == words
+  if @hides(kept) { words.push("Playing on replaces your own game here.") }
+  expect @tab.texts(role(:alert)) == words and @tab.is_visible("Open my game") == @hides(kept)
 }
 
-test "only a move changes which exchanges are kept, and no hint is ever free" {
+test "only a move changes the kept exchanges, no link hides them, and no hint is ever free" {
   set_time_limit(240s)
   var rng = random.new(each(0..6))
   var visitors = List.filled_by(2, _ => Visitor { tab: open_quietly("/?party=4") })
@@ -125,7 +130,7 @@ test "only a move changes which exchanges are kept, and no hint is ever free" {
   onlooker = open_quietly("/?party=4")
   for turn in 0..50 {
     visitors[rng.below(2)].take_step(edit kept, edit rng, turn)
-    for visitor in visitors { visitor.expect_shown() }
+    for visitor in visitors { visitor.expect_shown(kept) }
     onlooker.reload()
     expect_game(onlooker, kept)
   }

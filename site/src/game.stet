@@ -59,6 +59,9 @@ pub helper game(
   pub live code_to_share = code_of(@attempt, owes_for_hint: @other_game?.was_hinted else false)
   pub live was_shared_with_hint = @friends_game?.was_hinted else false
 
+  // Whether the next move would replace a kept game that has an exchange to undo or redo.
+  pub live would_replace_game = @other_game is some(other) and not other.exchanges.is_empty()
+
   // What the picked pair would do. With one guest picked, the one being considered makes the pair.
   pub live forecast = {
     pair = match (@choice, @considered) {

@@ -89,6 +89,12 @@ fn press_twice_on_spot(tab: BrowserTab, target: Str) {
 test "two presses on Undo's spot undo two exchanges of a shared game" {
   (width, height) = each((1280, 900), (360, 640))
   tab = open_quietly("/?party=shared-16#ad-ba")
+  if each(false, true) {
+    tab.press("ctrl+z")
+    tab.visit("/?party=shared-16#hinted-ad-ba")
+    expect tab.count(role(:alert)) == 3
+  }
+
   tab.resize(width, height)
   expect tab.bounding_box("Undo").height > 20.0
   press_twice_on_spot(tab, "Undo")
@@ -103,14 +109,16 @@ test "no notice moves the buttons or leaves a gap, and each is on the screen and
   parts = css(".tools button, .board")
   usual = tab.bounding_boxes(parts)
   buttons = tab.bounding_boxes(css(".tools button"))
-  for rest in ["shared-1#ab", "shared-1#aa", "19"] {
+
+  // From the second on, the player has an exchange of their own to redo.
+  for rest in ["shared-1#ab", "shared-1#hinted-ab", "shared-1#aa", "19"] {
     tab.visit("/?party={rest}")
     expect tab.bounding_boxes(css(".tools button")) == buttons
     expect is_in_window(tab, css(".notice"), height) and not tab.overflows_horizontally(css("html"))
     expect not tab.bounding_box(css(".notice")).overlaps(tab.bounding_box(css(".board")))
     for pressed in ["a", "b", "l", "escape"] { tab.press(pressed) }
     expect not tab.is_visible(css(".notice")) and tab.bounding_boxes(parts) == usual
-    tab.click("Restart")
+    while tab.is_enabled("Undo") { tab.click("Undo") }
     tab.scroll_by(css(".board"), 0.0, -2000.0)
   }
 }

@@ -1,7 +1,7 @@
 .notice {
   display: flex;
   flex-wrap: wrap;
-  column-gap: 0.6rem;
+  gap: 0.15rem 0.6rem;
   align-items: center;
   margin: 0 0.9rem 0.25rem;
   padding: 0.45rem 0.7rem;
@@ -21,8 +21,26 @@ p {
 }
 
 /* Every line here makes the table smaller. */
-.welcome p:not(:first-child) {
+.welcome > :not(:first-child) {
   font-size: 0.8rem;
   font-weight: 400;
   line-height: 1.25;
+}
+
+.offer {
+  display: flex;
+  gap: 0.6rem;
+  align-items: center;
+}
+
+.offer button {
+  flex: none;
+  padding-inline: 0.7rem;
+}
+
+@media (max-width: 22rem), (max-height: 27rem) {
+  .notice {
+    margin-inline: 0.25rem;
+    font-size: 0.8rem;
+  }
 }

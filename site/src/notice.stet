@@ -4,10 +4,16 @@ pub view Notice(words: Str) {
   <div class="notice"><Alert words={words}/></div>
 }
 
-pub view Welcome(was_hinted: Bool) {
+pub view Welcome(was_hinted: Bool, has_own_game: Bool, on.open_own_game) {
   <div class="notice welcome">
     <Alert words="A friend got this far. Can you finish?"/>
     if was_hinted { <Alert words="A hint was used, so two stars is the most."/> }
+    if has_own_game {
+      <div class="offer">
+        <Alert words="Playing on replaces your own game here."/>
+        <button on.click={on.open_own_game()}>"Open my game"</button>
+      </div>
+    }
   </div>
 }
 

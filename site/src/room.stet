@@ -86,7 +86,11 @@ pub view Room(invitation: Invitation, title: Str, shared: Text?, edit shows_noti
         <Notice words="That game can’t be played, so here’s the party."/>
       }
       if @play.is_as_shared {
-        <Welcome was_hinted={@play.was_shared_with_hint}/>
+        <Welcome
+          was_hinted={@play.was_shared_with_hint}
+          has_own_game={@play.would_replace_game}
+          on.open_own_game={router.step(address_of(invitation.code(), title))}
+        />
       }
     }
 

@@ -2,7 +2,7 @@
 import test_tabs { BrowserTab, css, role, wait }
 import ./playing {
   choose_party, exchange, gifts_drawn, open_quietly, picked, score, sleepers, stars_shown,
-  start_exchange,
+  start_exchange, open_on_phone, tab_to_and_press,
 }
 
 with test_tabs
@@ -66,7 +66,7 @@ test "your own game outlasts a look at a friend's, and gives way once you play i
 
   expect score(tab)[0] == "3" and gifts_drawn(tab) == own
   for _ in 0..2 { tab.back() }
-  expect notices(tab) == [welcome] and score(tab)[0] == "1"
+  expect notices(tab) == [welcome, warning] and score(tab)[0] == "1"
   exchange(tab, 0, 1)
   for number in [5, 4] { choose_party(tab, number) }
   expect score(tab)[0] == "2"
@@ -90,6 +90,44 @@ test "a friend's link says that you have a game of your own, and leads back to i
   expect score(tab)[0] == "1" and notices(tab) == [welcome, warning]
 }
 
+test "your own game can be opened by touch on a small phone, and by keyboard alone" {
+  set_time_limit(120s)
+  is_phone = each(true, false)
+  link = "/?party=shared-4#ab"
+  tab = if is_phone { open_on_phone(link, 360) } else { open_quietly(link) }
+  for _ in 0..3 {
+    for pressed in ["a", "b", "l", "escape"] { tab.press(pressed) }
+  }
+
+  tab.visit(link)
+  if is_phone {
+    expect not tab.overflows_horizontally(css("html"))
+    tab.tap(offer)
+  } else {
+    tab_to_and_press(tab, offer)
+  }
+
+  expect tab.address() == "/?party=4" and score(tab)[0] == "4" and notices(tab) == []
+
+  // The button that had the focus has gone, and the keys have to go on working.
+  tab.press("ctrl+z")
+  expect score(tab)[0] == "3"
+  for _ in 0..2 {
+    tab.back()
+    expect notices(tab) == [welcome, warning]
+    tab_to_and_press(tab, offer)
+  }
+}
+
+test "a kept game that's damaged isn't offered" {
+  tab = open_quietly("/?party=4")
+  exchange(tab, 0, 1)
+  key = "gifts-got-loose.game.4"
+  tab.store(:local, key, tab.stored(:local, key)?.replace(`"clockwise":0`, `"clockwise":1`))
+  tab.visit("/?party=shared-4#ab")
+  expect notices(tab) == [welcome] and not tab.is_visible(offer)
+}
+
 // A test starts on 1 March 2027.
 test "choosing the open party from the list leaves a shared game be, whatever kind it is" {
   (code, link) = each(
@@ -101,7 +139,7 @@ test "choosing the open party from the list leaves a shared game be, whatever ki
   for pressed in ["t", "t", "l", "ctrl+z"] { tab.press(pressed) }
   tab.visit("/?party=shared-{code}#bd")
   for target in ["Parties", css(link)] { tab.click(target) }
-  expect notices(tab) == [welcome] and score(tab)[0] == "1"
+  expect notices(tab) == [welcome, warning] and score(tab)[0] == "1"
   expect tab.address() == "/?party=shared-{code}#bd"
 }
 
@@ -112,14 +150,14 @@ test "the game follows the address, even when the party stays the same" {
   expect notices(tab) == [welcome] and score(tab)[0] == "2" and picked(tab) == []
   exchange(tab, 0, 1)
   tab.back()
-  expect notices(tab) == [welcome] and score(tab) == ["1", "2", "2 of 4"]
+  expect notices(tab) == [welcome, warning] and score(tab) == ["1", "2", "2 of 4"]
   tab.forward()
   expect notices(tab) == [] and score(tab)[0] == "3"
   tab.back()
   tab.visit("/?party=shared-4#aa")
   expect notices(tab) == [refusal] and score(tab)[0] == "3"
   tab.back()
-  expect notices(tab) == [welcome] and score(tab)[0] == "1"
+  expect notices(tab) == [welcome, warning] and score(tab)[0] == "1"
 }
 
 test "a hint in a shared game, or in your own at that party, still costs the third star" {

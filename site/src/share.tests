@@ -286,4 +286,6 @@ test "How to play explains Share my game" {
   tab = open_quietly("/?party=4")
   tab.press("?")
   expect tab.has_text(css("dialog"), "Share my game copies an address")
+  expect tab.has_text(css("dialog"), "it costs them that star too")
+  expect tab.has_text(css("dialog"), "Open my game takes you back to yours")
 }

@@ -31,13 +31,18 @@ pub view Help(on.close) {
       "Par is the fewest exchanges that will do. Match it without a hint for three stars, come within two of it for two, and finish at all for one. Undo is free."
     </p>
     <p>
-      "A hint that finds a solution costs the third star. That stays with the game through Undo, Restart, reloads and choosing it from Parties. It ends only when you win the party and start it again, by Restart or by opening it again."
+      "A hint that finds a solution costs the third star. That stays with the game through Undo, Restart, reloads, choosing it from Parties and sharing it. It ends only when you win the party and start it again, by Restart or by opening it again."
     </p>
     <h3>"Asking a friend"</h3>
     <p>
       "Stuck? Once you’ve made an exchange, "
       <b>"Share my game"</b>
-      " copies an address that opens your game just as it stands, for a friend to finish. Your exchanges count as theirs, and they can undo them. Playing on from a friend’s game replaces any game of your own at that party."
+      " copies an address that opens your game just as it stands, for a friend to finish. Your exchanges count as theirs, and they can undo them. If a hint has cost your game its third star, it costs them that star too."
+    </p>
+    <p>
+      "An exchange, Undo or Restart in a friend’s game replaces any game of your own at that party. Until then, "
+      <b>"Open my game"</b>
+      " takes you back to yours. A look costs your own game nothing. A hint leaves its exchanges alone, but one that finds a solution costs both games the third star."
     </p>
     <Hosting/>
     <details>

@@ -26,6 +26,7 @@ pub helper game(
 
   // The game that's kept at this party, when a friend's is on show or another tab has played since.
   var other_game: Attempt? = none
+
   live other_tabs =
     storage.watch(kept_games.key_for(invitation), on.outside_change: look_at_kept_game())
 
@@ -112,8 +113,8 @@ pub helper game(
 
   fn look_at_kept_game() { @other_game = kept_games.open(invitation, party.start()) }
 
-  // This is only for a move, since it takes the place of any other game at the party. From its first
-  // move on, a friend's game is the player's own.
+  // This is only for a move, since it takes the place of any other game at the party. From its
+  // first move on, a friend's game is the player's own.
   fn keep_move() {
     kept_games.keep(invitation, edit @attempt)
     @other_game = none

@@ -250,3 +250,58 @@ test "a game that couldn't be saved doesn't hide one that was saved later" {
   tab.back()
   expect score(tab)[0] == "3"
 }
+
+test "choosing the open party from the list takes up another tab's game, unless it's partway" {
+  (one, other) = (open_quietly("/?party=16"), open_quietly("/?party=16"))
+  for (first, second) in [(0, 3), (1, 0)] { exchange(other, first, second) }
+  expect score(one)[0] == "0"
+  choose_party(one, 16)
+  expect score(one)[0] == "2"
+  other.click("Undo")
+  choose_party(one, 16)
+  expect score(one)[0] == "2"
+}
+
+// The one at tea_time-1 is the oldest.
+fn open_with_twenty_games() -> BrowserTab {
+  tab = open_quietly("/")
+  for seed in 1..=20 {
+    tab.visit("/?party=tea_time-{seed}")
+    for pressed in ["a", "b", "l"] { tab.press(pressed) }
+  }
+
+  tab
+}
+
+fn game_keys(tab: BrowserTab) -> List<Text> {
+  tab.stored_keys(:local).filter(key => key.contains(".game."))
+}
+
+test "a hint in a friend's game counts among the twenty, and a look doesn't" {
+  set_time_limit(120s)
+  tab = open_with_twenty_games()
+  twenty = game_keys(tab)
+  tab.visit("/?party=shared-hosted-tea_time-1850-5180#ab")
+  expect game_keys(tab) == twenty and twenty.size == 20
+  for label in ["Hint", "Parties"] { tab.click(label) }
+  expect tab.texts(css("#your-parties b")) == []
+  for (seed, count) in [(1, "0"), (2, "1")] {
+    tab.visit("/?party=tea_time-{seed}")
+    expect score(tab)[0] == count
+  }
+}
+
+test "a game that couldn't be saved isn't among the twenty, and pushes none of them out" {
+  set_time_limit(120s)
+  tab = open_with_twenty_games()
+  twenty = game_keys(tab)
+  for target in ["Parties", css("#daily")] { tab.click(target) }
+  tab.set_storage_full(true)
+  for pressed in ["t", "t", "l"] { tab.press(pressed) }
+  tab.set_storage_full(false)
+  tab.back()
+  tab.click("Undo")
+  expect game_keys(tab) == twenty
+  tab.forward()
+  expect score(tab)[0] == "1"
+}

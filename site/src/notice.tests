@@ -4,6 +4,7 @@ import ./playing { choose_party, exchange, open_quietly, start_exchange }
 with test_tabs
 
 const notice = "That address names no party, so here’s another."
+const refusal = "That game can’t be played, so here’s the party."
 
 test "a mangled link opens the usual party and says so, until the first exchange" {
   tab = open_quietly("/?party={each("19", "bedtime-", "2027-02-30")}")
@@ -50,4 +51,15 @@ test "the notice stays until an exchange is made or the party is left, and never
   }
 
   expect tab.is_visible("Tea time · Party 1 of 18") and not tab.is_visible(notice)
+}
+
+// This entry in Your parties is damaged, since everyone at its table is happy already.
+test "a second bad address at the same party leaves the first one's notice" {
+  tab = open_quietly("/?party=shared-1#aa")
+  key = "gifts-got-loose.yours.hosted-tea_time-1850-1850"
+  tab.store(:local, key, `{"turn":1,"title":"","par":1,"stars":0}`)
+  for target in ["Parties", css("#your-parties a")] { tab.click(target) }
+  expect tab.texts(role(:alert)) == [notice, refusal] and tab.address() == "/?party=1"
+  start_exchange(tab, 0, 1)
+  expect tab.texts(role(:alert)) == []
 }

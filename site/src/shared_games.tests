@@ -257,3 +257,30 @@ test "a fragment means nothing in a party's own address" {
   tab = open_quietly(each("/?party=4#ac", "/?party=4#aa", "/#ab"))
   expect notices(tab) == [] and score(tab)[0] == "0"
 }
+
+test "a game that's refused brings no hint's cost" {
+  tab = open_quietly("/?party=shared-4#hinted-ac-cd")
+  expect notices(tab) == [refusal] and tab.address() == "/?party=4" and score(tab)[0] == "0"
+  for (first, second) in [(0, 2), (2, 3)] { exchange(tab, first, second) }
+  expect stars_shown(tab, ".coach") == "3 of 3 stars"
+}
+
+test "a friend's hint still costs the third star after Restart and a reload" {
+  tab = open_quietly("/?party=shared-4#hinted-ab")
+  tab.click("Restart")
+  tab.reload()
+  expect notices(tab) == [] and tab.address() == "/?party=4" and score(tab)[0] == "0"
+  for (first, second) in [(0, 2), (2, 3)] { exchange(tab, first, second) }
+  expect stars_shown(tab, ".coach") == "2 of 3 stars"
+}
+
+test "an address that's written oddly gives the usual party, and is passed on in the usual form" {
+  tab = open_quietly("/?party=shared-016&title=Mine#ad")
+  expect tab.texts(css("h2")) == ["Midnight feast"] and score(tab)[0] == "1"
+  tab.click("Share my game")
+  expect tab.copied() == "https://page.test/?party=shared-16#ad"
+  tab.click("Undo")
+  expect tab.address() == "/?party=16"
+  tab.visit("/?party=16")
+  expect score(tab)[0] == "0" and tab.is_enabled("Redo")
+}

@@ -158,3 +158,25 @@ test "if the browser can't save, the list lasts as long as the page" {
   remove_row(tab, "A party for you")
   expect rows(tab) == []
 }
+
+test "an entry and a game that an earlier version saved still open" {
+  tab = open_quietly("/")
+  tab.store(
+    :local,
+    "gifts-got-loose.yours.hosted-tea_time-1850-5180",
+    `{"turn":7,"title":"Zoë","par":2,"stars":3}`,
+  )
+  tab.store(
+    :local,
+    "gifts-got-loose.game.hosted-tea_time-1850-5180",
+    `{"turn":3,"game":{"exchanges":[{"clockwise":0,"counterclockwise":1}],"made_count":0,"was_hinted":true}}`,
+  )
+  expect rows(tab) == [("Zoë", 3)]
+  tab.click("Parties")
+  expect tab.texts(css("#your-parties small")) == ["Par 2 · Tea time"]
+  tab.click(css("#your-parties a"))
+  expect score(tab)[0] == "0"
+  tab.click("Redo")
+  exchange(tab, 2, 1)
+  expect stars_shown(tab, ".coach") == "2 of 3 stars" and rows(tab) == [("Zoë", 3)]
+}

@@ -141,3 +141,15 @@ test "a mangled plan gets the notice, which hosting leaves behind" {
   tab.visit("/?party=5&plan=tea_time-0251-5120")
   expect tab.texts(css("h2")) == ["Pass the jelly"]
 }
+
+test "the planner has no keys for playing, and can't be opened with too long a title" {
+  address = "/?plan=tea_time-1850-5180&title=Zo%C3%AB"
+  tab = open_quietly(address)
+  for pressed in ["a", "l", "r", "t"] { tab.press(pressed) }
+  expect picked(tab) == ["Ada"] and tab.address() == address
+  tab.press("p")
+  expect tab.is_visible("You have 0 of 54 stars.")
+  expect tab.count(css("button", text: "Host a party")) == 0
+  tab.visit("/?plan=tea_time-1850-5180&title={"x".repeat(31)}")
+  expect tab.texts(role(:alert)) == [notice] and tab.address() == "/?party=1"
+}

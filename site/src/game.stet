@@ -57,7 +57,13 @@ pub helper game(
   pub live stars = @attempt.stars(party.par)
   pub live can_undo = @attempt.can_undo()
   pub live can_redo = @attempt.can_redo()
-  pub live code_to_share = code_of(@attempt, owes_for_hint: @other_game?.was_hinted else false)
+
+  pub live code_to_share = if @other_game is some(other) {
+    code_of(@attempt.with_cost_of(other))
+  } else {
+    code_of(@attempt)
+  }
+
   pub live was_shared_with_hint = @friends_game?.was_hinted else false
 
   // Whether the next move would replace a kept game that has an exchange to undo or redo.
@@ -116,7 +122,13 @@ pub helper game(
   // This is only for a move, since it takes the place of any other game at the party. From its
   // first move on, a friend's game is the player's own.
   fn keep_move() {
-    kept_games.keep(invitation, edit @attempt)
+    // Otherwise a second tab, or a game that's shared with yourself, would make hints free.
+    if not @attempt.was_hinted
+        and kept_games.open_if_hinted(invitation, @attempt.start) is some(kept) {
+      @attempt = @attempt.with_cost_of(kept)
+    }
+
+    kept_games.keep(invitation, @attempt)
     @other_game = none
     on.play()
     if @attempt.is_won() { on.win(@stars) }
@@ -165,7 +177,7 @@ pub helper game(
     is_first_ask = @round.hint == :unasked
     if is_first_ask { @attempt.ask_for_hint() }
     if @round.hint is :solution(plan) {
-      kept_games.charge_for_hint(invitation, party.start())
+      kept_games.keep(invitation, kept_games.open(invitation, party.start()).with_cost_of(@attempt))
       on.play()
       @choice = if is_first_ask { :one(plan[0].clockwise) } else { :two(plan[0]) }
     }

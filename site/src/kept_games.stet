@@ -32,14 +32,15 @@ pub fn open(invitation: Invitation, start: Seating) -> Attempt {
   resume(start, kept.game) else Attempt(start)
 }
 
-// This takes the place of any game that was kept at the party. If a hint was taken in that one,
-// it's charged to this, or a second tab or a game shared with yourself would make hints free.
-pub fn keep(invitation: Invitation, edit attempt: Attempt) {
-  key = key_for(invitation)
-  if not attempt.was_hinted and kept_under(key) is some(kept) and kept.game.was_hinted {
-    if resume(attempt.start, kept.game) is not none { attempt.charge_for_hint() }
-  }
+// The same game, but only if it has a hint's cost. That saves playing it through at every move.
+pub fn open_if_hinted(invitation: Invitation, start: Seating) -> Attempt? {
+  kept = try kept_under(key_for(invitation))
+  if kept.game.was_hinted { resume(start, kept.game) } else { none }
+}
 
+// This takes the place of any game that was kept at the party.
+pub fn keep(invitation: Invitation, attempt: Attempt) {
+  key = key_for(invitation)
   if attempt.is_won() or (attempt.exchanges.is_empty() and not attempt.was_hinted) {
     save(key, none)
     return
@@ -50,13 +51,6 @@ pub fn keep(invitation: Invitation, edit attempt: Attempt) {
   turn = latest.checked_add(1) else latest
   if not save(key, Kept { turn, game: transcript_of(attempt) }) { return }
   for (_, oldest) in rivals[..max(rivals.size + 1 - max_other_games, 0)] { save(oldest, none) }
-}
-
-// The hint may have been taken in some other game, such as a friend's, so only its cost is kept.
-pub fn charge_for_hint(invitation: Invitation, start: Seating) {
-  var own = open(invitation, start)
-  own.charge_for_hint()
-  keep(invitation, edit own)
 }
 
 // Invitation.from_code would solve every hosted party that has a game.

@@ -96,11 +96,18 @@ pub fn Attempt.restart(edit self) {
   @rounds = [Round(@start)]
 }
 
-// For a hint that was given on an earlier visit, or in another tab.
+// For a hint that was given on an earlier visit.
 pub fn Attempt.charge_for_hint(edit self) {
   claim identical(self, Attempt { ..old self, was_hinted: true })
 
   @was_hinted = true
+}
+
+// A hint's cost crosses from one game to another only by this, and nothing else crosses with it.
+pub fn Attempt.with_cost_of(take self, other: Attempt) -> Attempt {
+  claim identical(result, Attempt { ..self, was_hinted: @was_hinted or other.was_hinted })
+
+  Attempt { ..self, was_hinted: @was_hinted or other.was_hinted }
 }
 
 pub fn Attempt.ask_for_hint(edit self) {

@@ -76,18 +76,17 @@ fn exchanges_in(code: Str) -> List<Pair>? {
   exchanges
 }
 
-// None if there's nothing for a friend to finish. Exchanges that were undone are left out. A game
-// owes for a hint if it would take on another game's cost at its next move.
-pub fn code_of(attempt: Attempt, owes_for_hint: Bool = false) -> Text? {
+// None if there's nothing for a friend to finish. Exchanges that were undone are left out.
+pub fn code_of(attempt: Attempt) -> Text? {
   claim (result is not none) == (attempt.can_undo() and not attempt.round().seating.is_solved())
   claim if result is some(code) {
-    spells_game(code, attempt.exchanges[..attempt.made_count], attempt.was_hinted or owes_for_hint)
+    spells_game(code, attempt.exchanges[..attempt.made_count], attempt.was_hinted)
   }
 
   if attempt.made_count == 0 or attempt.is_won() { return none }
   made = attempt.exchanges[..attempt.made_count]
   proof letters_suffice(attempt.start, made)
-  if attempt.was_hinted or owes_for_hint { "{hint_prefix}{spell(made)}" } else { spell(made) }
+  if attempt.was_hinted { "{hint_prefix}{spell(made)}" } else { spell(made) }
 }
 
 // None if the exchanges are malformed, break the rules or win the party.
@@ -116,14 +115,15 @@ pub fn game_from(start: Seating, code: Str) -> Attempt? {
   resume(start, Transcript { exchanges, made_count: exchanges.size, was_hinted })
 }
 
-// A friend is never refused a game that was shared, and sees what its sender saw.
-pub proof fn arrives_as_sent(sent: Attempt, owes_for_hint: Bool) {
-  claim if code_of(sent, owes_for_hint: owes_for_hint) is some(code) {
+// A friend is never refused a game that was shared, and sees what its sender saw. It's sent with
+// the cost of any hint in the game that's kept at its party, which may be some other game.
+pub proof fn arrives_as_sent(sent: Attempt, kept: Attempt) {
+  claim if code_of(sent.with_cost_of(kept)) is some(code) {
     game_from(sent.start, code) is some(game)
       and game.round().seating == sent.round().seating
       and game.exchanges == sent.exchanges[..sent.made_count]
       and game.made_count == sent.made_count
-      and game.was_hinted == (sent.was_hinted or owes_for_hint)
+      and game.was_hinted == (sent.was_hinted or kept.was_hinted)
   }
 }
 

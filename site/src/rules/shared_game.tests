@@ -10,7 +10,10 @@ test "a code has the initials of each exchange that wasn't undone, first pick fi
   for pair in [pair_of(0, 3), pair_of(1, 0), pair_of(2, 4)] { attempt.play(pair) }
   attempt.undo()
   expect code_of(attempt) == "ad-ba"
-  expect code_of(attempt, owes_for_hint: true) == "hinted-ad-ba"
+  var kept = Attempt(attempt.start)
+  expect code_of(attempt.with_cost_of(kept)) == "ad-ba"
+  kept.ask_for_hint()
+  expect code_of(attempt.with_cost_of(kept)) == "hinted-ad-ba"
   attempt.ask_for_hint()
   expect code_of(attempt) == "hinted-ad-ba"
 }

@@ -2,6 +2,7 @@
 // isn't solved yet.
 import router
 import ./address { exchanges_asked_for, party_asked_for, plan_asked_for, title_asked_for }
+import ./bad_address
 import ./planner/planner { Planner }
 import ./room { Room }
 import ./rules/invitation { Invitation }
@@ -19,21 +20,24 @@ view Page() {
   live planned = plan_asked_for()
   live invitation = @asked_for else @usual
   live title = title_asked_for() else ""
-  var shows_notice = false
+
+  // This comes first, so that it doesn't forget what's wrong with the new address.
+  task forget_faults_on_leaving {
+    restart on @invitation, @planned is none
+
+    bad_address.forget()
+  }
 
   // Otherwise the address would give a friend some other party.
   task put_party_in_address {
     run while @asked_for is none and @planned is none
 
     // The plain front page asks for no party, so it has nothing to explain.
-    @shows_notice = router.query("party") is not none or router.query("plan") is not none
+    bad_address.note(
+      :no_party,
+      router.query("party") is not none or router.query("plan") is not none,
+    )
     router.replace("?party={@usual.code()}")
-  }
-
-  task drop_notice_on_leaving {
-    run while @invitation != @usual or @planned is not none
-
-    @shows_notice = false
   }
 
   if @planned is some(plan) {
@@ -44,7 +48,6 @@ view Page() {
       invitation={@invitation}
       title={if @invitation is :hosted(_) { @title } else { "" }}
       shared={if @asked_for is none { none } else { exchanges_asked_for() }}
-      shows_notice={edit @shows_notice}
     />
   }
 }

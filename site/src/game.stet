@@ -1,5 +1,6 @@
 // The state of the party that's being played, and all that the player can do to it.
 import storage
+import ./bad_address
 import ./kept_games
 import ./playback { playback }
 import ./rules/attempt { Attempt }
@@ -32,9 +33,6 @@ pub helper game(
 
   // Whether the game is a friend's, just as they left it.
   pub var is_as_shared = @friends_game is not none
-
-  // Whether the address had exchanges that couldn't be played. That's said until one is made.
-  pub var was_shared_in_vain = false
 
   pub var choice = Choice.nobody
 
@@ -99,8 +97,9 @@ pub helper game(
     }
 
     @is_as_shared = @friends_game is not none
-    @was_shared_in_vain = shared is not none and not @is_as_shared
-    if @was_shared_in_vain { on.leave_shared() }
+    is_refused = shared is not none and not @is_as_shared
+    bad_address.note(:no_game, is_refused)
+    if is_refused { on.leave_shared() }
   }
 
   // A browser may freeze a page that's left, and bring it back after the game has moved on.
@@ -164,7 +163,6 @@ pub helper game(
     calm_down()
     @player.show(@round.seating, @round.seating.exchange(pair))
     @attempt.play(pair)
-    @was_shared_in_vain = false
     keep_move()
     on.exchange()
   }

@@ -1,7 +1,10 @@
 // Tells the player what came of the address that they opened.
+import ./bad_address
 
-pub view Notice(words: Str) {
-  <div class="notice"><Alert words={words}/></div>
+pub view BadAddress() {
+  for fault in bad_address.faults {
+    <div class="notice"><Alert words={fault.words}/></div>
+  }
 }
 
 pub view Welcome(was_hinted: Bool, has_own_game: Bool, on.open_own_game) {

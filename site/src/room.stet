@@ -2,12 +2,13 @@
 import router
 import widgets/shortcuts
 import ./address { address_of }
+import ./bad_address
 import ./board/board { Board }
 import ./dialogs/help { Help }
 import ./dialogs/party_list { PartyList }
 import ./game { game }
 import ./keys { Key, commands_for }
-import ./notice { Notice, Welcome }
+import ./notice { BadAddress, Welcome }
 import ./panel/coach { Coach }
 import ./panel/controls { Score, Tools }
 import ./planner/planning { start_planning }
@@ -22,7 +23,7 @@ import ./your_parties
 
 // Only a hosted party has a title in its address, and only a shared game has a code for its
 // exchanges.
-pub view Room(invitation: Invitation, title: Str, shared: Text?, edit shows_notice: Bool) {
+pub view Room(invitation: Invitation, title: Str, shared: Text?) {
   var open_dialog: Dialog? = none
   var listener = shortcuts.Listener()
   live party = invitation.party()
@@ -39,7 +40,7 @@ pub view Room(invitation: Invitation, title: Str, shared: Text?, edit shows_noti
   live commands = commands_for(@party.wishes.size)
 
   fn note_exchange() {
-    @shows_notice = false
+    bad_address.forget()
     your_parties.add(invitation, title)
   }
 
@@ -79,12 +80,7 @@ pub view Room(invitation: Invitation, title: Str, shared: Text?, edit shows_noti
     }
 
     view notices() {
-      if @shows_notice {
-        <Notice words="That address names no party, so here’s another."/>
-      }
-      if @play.was_shared_in_vain {
-        <Notice words="That game can’t be played, so here’s the party."/>
-      }
+      <BadAddress/>
       if @play.is_as_shared {
         <Welcome
           was_hinted={@play.was_shared_with_hint}

@@ -1,5 +1,6 @@
 // Tells the player what came of the address that they opened.
 import ./bad_address
+import ./shown_game { Greeting }
 
 pub view BadAddress() {
   for fault in bad_address.faults {
@@ -7,11 +8,11 @@ pub view BadAddress() {
   }
 }
 
-pub view Welcome(was_hinted: Bool, has_own_game: Bool, on.open_own_game) {
+pub view Welcome(greeting: Greeting, on.open_own_game) {
   <div class="notice welcome">
     <Alert words="A friend got this far. Can you finish?"/>
-    if was_hinted { <Alert words="A hint was used, so two stars is the most."/> }
-    if has_own_game {
+    if greeting.was_hinted { <Alert words="A hint was used, so two stars is the most."/> }
+    if greeting.would_replace_game {
       <div class="offer">
         <Alert words="Playing on replaces your own game here."/>
         <button on.click={on.open_own_game()}>"Open my game"</button>

@@ -18,6 +18,7 @@ import ./rules/plan { Plan }
 import ./rules/title { title_or }
 import ./saved
 import ./share { Share, ShareGame }
+import ./shown_game { shown_game }
 import ./stage { Dialog, Heading, Stage }
 import ./your_parties
 
@@ -27,12 +28,17 @@ pub view Room(invitation: Invitation, title: Str, shared: Text?) {
   var open_dialog: Dialog? = none
   var listener = shortcuts.Listener()
   live party = invitation.party()
-  live play = game(
+  live shown = shown_game(
     invitation,
-    @party,
+    @party.start(),
     shared,
+    on.open: @play.calm_down(),
     // Otherwise a reload would bring the friend's exchanges back.
     on.leave_shared: router.replace(address_of(invitation.code(), title)),
+  )
+  live play = game(
+    @shown,
+    @party.par,
     on.play: your_parties.move_to_top(invitation, title),
     on.exchange: note_exchange(),
     on.win: note_win(value),
@@ -81,10 +87,9 @@ pub view Room(invitation: Invitation, title: Str, shared: Text?) {
 
     view notices() {
       <BadAddress/>
-      if @play.is_as_shared {
+      if @shown.greeting is some(greeting) {
         <Welcome
-          was_hinted={@play.was_shared_with_hint}
-          has_own_game={@play.would_replace_game}
+          greeting={greeting}
           on.open_own_game={router.step(address_of(invitation.code(), title))}
         />
       }
@@ -96,7 +101,7 @@ pub view Room(invitation: Invitation, title: Str, shared: Text?) {
       <Score play={@play} par={@party.par}/>
       <Tools play={@play}/>
       <Coach play={@play} invitation={invitation} par={@party.par}/>
-      <ShareGame invitation={invitation} title={title} game={@play.code_to_share}/>
+      <ShareGame invitation={invitation} title={title} game={@shown.code_to_share}/>
     }
 
     view dialogs() {
@@ -104,7 +109,7 @@ pub view Room(invitation: Invitation, title: Str, shared: Text?) {
         some(:parties) => {
           <PartyList
             current={invitation}
-            on.choose_current={@play.open_again()}
+            on.choose_current={@shown.open_again()}
             on.host={start_planning(Plan.copy_of(@party.start(), invitation.chapter()))}
             on.close={@open_dialog = none}
           />

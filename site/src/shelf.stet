@@ -22,5 +22,11 @@ pub fn set(key: Str, text: Text?) -> ignorable Bool {
   is_saved
 }
 
-// Some of these may have been removed, which `get` tells.
-pub fn keys() -> Set<Text> { Set.of(Storage.keys(:local) + @unsaved.keys()) }
+// Those that the browser has, in order. Some of these may have been removed, which `get` tells.
+pub fn saved_keys() -> List<Text> { Storage.keys(:local) }
+
+// The same, and then any that are only held here.
+pub fn keys() -> List<Text> {
+  saved = saved_keys()
+  saved + @unsaved.keys().filter(key => not saved.has(key))
+}

@@ -1,48 +1,48 @@
-// The hosted parties that the player has played. Each has a key of its own, so no tab writes over
-// another's entry, and damage to one costs nothing else.
+// The hosted parties that the player has played.
 import json { Json }
+import ./drawer { Drawer, Filed, Played, turn_after }
 import ./rules/invitation { Invitation }
 import ./rules/party { Stars }
-import ./shelf
 
 pub const key_prefix = "gifts-got-loose.yours."
 
-// The one that was played later has the higher turn. The par is kept to save solving every party
-// for the list, and no game goes by it.
+// The par is kept to save solving every party for the list, and no game goes by it.
 pub data Entry { turn: Int, title: Text, par: Int, stars: Stars }
 Entry is Json { is_saved = true }
 
-fn entry_for(code: Str) -> Entry? { json.try_decode<Entry>(try shelf.get("{key_prefix}{code}")) }
+Entry is Played {
+  fn played_at(self) -> Int { @turn }
+}
+
+const entries = Drawer<Entry> { prefix: key_prefix }
+
+// An entry that couldn't be saved is listed for as long as the page lasts.
+fn readable() -> List<Filed<Entry>> {
+  entries.in_order(entries.codes()).filter(it => it.record is not none)
+}
 
 // Their invitations' codes and their entries, most recently played first.
 pub fn listed() -> List<(Text, Entry)> {
-  var entries = List<(Text, Entry)>()
-  for key in shelf.keys() {
-    code = key.strip_prefix(key_prefix) else continue
-    if entry_for(code) is some(entry) { entries.push((code, entry)) }
-  }
-
-  entries.sorted_by(((_, entry)) => entry.turn).reversed()
+  readable().reversed().filter_map(it => (it.code, try it.record))
 }
 
 // Puts a hosted party at the top of the list, and keeps the better of these stars and its own.
 pub fn add(invitation: Invitation, title: Str, stars: Stars = 0) {
   :hosted(hosted) = invitation else return
   code = invitation.code()
-  latest = listed().first()?.1.turn else 0
   entry = Entry {
-    turn: latest.checked_add(1) else latest,
+    turn: turn_after(readable()),
     title,
     par: hosted.par,
-    stars: max(stars, entry_for(code)?.stars else 0),
+    stars: max(stars, entries.get(code)?.stars else 0),
   }
 
-  shelf.set("{key_prefix}{code}", json.encode(entry))
+  entries.set(code, entry)
 }
 
 // The same, but only for a party that's listed already.
 pub fn move_to_top(invitation: Invitation, title: Str) {
-  if entry_for(invitation.code()) is not none { add(invitation, title) }
+  if entries.get(invitation.code()) is not none { add(invitation, title) }
 }
 
-pub fn remove(code: Str) { shelf.set("{key_prefix}{code}", none) }
+pub fn remove(code: Str) { entries.set(code, none) }

@@ -3,10 +3,10 @@
 import router
 import ./address { exchanges_asked_for, party_asked_for, plan_asked_for, title_asked_for }
 import ./bad_address
+import ./best_stars
 import ./planner/planner { Planner }
 import ./room { Room }
 import ./rules/invitation { Invitation }
-import ./saved
 import ./share { BrowserCopier, Copier }
 import ./sound { BrowserSpeaker, Speaker }
 
@@ -15,7 +15,7 @@ with Copier = BrowserCopier {}
 
 view Page() {
   // This is a var so that solving the party doesn't whisk it away.
-  var usual = Invitation.numbered(saved.progress.first_unsolved() else 1)
+  var usual = Invitation.numbered(best_stars.progress.first_unsolved() else 1)
   live asked_for = party_asked_for()
   live planned = plan_asked_for()
   live invitation = @asked_for else @usual

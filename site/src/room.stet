@@ -3,6 +3,7 @@ import router
 import widgets/shortcuts
 import ./address { address_of }
 import ./bad_address
+import ./best_stars
 import ./board/board { Board }
 import ./dialogs/help { Help }
 import ./dialogs/party_list { PartyList }
@@ -13,10 +14,8 @@ import ./panel/coach { Coach }
 import ./panel/controls { Score, Tools }
 import ./planner/planning { start_planning }
 import ./rules/invitation { Invitation }
-import ./rules/party { Stars }
 import ./rules/plan { Plan }
 import ./rules/title { title_or }
-import ./saved
 import ./share { Share, ShareGame }
 import ./shown_game { shown_game }
 import ./stage { Dialog, Heading, Stage }
@@ -41,18 +40,13 @@ pub view Room(invitation: Invitation, title: Str, shared: Text?) {
     @party.par,
     on.play: your_parties.move_to_top(invitation, title),
     on.exchange: note_exchange(),
-    on.win: note_win(value),
+    on.win: best_stars.record(invitation, title, value),
   )
   live commands = commands_for(@party.wishes.size)
 
   fn note_exchange() {
     bad_address.forget()
     your_parties.add(invitation, title)
-  }
-
-  fn note_win(stars: Stars) {
-    saved.record_stars(invitation, stars)
-    your_parties.add(invitation, title, stars: stars)
   }
 
   fn obey(pressed: Key) {

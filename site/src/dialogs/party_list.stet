@@ -2,9 +2,9 @@
 import icons { Icon }
 import ../address { link_to }
 import ../art/stars { StarRow }
+import ../best_stars
 import ../rules/campaign { Chapter, PartyNumber, chapter_of, parties }
 import ../rules/invitation { Invitation }
-import ../saved
 import ../travel { go_to_surprise, party_of_the_day }
 import ./frame { Frame }
 import ./your_list { YourList }
@@ -23,7 +23,7 @@ pub view PartyList(current: read Invitation?, on.choose_current, on.host, on.clo
   <Frame title="Parties" on.close={on.close()}>
     <header class="summary">
       <p id="star-total">
-        "You have {saved.progress.campaign_stars()} of {3 * parties.size} stars."
+        "You have {best_stars.progress.campaign_stars()} of {3 * parties.size} stars."
       </p>
       if current is not none {
         <button class="primary" on.click={on.host()}>
@@ -39,7 +39,7 @@ pub view PartyList(current: read Invitation?, on.choose_current, on.host, on.clo
     >
       <Icon name={icons.calendar_heart}/>
       <span><b>"Party of the day"</b><br/>{@today.caption()}</span>
-      <StarRow stars={saved.progress.stars_at(@today.code())} class="stars"/>
+      <StarRow stars={best_stars.progress.stars_at(@today.code())} class="stars"/>
     </a>
     for chapter in Chapter.all {
       <section class="{chapter.name}">
@@ -81,6 +81,6 @@ view Tile(number: PartyNumber, is_current: Bool, ...a) {
   >
     <b>"{number}"</b>
     <span>{parties[number - 1].title}</span>
-    <StarRow stars={saved.progress.stars_for_number(number)} class="stars"/>
+    <StarRow stars={best_stars.progress.stars_for_number(number)} class="stars"/>
   </a>
 }

@@ -1,7 +1,7 @@
 // The page shows the party or the plan that its address asks for, or else the first party that
 // isn't solved yet.
 import router
-import ./address { exchanges_asked_for, party_asked_for, plan_asked_for, title_asked_for }
+import ./address { PartyRequest, address_of, asks_for_anything, party_asked_for, plan_asked_for }
 import ./bad_address
 import ./best_stars
 import ./planner/planner { Planner }
@@ -18,12 +18,11 @@ view Page() {
   var usual = Invitation.numbered(best_stars.progress.first_unsolved() else 1)
   live asked_for = party_asked_for()
   live planned = plan_asked_for()
-  live invitation = @asked_for else @usual
-  live title = title_asked_for() else ""
+  live party = @asked_for else PartyRequest { invitation: @usual }
 
   // This comes first, so that it doesn't forget what's wrong with the new address.
   task forget_faults_on_leaving {
-    restart on @invitation, @planned is none
+    restart on @party.invitation, @planned is none
 
     bad_address.forget()
   }
@@ -32,22 +31,18 @@ view Page() {
   task put_party_in_address {
     run while @asked_for is none and @planned is none
 
-    // The plain front page asks for no party, so it has nothing to explain.
-    bad_address.note(
-      :no_party,
-      router.query("party") is not none or router.query("plan") is not none,
-    )
-    router.replace("?party={@usual.code()}")
+    bad_address.note(:no_party, asks_for_anything())
+    router.replace(address_of(@usual.code()))
   }
 
-  if @planned is some(plan) {
-    <Planner plan={plan} title={@title}/>
+  if @planned is some(request) {
+    <Planner plan={request.plan} title={request.title}/>
   } else {
     <Room
-      key={@invitation.code()}
-      invitation={@invitation}
-      title={if @invitation is :hosted(_) { @title } else { "" }}
-      shared={if @asked_for is none { none } else { exchanges_asked_for() }}
+      key={@party.invitation.code()}
+      invitation={@party.invitation}
+      title={@party.title}
+      shared={@party.shared}
     />
   }
 }

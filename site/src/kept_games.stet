@@ -2,8 +2,7 @@
 import json { Json }
 import ./drawer { Drawer, Filed, Played, turn_after }
 import ./rules/attempt { Attempt }
-import ./rules/campaign { PartyNumber }
-import ./rules/invitation { Invitation }
+import ./rules/invitation { Invitation, party_number_in }
 import ./rules/seating { Seating }
 import ./rules/transcript { Transcript, resume, transcript_of }
 
@@ -49,16 +48,13 @@ fn save(code: Str, take game: Transcript) {
   if games.set(code, Kept { turn: turn_after(rivals), game }) { make_room_among(rivals) }
 }
 
-// Invitation.from_code would solve every hosted party that has a game.
-fn is_numbered(code: Str) -> Bool {
-  code.to_int() is some(number) and PartyNumber.of(number) is not none
-}
-
 // The games that compete with this party's for room, from the earliest played. One that couldn't be
 // saved takes up no room in the browser, so it neither pushes out another nor is pushed out.
 fn rivals_of(code: Str) -> List<Filed<Kept>> {
-  if is_numbered(code) { return [] }
-  games.in_order(games.saved_codes().filter(other => other != code and not is_numbered(other)))
+  if party_number_in(code) is not none { return [] }
+  games.in_order(
+    games.saved_codes().filter(other => other != code and party_number_in(other) is none)
+  )
 }
 
 fn make_room_among(rivals: [Filed<Kept>]) {

@@ -21,19 +21,19 @@ import ./shown_game { shown_game }
 import ./stage { Dialog, Heading, Stage }
 import ./your_parties
 
-// Only a hosted party has a title in its address, and only a shared game has a code for its
-// exchanges.
+// `shared` is the code of the exchanges in a shared game's address.
 pub view Room(invitation: Invitation, title: Str, shared: Text?) {
   var open_dialog: Dialog? = none
   var listener = shortcuts.Listener()
   live party = invitation.party()
+  live own_address = address_of(invitation.code(), title: title)
   live shown = shown_game(
     invitation,
     @party.start(),
     shared,
     on.open: @play.calm_down(),
     // Otherwise a reload would bring the friend's exchanges back.
-    on.leave_shared: router.replace(address_of(invitation.code(), title)),
+    on.leave_shared: router.replace(@own_address),
   )
   live play = game(
     @shown,
@@ -82,10 +82,7 @@ pub view Room(invitation: Invitation, title: Str, shared: Text?) {
     view notices() {
       <BadAddress/>
       if @shown.greeting is some(greeting) {
-        <Welcome
-          greeting={greeting}
-          on.open_own_game={router.step(address_of(invitation.code(), title))}
-        />
+        <Welcome greeting={greeting} on.open_own_game={router.step(@own_address)}/>
       }
     }
 

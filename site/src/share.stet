@@ -20,7 +20,7 @@ pub BrowserCopier is Copier {
 }
 
 pub view Share(invitation: Invitation, title: Str) {
-  <CopyButton address={address_of(invitation.code(), title)} heading="Share this party">
+  <CopyButton address={address_of(invitation.code(), title: title)} heading="Share this party">
     <Icon name={icons.share_2}/>"Share"
   </CopyButton>
 }

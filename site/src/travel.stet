@@ -1,6 +1,7 @@
 // Ways to get to a party that depend on the day or on luck.
 import locale
 import router
+import ./address { address_of }
 import ./rules/campaign { Chapter }
 import ./rules/invitation { Invitation, seed_count }
 
@@ -9,5 +10,5 @@ pub fn party_of_the_day() -> Invitation {
 }
 
 pub fn go_to_surprise(chapter: Chapter) {
-  router.push("?party={Invitation.surprise(chapter, Random.below(seed_count)).code()}")
+  router.push(address_of(Invitation.surprise(chapter, Random.below(seed_count)).code()))
 }

@@ -4,7 +4,7 @@ import storage
 import ../address { link_to }
 import ../art/stars { StarRow }
 import ../rules/hosted { usual_title }
-import ../rules/plan_code { plan_from }
+import ../rules/invitation { hosted_plan_in }
 import ../rules/title { title_or }
 import ../your_parties { Entry }
 
@@ -39,7 +39,7 @@ pub view YourList(current: Text?, on.choose: Text) {
 
 view Row(code: Str, entry: Entry, is_current: Bool, on.choose, on.remove) {
   // A key that was damaged names no party.
-  plan = plan_from(code.strip_prefix("hosted-") else return) else return
+  plan = hosted_plan_in(code) else return
   title = title_or(entry.title, usual_title)
 
   <li class="{plan.chapter.name}">

@@ -1,5 +1,6 @@
 // What the coach says once everyone is happy.
 import icons { Icon }
+import ../address { address_of }
 import ../art/stars { StarRow }
 import ../rules/campaign { PartyNumber }
 import ../rules/invitation { Invitation }
@@ -24,7 +25,7 @@ pub view Verdict(stars: Stars, exchange_count: Int, par: Int) {
 
 pub view Onward(invitation: Invitation) {
   if invitation is :numbered(number) and PartyNumber.of(number + 1) is some(next) {
-    <a class="button primary" href="?party={next}" autofocus>
+    <a class="button primary" href={address_of(Invitation.numbered(next).code())} autofocus>
       "Next party"<Icon name={icons.arrow_right}/>
     </a>
   } else {

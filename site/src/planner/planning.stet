@@ -72,6 +72,6 @@ pub helper planning(given: Plan, given_title: Str) {
     :playable(hosted) = @verdict else return
     invitation = Invitation.hosted(hosted)
     your_parties.add(invitation, @title)
-    router.push(address_of(invitation.code(), @title))
+    router.push(address_of(invitation.code(), title: @title))
   }
 }

@@ -3,12 +3,15 @@ import time { Date }
 import ./campaign { Chapter, PartyNumber, chapter_of, parties }
 import ./hosted { Hosted, check, checks_the_same }
 import ./party { Party }
+import ./plan { Plan }
 import ./plan_code { code_of, plan_from, plan_reads_back }
 import ./seating { Pair }
 import ./solver { is_shortest_solution }
 import ./surprise { make_up }
 
 pub const seed_count = 1_000_000
+
+const hosted_prefix = "hosted-"
 
 pub type Seed = Int where 0 <= it < seed_count
 pub type Invitation = numbered(PartyNumber) | daily(Date) | surprise(Chapter, Seed) | hosted(Hosted)
@@ -18,14 +21,20 @@ pub fn Invitation.code(self) -> Text {
     :numbered(number) => "{number}"
     :daily(date) => "{date}"
     :surprise(chapter, seed) => "{chapter.name}-{seed}"
-    :hosted(hosted) => "hosted-{code_of(hosted.plan)}"
+    :hosted(hosted) => "{hosted_prefix}{code_of(hosted.plan)}"
   }
 }
 
-// A hosted party has to be solved before it's let in, so this can take a moment.
+pub fn party_number_in(code: Str) -> PartyNumber? { PartyNumber.of(try code.to_int()) }
+
+// The plan may have no par, and then the code names no party.
+pub fn hosted_plan_in(code: Str) -> Plan? { plan_from(try code.strip_prefix(hosted_prefix)) }
+
+// A hosted party has to be solved before it's let in, so this can take a moment. The two functions
+// above are quick enough for a whole list of codes.
 pub fn Invitation.from_code(code: Str) -> Invitation? {
-  if code.strip_prefix("hosted-") is some(plan_code) {
-    :playable(hosted) = check(try plan_from(plan_code)) else return none
+  if code.starts_with(hosted_prefix) {
+    :playable(hosted) = check(try hosted_plan_in(code)) else return none
     return :hosted(hosted)
   }
 
@@ -34,7 +43,7 @@ pub fn Invitation.from_code(code: Str) -> Invitation? {
     return :surprise(try Chapter.from_name(name), try Seed.of(try seed.to_int()))
   }
 
-  :numbered(try PartyNumber.of(try code.to_int()))
+  :numbered(try party_number_in(code))
 }
 
 // So no two parties share an address, or the stars that are saved under it.

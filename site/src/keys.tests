@@ -92,7 +92,7 @@ fn expect_hold_is_one_press(presser: BrowserTab, holder: BrowserTab, key: Str) {
 
 test "holding any shortcut but Undo and Redo does what one press does" {
   set_time_limit(120s)
-  commands = commands_for(4).filter(it => it.id is not :undo | :redo)
+  commands = commands_for(4).filter(it => it.id is not :at_table(:undo | :redo))
   tabs = twins()
   expect_hold_is_one_press(tabs[0], tabs[1], commands[each(0..commands.size)].keys)
 }

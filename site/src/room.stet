@@ -1,14 +1,11 @@
-// One party's screen: the table, the panel beside it, and the dialogs that open over them.
+// One party's screen: its game, and the notices, table and panel that show it.
 import router
-import widgets/shortcuts
 import ./address { address_of }
 import ./bad_address
 import ./best_stars
 import ./board/board { Board }
-import ./dialogs/help { Help }
-import ./dialogs/party_list { PartyList }
 import ./game { game }
-import ./keys { Key, commands_for }
+import ./keys { TableKey, commands_for }
 import ./notice { BadAddress, Welcome }
 import ./panel/coach { Coach }
 import ./panel/controls { Score, Tools }
@@ -18,13 +15,11 @@ import ./rules/plan { Plan }
 import ./rules/title { title_or }
 import ./share { Share, ShareGame }
 import ./shown_game { shown_game }
-import ./stage { Dialog, Heading, Stage }
+import ./stage { Heading, Stage }
 import ./your_parties
 
 // `shared` is the code of the exchanges in a shared game's address.
 pub view Room(invitation: Invitation, title: Str, shared: Text?) {
-  var open_dialog: Dialog? = none
-  var listener = shortcuts.Listener()
   live party = invitation.party()
   live own_address = address_of(invitation.code(), title: title)
   live shown = shown_game(
@@ -49,7 +44,7 @@ pub view Room(invitation: Invitation, title: Str, shared: Text?) {
     your_parties.add(invitation, title)
   }
 
-  fn obey(pressed: Key) {
+  fn obey(pressed: TableKey) {
     match pressed {
       :pick(seat) => @play.pick(seat)
       :exchange => @play.exchange()
@@ -58,19 +53,16 @@ pub view Room(invitation: Invitation, title: Str, shared: Text?) {
       :undo => @play.undo_exchange()
       :redo => @play.redo_exchange()
       :hint => @play.ask_for_hint()
-      :parties => @open_dialog = :parties
-      :help => @open_dialog = :help
     }
   }
 
   <Stage
     chapter={invitation.chapter()}
-    on.parties={@open_dialog = :parties}
-    on.help={@open_dialog = :help}
-    on.keydown={
-      pressed = @listener.press(event, @commands) else return
-      if pressed.may_repeat() or not event.repeat { obey(pressed) }
-    }
+    commands={@commands}
+    on.table_key={obey(value)}
+    current={invitation}
+    on.choose_current={@shown.open_again()}
+    on.host={start_planning(Plan.copy_of(@party.start(), invitation.chapter()))}
   >
     view heading() {
       <Heading caption={invitation.caption()} title={title_or(title, @party.title)}>
@@ -93,21 +85,6 @@ pub view Room(invitation: Invitation, title: Str, shared: Text?) {
       <Tools play={@play}/>
       <Coach play={@play} invitation={invitation} par={@party.par}/>
       <ShareGame invitation={invitation} title={title} game={@shown.code_to_share}/>
-    }
-
-    view dialogs() {
-      match @open_dialog {
-        some(:parties) => {
-          <PartyList
-            current={invitation}
-            on.choose_current={@shown.open_again()}
-            on.host={start_planning(Plan.copy_of(@party.start(), invitation.chapter()))}
-            on.close={@open_dialog = none}
-          />
-        }
-        some(:help) => <Help on.close={@open_dialog = none}/>
-        none => {}
-      }
     }
   </Stage>
 }

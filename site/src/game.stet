@@ -89,9 +89,9 @@ pub helper game(shown: shown_game, par: Int, on.play, on.exchange, on.win: Stars
 
     is_first_ask = @round.hint == :unasked
     shown.ask_for_hint()
-    if @round.hint is :solution(plan) {
+    if @round.hint is :solution(exchanges) {
       on.play()
-      @choice = if is_first_ask { :one(plan[0].clockwise) } else { :two(plan[0]) }
+      @choice = if is_first_ask { :one(exchanges[0].clockwise) } else { :two(exchanges[0]) }
     }
 
     // On a phone the answer is drawn below the bottom of the screen.

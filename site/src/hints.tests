@@ -152,8 +152,8 @@ test "choosing the open party from the list starts it afresh, unless it's partwa
 
   if is_partway { tab.click("Restart") }
   invitation = Invitation.from_code(code) else panic("no such party")
-  plan = solve(invitation.party().start()) else panic("no solution")
-  for pair in plan { exchange(tab, pair.clockwise, pair.counterclockwise) }
+  exchanges = solve(invitation.party().start()) else panic("no solution")
+  for pair in exchanges { exchange(tab, pair.clockwise, pair.counterclockwise) }
   was_won = exchange_count == 2
   expect stars_shown(tab, ".coach") == if was_won { "3 of 3 stars" } else { "2 of 3 stars" }
 }

@@ -16,12 +16,15 @@ fn expect_par_in_model(party: Party) {
   expect model.can_be_won_within(party.par) and not model.can_be_won_within(party.par - 1)
 }
 
-test "trying every plan in the model gives each party's par" {
+test "trying every exchange in the model gives each party's par" {
   set_time_limit(120s)
   for party in parties { expect_par_in_model(party) }
 }
 
-test "trying every plan in the model gives a made-up party's par" (chapter: Chapter, seed: Int) {
+test "trying every exchange in the model gives a made-up party's par" (
+  chapter: Chapter,
+  seed: Int,
+) {
   set_time_limit(120s)
   expect_par_in_model(make_up("Test", chapter, seed))
 }
@@ -55,6 +58,6 @@ test "the last two gifts get home just if their numbers add up to an even number
   b: Gift,
 ) {
   if a == b { return }
-  plan = solve(arrange([a, b], [b, a], sleep: :bedtime))
-  expect (plan is not none) == ((a.seats + b.seats) % 2 == 0)
+  exchanges = solve(arrange([a, b], [b, a], sleep: :bedtime))
+  expect (exchanges is not none) == ((a.seats + b.seats) % 2 == 0)
 }

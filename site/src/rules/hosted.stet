@@ -7,8 +7,8 @@ import ./solver { is_dead_end, is_shortest_solution, is_solution, solve, takes_a
 // Only `check` makes one, so this holds of any hosted party that opens, wherever it came from.
 pub type Hosted { pub readonly plan: Plan, pub readonly par: Int }
   claim @par >= 1 and @plan.seating.asleep.count_of(false) <= 7
-  claim any way: List<Pair> {
-    way.size == @par and is_shortest_solution(@plan.seating, way)
+  claim any exchanges: List<Pair> {
+    exchanges.size == @par and is_shortest_solution(@plan.seating, exchanges)
   }
 
 pub type Verdict = playable(Hosted) | already_happy | too_many_awake | unsolvable
@@ -32,8 +32,8 @@ pub fn check(plan: Plan) -> Verdict {
 
   if plan.seating.is_solved() { return :already_happy }
   if has_too_many_awake(plan.seating) { return :too_many_awake }
-  way = solve(plan.seating) else return :unsolvable
-  :playable(Hosted { plan, par: way.size })
+  exchanges = solve(plan.seating) else return :unsolvable
+  :playable(Hosted { plan, par: exchanges.size })
 }
 
 // A plan has only one par, so every friend is given the one that its host saw.

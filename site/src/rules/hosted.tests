@@ -32,7 +32,7 @@ test "a plan's par is the model's, and its code reads back" (number: PartyNumber
 
   expect plan_from(code_of(plan)) == plan
 
-  // The model tries every plan, so it's asked to go no deeper than two exchanges.
+  // The model tries everything, so it's asked to go no deeper than two exchanges.
   start = table_of(plan.seating.wishes, plan.seating.gifts, plan.sleep())
   match check(plan) {
     :playable(hosted) => for count in 0..=2 {

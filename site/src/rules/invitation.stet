@@ -72,8 +72,8 @@ pub fn Invitation.chapter(self) -> Chapter {
 pub fn Invitation.party(self) -> Party {
   // The numbered parties are few enough for a test to try them all.
   claim self is :numbered(_) | :hosted(_) or result.has_true_par()
-  claim self is not :hosted(_) or any way: List<Pair> {
-    way.size == result.par and is_shortest_solution(result.start(), way)
+  claim self is not :hosted(_) or any exchanges: List<Pair> {
+    exchanges.size == result.par and is_shortest_solution(result.start(), exchanges)
   }
 
   claim if self is :hosted(hosted) { result.start() == hosted.plan.seating }

@@ -63,7 +63,7 @@ fn Table.after_each_exchange(self) -> List<Table> {
   awake.flat_map(a => awake.filter(b => b != a).map(b => @after_exchange(a, b)))
 }
 
-// Tries every plan, and remembers nothing.
+// Tries every list of exchanges, and remembers nothing.
 pub fn Table.can_be_won_within(self, exchange_count: Int) -> Bool {
   if @is_won() { return true }
   exchange_count > 0

@@ -21,8 +21,9 @@ pub fn Party.start(self) -> Seating {
 
 // Whether the party can be solved in par exchanges, and not in fewer.
 pub fn Party.has_true_par(self) -> Bool {
-  claim result
-    == any plan: List<Pair> { plan.size == @par and is_shortest_solution(@start(), plan) }
+  claim result == any exchanges: List<Pair> {
+    exchanges.size == @par and is_shortest_solution(@start(), exchanges)
+  }
 
   solve(@start())?.size == @par
 }

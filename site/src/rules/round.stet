@@ -2,11 +2,13 @@
 import ./seating { Pair, Seating }
 import ./solver { is_dead_end, is_shortest_solution, solve }
 
-pub type Hint = unasked | solution(plan: List<Pair>) | none_found
+pub type Hint = unasked | solution(exchanges: List<Pair>) | none_found
 
 pub type Round { pub readonly seating: Seating, pub readonly hint: Hint = :unasked }
   // A hint is always for the seating that it's kept with, so it can't go stale.
-  claim if @hint is :solution(plan) { plan.size > 0 and is_shortest_solution(@seating, plan) }
+  claim if @hint is :solution(exchanges) {
+    exchanges.size > 0 and is_shortest_solution(@seating, exchanges)
+  }
   // The player is never told to give up on a seating that can be solved.
   claim if @hint == :none_found { is_dead_end(@seating) }
 
@@ -29,7 +31,7 @@ pub fn Round.ask_for_hint(edit self) {
   claim @hint != :unasked
 
   @hint = match solve(@seating) {
-    some(plan) => :solution(plan)
+    some(exchanges) => :solution(exchanges)
     none => :none_found
   }
 }

@@ -4,31 +4,31 @@ import ./seating { Pair, Seating }
 
 part proofs/solver
 
-// Whether every exchange in the plan is allowed in its turn, and the last leaves everyone happy.
-pub spec fn is_solution(seating: Seating, plan: [Pair]) -> Bool {
-  if plan.is_empty() { return seating.gifts == seating.wishes }
-  seating.allows(plan[0]) and is_solution(seating.exchange(plan[0]).after, plan[1..])
+// Whether each of the exchanges is allowed in its turn, and the last leaves everyone happy.
+pub spec fn is_solution(seating: Seating, exchanges: [Pair]) -> Bool {
+  if exchanges.is_empty() { return seating.gifts == seating.wishes }
+  seating.allows(exchanges[0]) and is_solution(seating.exchange(exchanges[0]).after, exchanges[1..])
 }
 
 pub spec fn is_dead_end(seating: Seating) -> Bool {
-  every plan: List<Pair> { not is_solution(seating, plan) }
+  every exchanges: List<Pair> { not is_solution(seating, exchanges) }
 }
 
 pub spec fn takes_at_least(seating: Seating, exchange_count: Int) -> Bool {
-  every plan: List<Pair> {
-    not is_solution(seating, plan) or plan.size >= exchange_count
+  every exchanges: List<Pair> {
+    not is_solution(seating, exchanges) or exchanges.size >= exchange_count
   }
 }
 
-pub spec fn is_shortest_solution(seating: Seating, plan: [Pair]) -> Bool {
-  is_solution(seating, plan) and takes_at_least(seating, plan.size)
+pub spec fn is_shortest_solution(seating: Seating, exchanges: [Pair]) -> Bool {
+  is_solution(seating, exchanges) and takes_at_least(seating, exchanges.size)
 }
 
-pub fn solves(seating: Seating, plan: [Pair]) -> Bool {
-  claim result == is_solution(seating, plan)
+pub fn solves(seating: Seating, exchanges: [Pair]) -> Bool {
+  claim result == is_solution(seating, exchanges)
 
-  pair = plan.first() else return seating.is_solved()
-  seating.allows(pair) and solves(seating.exchange(pair).after, plan[1..])
+  pair = exchanges.first() else return seating.is_solved()
+  seating.allows(pair) and solves(seating.exchange(pair).after, exchanges[1..])
 }
 
 pub fn allowed_pairs(seating: Seating) -> List<Pair> {
@@ -45,28 +45,28 @@ pub fn allowed_pairs(seating: Seating) -> List<Pair> {
   pairs
 }
 
-// Every plan is played through before anyone is given it.
+// Every solution is played through before anyone is given it.
 pub fn solve(seating: Seating) -> List<Pair>? {
-  claim if result is some(plan) { is_shortest_solution(seating, plan) }
+  claim if result is some(exchanges) { is_shortest_solution(seating, exchanges) }
   claim (result is none) == is_dead_end(seating)
 
-  plan = try search(seating)
-  if solves(seating, plan) { plan } else { none }
+  exchanges = try search(seating)
+  if solves(seating, exchanges) { exchanges } else { none }
 }
 
 // A seating that the search has reached, and the exchanges that got there.
-data Lead { seating: Seating, plan: List<Pair> }
+data Lead { seating: Seating, exchanges: List<Pair> }
 
-// Tries every plan of one exchange, then of two and so on, until it runs out of new seatings.
+// Tries every exchange, then every two and so on, until it runs out of new seatings.
 fn search(start: Seating) -> List<Pair>? {
-  claim if result is some(plan) { is_shortest_solution(start, plan) }
+  claim if result is some(exchanges) { is_shortest_solution(start, exchanges) }
   claim if result is none { is_dead_end(start) }
 
   if start.is_solved() { return [] }
 
   var seen = Set.of([fingerprint(start.gifts)])
   var waiting = Deque<Lead>()
-  waiting.push_back(Lead { seating: start, plan: [] })
+  waiting.push_back(Lead { seating: start, exchanges: [] })
 
   // For the proof: every lead so far, in order, and how many of those have been explored.
   spec var leads = waiting.items()
@@ -78,7 +78,7 @@ fn search(start: Seating) -> List<Pair>? {
 
     prove done < leads.size and lead == leads[done]
 
-    // Any solution is longer than this lead's plan, so one that's just one longer is a shortest.
+    // Any solution has more exchanges than this lead, so one with just one more is a shortest.
     proof nothing_is_missed(start, leads, done)
     pairs = allowed_pairs(lead.seating)
     for at, pair in pairs {
@@ -88,10 +88,10 @@ fn search(start: Seating) -> List<Pair>? {
       invariant every tried in pairs[..at] { is_followed(leads, lead, tried) }
 
       after = lead.seating.exchange(pair).after
-      proof one_more_exchange(start, lead.plan, lead.seating, pair)
-      if after.is_solved() { return lead.plan + [pair] }
+      proof one_more_exchange(start, lead.exchanges, lead.seating, pair)
+      if after.is_solved() { return lead.exchanges + [pair] }
       if seen.add(fingerprint(after.gifts)) {
-        next = Lead { seating: after, plan: lead.plan + [pair] }
+        next = Lead { seating: after, exchanges: lead.exchanges + [pair] }
         proof new_lead(start, leads, done, next)
         spec leads = leads + [next]
         waiting.push_back(next)

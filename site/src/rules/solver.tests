@@ -4,7 +4,7 @@ import ./model { fewest_exchanges, table_of }
 import ./party { arrange }
 import ./seating { Sleep }
 
-test "a plan is checked to its end" {
+test "a solution is checked to its end" {
   seating = arrange(
     [:puppy, :kitten, :tortoise, :duckling, :robot],
     [:tortoise, :duckling, :kitten, :robot, :puppy],
@@ -30,13 +30,14 @@ fn is_solvable_within(seating: Seating, exchanges: Int) -> Bool {
       .any(pair => is_solvable_within(seating.exchange(pair).after, exchanges - 1))
 }
 
-test "no plan is shorter than the one that's found" (seed: u32, is_bedtime: Bool) {
+test "no solution is shorter than the one that's found" (seed: u32, is_bedtime: Bool) {
   var rng = random.new(seed)
   wishes = rng.sample(Gift.all, 4)
   gifts = rng.sample(wishes, 4)
   seating = arrange(wishes, gifts, sleep: if is_bedtime { :bedtime } else { :nobody })
   match solve(seating) {
-    some(plan) => expect plan.is_empty() or not is_solvable_within(seating, plan.size - 1)
+    some(exchanges) =>
+      expect exchanges.is_empty() or not is_solvable_within(seating, exchanges.size - 1)
     none => expect not is_solvable_within(seating, 3)
   }
 }

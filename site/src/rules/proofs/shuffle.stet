@@ -46,10 +46,10 @@ proof fn one_exchange_sooner(seating: Seating, pair: Pair, count: ShufflePar) {
   claim takes_at_least(seating.exchange(pair).after, count)
 
   after = seating.exchange(pair).after
-  prove every plan: List<Pair> {
-    if plan.size < count { not is_solution(after, plan) }
+  prove every exchanges: List<Pair> {
+    if exchanges.size < count { not is_solution(after, exchanges) }
   } by {
-    longer = [pair] + plan
+    longer = [pair] + exchanges
     prove not is_solution(seating, longer)
   }
 }
@@ -75,11 +75,13 @@ proof fn takes_one_more(start: Seating, fingerprints: Set<Int>, count: Count, se
   require takes_at_least(seating, count + 1)
   claim can_reach(seating, fingerprints) == not takes_at_least(seating, count + 2)
 
-  prove every plan: List<Pair> {
-    if is_solution(seating, plan) and plan.size == count + 1 { can_reach(seating, fingerprints) }
+  prove every exchanges: List<Pair> {
+    if is_solution(seating, exchanges) and exchanges.size == count + 1 {
+      can_reach(seating, fingerprints)
+    }
   } by {
-    after = seating.exchange(plan[0]).after
-    prove is_arrangement(start, after) and is_solution(after, plan[1..])
+    after = seating.exchange(exchanges[0]).after
+    prove is_arrangement(start, after) and is_solution(after, exchanges[1..])
   }
 
   prove every pair: Pair {

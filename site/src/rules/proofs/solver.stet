@@ -25,24 +25,24 @@ pub proof fn digits_settle_seating(a: Seating, b: Seating) {
   digits_settle_gifts(a.gifts, b.gifts)
 }
 
-spec fn leads_to(start: Seating, plan: [Pair], end: Seating) -> Bool {
-  pair = plan.first() else return start == end
-  start.allows(pair) and leads_to(start.exchange(pair).after, plan[1..], end)
+spec fn leads_to(start: Seating, exchanges: [Pair], end: Seating) -> Bool {
+  pair = exchanges.first() else return start == end
+  start.allows(pair) and leads_to(start.exchange(pair).after, exchanges[1..], end)
 }
 
-proof fn one_more_exchange(start: Seating, plan: [Pair], end: Seating, pair: Pair) {
-  require leads_to(start, plan, end) and end.allows(pair)
-  claim leads_to(start, plan + [pair], end.exchange(pair).after)
-  claim if end.exchange(pair).after.is_solved() { is_solution(start, plan + [pair]) }
+proof fn one_more_exchange(start: Seating, exchanges: [Pair], end: Seating, pair: Pair) {
+  require leads_to(start, exchanges, end) and end.allows(pair)
+  claim leads_to(start, exchanges + [pair], end.exchange(pair).after)
+  claim if end.exchange(pair).after.is_solved() { is_solution(start, exchanges + [pair]) }
   claim is_same_party(end, end.exchange(pair).after)
 
-  if plan.size > 0 {
-    one_more_exchange(start.exchange(plan[0]).after, plan[1..], end, pair)
+  if exchanges.size > 0 {
+    one_more_exchange(start.exchange(exchanges[0]).after, exchanges[1..], end, pair)
   }
 }
 
 spec fn is_open_lead(start: Seating, lead: Lead) -> Bool {
-  leads_to(start, lead.plan, lead.seating)
+  leads_to(start, lead.exchanges, lead.seating)
     and is_same_party(start, lead.seating)
     and not lead.seating.is_solved()
 }
@@ -52,13 +52,15 @@ spec fn has_fingerprint(leads: [Lead], number: Int) -> Bool {
 }
 
 spec fn reaches(leads: [Lead], seating: Seating, exchange_count: Int) -> Bool {
-  any lead in leads { lead.seating == seating and lead.plan.size <= exchange_count }
+  any lead in leads {
+    lead.seating == seating and lead.exchanges.size <= exchange_count
+  }
 }
 
-// Whether the search has got to where this exchange goes, by a way that's no longer.
+// Whether the search has got to where this exchange goes, in no more exchanges.
 spec fn is_followed(leads: [Lead], lead: Lead, pair: Pair) -> Bool {
   if lead.seating.allows(pair) {
-    reaches(leads, lead.seating.exchange(pair).after, lead.plan.size + 1)
+    reaches(leads, lead.seating.exchange(pair).after, lead.exchanges.size + 1)
   } else {
     true
   }
@@ -68,13 +70,15 @@ spec fn is_explored(leads: [Lead], lead: Lead) -> Bool {
   every pair: Pair { is_followed(leads, lead, pair) }
 }
 
-// Shorter plans come first, and none is more than one longer than the next that's to be explored.
+// Shorter leads come first, and none is more than one longer than the next that's to be explored.
 spec fn is_breadth_first(leads: [Lead], done: Int) -> Bool {
   require 0 <= done
 
   (every later in 0..leads.size {
-    every earlier in 0..later { leads[earlier].plan.size <= leads[later].plan.size }
-  }) and (done >= leads.size or every lead in leads { lead.plan.size <= leads[done].plan.size + 1 })
+    every earlier in 0..later { leads[earlier].exchanges.size <= leads[later].exchanges.size }
+  })
+    and (done >= leads.size
+      or every lead in leads { lead.exchanges.size <= leads[done].exchanges.size + 1 })
 }
 
 spec fn is_on_track(start: Seating, leads: [Lead], done: Int) -> Bool {
@@ -87,15 +91,15 @@ spec fn is_on_track(start: Seating, leads: [Lead], done: Int) -> Bool {
 
 proof fn new_lead(start: Seating, leads: [Lead], done: Int, next: Lead) {
   require is_on_track(start, leads, done) and done < leads.size
-  require is_open_lead(start, next) and next.plan.size == leads[done].plan.size + 1
+  require is_open_lead(start, next) and next.exchanges.size == leads[done].exchanges.size + 1
   claim is_on_track(start, leads + [next], done)
-  claim reaches(leads + [next], next.seating, next.plan.size)
+  claim reaches(leads + [next], next.seating, next.exchanges.size)
 }
 
 proof fn seen_before(start: Seating, leads: [Lead], done: Int, seating: Seating) {
   require is_on_track(start, leads, done) and done < leads.size
   require is_same_party(start, seating) and has_fingerprint(leads, digits(seating.gifts))
-  claim reaches(leads, seating, leads[done].plan.size + 1)
+  claim reaches(leads, seating, leads[done].exchanges.size + 1)
 
   if leads.first_where(lead => digits(lead.seating.gifts) == digits(seating.gifts)) is some(lead) {
     digits_settle_seating(lead.seating, seating)
@@ -104,18 +108,27 @@ proof fn seen_before(start: Seating, leads: [Lead], done: Int, seating: Seating)
 
 // Follow any solution from a seating that's been reached. It has to come to a lead that's still
 // waiting, since an explored lead only goes to other leads, and none of those is solved.
-proof fn passes_a_waiting_lead(start: Seating, leads: [Lead], done: Int, at: Int, plan: [Pair]) {
+proof fn passes_a_waiting_lead(
+  start: Seating,
+  leads: [Lead],
+  done: Int,
+  at: Int,
+  exchanges: [Pair],
+) {
   require is_on_track(start, leads, done) and 0 <= at < leads.size
-  require is_solution(leads[at].seating, plan)
-  decreases plan.size
-  claim done < leads.size and leads[done].plan.size < leads[at].plan.size + plan.size
+  require is_solution(leads[at].seating, exchanges)
+  decreases exchanges.size
+  claim done < leads.size and leads[done].exchanges.size < leads[at].exchanges.size + exchanges.size
 
   if at < done {
-    after = leads[at].seating.exchange(plan[0]).after
-    prove is_followed(leads, leads[at], plan[0])
-    is_next =
-      leads.find_where(lead => lead.seating == after and lead.plan.size <= leads[at].plan.size + 1)
-    if is_next is some(next) { passes_a_waiting_lead(start, leads, done, next, plan[1..]) }
+    after = leads[at].seating.exchange(exchanges[0]).after
+    prove is_followed(leads, leads[at], exchanges[0])
+    is_next = leads.find_where(
+      lead => lead.seating == after and lead.exchanges.size <= leads[at].exchanges.size + 1
+    )
+    if is_next is some(next) {
+      passes_a_waiting_lead(start, leads, done, next, exchanges[1..])
+    }
   }
 }
 
@@ -124,14 +137,16 @@ proof fn nothing_is_missed(start: Seating, leads: [Lead], done: Int) {
   claim if done == leads.size {
     is_dead_end(start)
   } else {
-    takes_at_least(start, leads[done].plan.size + 1)
+    takes_at_least(start, leads[done].exchanges.size + 1)
   }
 
-  if leads.find_where(lead => lead.seating == start and lead.plan.size == 0) is some(at) {
-    prove every plan: List<Pair> {
-      if is_solution(start, plan) { done < leads.size and leads[done].plan.size < plan.size }
+  if leads.find_where(lead => lead.seating == start and lead.exchanges.size == 0) is some(at) {
+    prove every exchanges: List<Pair> {
+      if is_solution(start, exchanges) {
+        done < leads.size and leads[done].exchanges.size < exchanges.size
+      }
     } by {
-      passes_a_waiting_lead(start, leads, done, at, plan)
+      passes_a_waiting_lead(start, leads, done, at, exchanges)
     }
   }
 }

@@ -4,7 +4,7 @@ import router
 import url
 import ./rules/invitation { Invitation }
 import ./rules/plan { Plan }
-import ./rules/plan_code { code_of, plan_from }
+import ./rules/plan_code { code_of_plan, plan_from }
 import ./rules/shared_game { shared_prefix }
 import ./rules/title { Title }
 
@@ -21,7 +21,7 @@ pub fn address_of_game(code: Str, title: Str, game: Str) -> Href {
 }
 
 pub fn address_of_plan(plan: Plan, title: Str) -> Href {
-  with_title("?plan={code_of(plan)}", title)
+  with_title("?plan={code_of_plan(plan)}", title)
 }
 
 // A link in a list of parties. The open party's doesn't drop a shared game, which is partway

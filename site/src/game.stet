@@ -21,7 +21,7 @@ pub helper game(shown: shown_game, par: Int, on.play, on.exchange, on.win: Stars
   pub live round = shown.attempt.round()
   pub live exchange_count = shown.attempt.made_count
   pub live scene = @player.scene
-  pub live scene_share = @player.share
+  pub live beat_fraction = @player.fraction
 
   // The seating that's on show, which is still the old one while the gifts are running.
   pub live seating = if @scene is some(scene) { scene.before } else { @round.seating }

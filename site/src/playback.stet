@@ -11,7 +11,7 @@ pub helper playback() {
   pub var scene: Scene? = none
 
   // How much of the scene's beat has been played, from 0 to 1.
-  pub var share = 0.0
+  pub var fraction = 0.0
 
   pub action show(before: Seating, exchange: Exchange) {
     restart if running
@@ -20,11 +20,11 @@ pub helper playback() {
     var last_frame: F64? = none
     for beat in beats_of(before.gifts, exchange) {
       @scene = Scene { before, exchange, beat }
-      @share = 0.0
+      @fraction = 0.0
       sound.play(tune_for_step(beat.step))
-      while @share < 1.0 {
+      while @fraction < 1.0 {
         now = await Window.next_frame()
-        @share = min(@share + (now - (last_frame else now)) / beat.milliseconds(), 1.0)
+        @fraction = min(@fraction + (now - (last_frame else now)) / beat.milliseconds(), 1.0)
         last_frame = now
       }
     }

@@ -56,9 +56,9 @@ pub fn picked(tab: BrowserTab) -> List<Text> { tab.texts(css(".place[aria-presse
 // The seats that have a badge, the clockwise one first.
 pub fn picks_shown(tab: BrowserTab) -> List<Size> {
   var picks = List<Size>()
-  for way in ["clockwise", "counterclockwise"] {
+  for direction in ["clockwise", "counterclockwise"] {
     for seat in 0..tab.count(css(".place")) {
-      if tab.count(css("#seat-{seat} .badge-{way}")) > 0 { picks.push(seat) }
+      if tab.count(css("#seat-{seat} .badge-{direction}")) > 0 { picks.push(seat) }
     }
   }
 

@@ -6,7 +6,7 @@ import ./kept_games
 import ./rules/attempt { Attempt }
 import ./rules/invitation { Invitation }
 import ./rules/seating { Pair, Seating }
-import ./rules/shared_game { code_of, game_from }
+import ./rules/shared_game { code_of_game, game_from }
 
 // Whose game is on show. If that isn't the one that's kept at the party, this has the one that is.
 type Whose =
@@ -51,8 +51,8 @@ pub helper shown_game(
 
   // A game is sent with the cost that it would take on at its next move.
   pub live code_to_share = match @whose {
-    :own => code_of(@attempt)
-    :own_but_overtaken(kept) | :friends(kept) => code_of(@attempt.with_cost_of(kept))
+    :own => code_of_game(@attempt)
+    :own_but_overtaken(kept) | :friends(kept) => code_of_game(@attempt.with_cost_of(kept))
   }
 
   // Back, Forward or a pasted address can change the shared game without leaving the party.

@@ -1,7 +1,7 @@
-.way {
+.direction {
   white-space: nowrap;
 }
 
-.way :global(svg) {
+.direction :global(svg) {
   margin-inline-end: 0.2em;
 }

@@ -2,20 +2,20 @@
 import icons { Icon }
 import ../rules/ring { Direction }
 
-pub table color_of_way(direction: Direction) -> Literal {
+pub table color_of_direction(direction: Direction) -> Literal {
   :clockwise        => "#d9480f"
   :counterclockwise => "#1767d2"
 }
 
-pub view Way(direction: Direction) {
-  <strong class="way" style.color={color_of_way(direction)}>
+pub view DirectionLabel(direction: Direction) {
+  <strong class="direction" style.color={color_of_direction(direction)}>
     <Icon name={if direction == :clockwise { icons.rotate_cw } else { icons.rotate_ccw }}/>
     {direction.label}
   </strong>
 }
 
 // A round badge with a turning arrow, for use in an SVG.
-pub view WayBadge(direction: Direction) {
+pub view DirectionBadge(direction: Direction) {
   <g
     class="badge-{direction.name}"
     transform="scale({if direction == :clockwise { 1 } else { -1 }} 1)"
@@ -24,7 +24,7 @@ pub view WayBadge(direction: Direction) {
     stroke-linecap="round"
     stroke-linejoin="round"
   >
-    <circle r="22" fill={color_of_way(direction)}/>
+    <circle r="22" fill={color_of_direction(direction)}/>
     <path d="M10 5 A11 11 0 1 1 10 -5 M11 -13 V-4 H2" fill="none"/>
   </g>
 }

@@ -78,7 +78,7 @@ view Table(picture: view(), children: view()) {
 // This is a view of its own so that nothing else is drawn again for each frame of a run.
 view MovingPresents(play: game) {
   poses = if play.scene is some(scene) {
-    poses_in(scene.beat, play.scene_share)
+    poses_in(scene.beat, play.beat_fraction)
   } else {
     resting_poses(play.seating.gifts)
   }

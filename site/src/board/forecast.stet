@@ -1,5 +1,5 @@
 // Shows on the table what an exchange would do: where the two gifts run, and who ends up with what.
-import ../art/directions { color_of_way }
+import ../art/directions { color_of_direction }
 import ../art/gift_art { Creature }
 import ../rules/run { Run }
 import ../rules/seating { Exchange, Seating }
@@ -21,7 +21,7 @@ pub view Forecast(before: Seating, exchange: Exchange) {
 }
 
 view Route(run: Run, seat_count: Size, radius: F64) {
-  color = color_of_way(run.direction)
+  color = color_of_direction(run.direction)
   marks = marks_of(run, seat_count, radius)
 
   <g class="route {run.direction.name}" fill={color}>

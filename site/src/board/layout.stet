@@ -15,8 +15,8 @@ pub fn point_at(place: F64, seat_count: Size, radius: F64) -> Point {
 
 pub fn Point.text(self) -> Text { "{@x.round()} {@y.round()}" }
 
-pub fn Point.toward(self, other: Point, share: F64) -> Point {
-  Point { x: @x + (other.x - @x) * share, y: @y + (other.y - @y) * share }
+pub fn Point.toward(self, other: Point, fraction: F64) -> Point {
+  Point { x: @x + (other.x - @x) * fraction, y: @y + (other.y - @y) * fraction }
 }
 
 // The way that leads away from the table's middle line: 1 for right, and -1 for left.

@@ -1,5 +1,5 @@
 // One place at the table: its mat, its guest and what they're wishing for.
-import ../art/directions { WayBadge }
+import ../art/directions { DirectionBadge }
 import ../art/gift_art { Creature, color_of }
 import ../art/guest_art { Mood, Portrait }
 import ../art/parts { ink }
@@ -92,8 +92,8 @@ pub view Place(
       <g transform="translate(0 4) scale(0.7)"><Creature gift={wish}/></g>
       if mood == :happy { <g transform="translate({27.0 * outward} -30)"><Tick/></g> }
     </g>
-    if direction is some(way) {
-      <g transform={shift(chair, spot.badge, outward)}><WayBadge direction={way}/></g>
+    if direction is some(runs) {
+      <g transform={shift(chair, spot.badge, outward)}><DirectionBadge direction={runs}/></g>
     }
   </g>
 }

@@ -20,11 +20,11 @@ pub fn resting_poses(gifts: [Gift]) -> List<Pose> {
 }
 
 // The poses are in the order of the seats that the gifts had when the beat began.
-pub fn poses_in(beat: Beat, share: F64) -> List<Pose> {
+pub fn poses_in(beat: Beat, fraction: F64) -> List<Pose> {
   var poses = resting_poses(beat.gifts)
   for edit pose in poses {
     if beat.loose.has(pose.gift) {
-      pose.freedom = if beat.step == :leap_out { share } else { 1.0 }
+      pose.freedom = if beat.step == :leap_out { fraction } else { 1.0 }
     }
   }
 
@@ -32,39 +32,39 @@ pub fn poses_in(beat: Beat, share: F64) -> List<Pose> {
   match beat.step {
     :hand_over(pair) => {
       (a, b) = (poses[pair.clockwise].at, poses[pair.counterclockwise].at)
-      poses[pair.clockwise].at = handed_across(a, b, eased(share))
-      poses[pair.counterclockwise].at = handed_across(b, a, eased(share))
+      poses[pair.clockwise].at = handed_across(a, b, eased(fraction))
+      poses[pair.counterclockwise].at = handed_across(b, a, eased(fraction))
     }
     :leap_out => {}
-    :set_off(run) => poses[run.start()] = running(run, 0, 0.0, share, count)
+    :set_off(run) => poses[run.start()] = running(run, 0, 0.0, fraction, count)
     :hop(run, hop) => {
-      poses[run.path[hop]] = running(run, hop, share, 1.0, count)
-      poses[run.path[hop + 1]].at = shuffling_back(run, hop, eased(share), count)
+      poses[run.path[hop]] = running(run, hop, fraction, 1.0, count)
+      poses[run.path[hop + 1]].at = shuffling_back(run, hop, eased(fraction), count)
     }
     :settle(run) => {
-      arrived = running(run, run.path.size - 2, 1.0, 1.0 - eased(share), count)
-      poses[run.finish()] = Pose { ..arrived, freedom: 1.0 - share, to_go: 0 }
+      arrived = running(run, run.path.size - 2, 1.0, 1.0 - eased(fraction), count)
+      poses[run.finish()] = Pose { ..arrived, freedom: 1.0 - fraction, to_go: 0 }
     }
   }
 
   poses
 }
 
-fn eased(share: F64) -> F64 { share * share * (3.0 - 2.0 * share) }
+fn eased(fraction: F64) -> F64 { fraction * fraction * (3.0 - 2.0 * fraction) }
 
 // Rises from 0 to 1 halfway through, and falls back.
-fn arch(share: F64) -> F64 { (pi * share).sin() }
+fn arch(fraction: F64) -> F64 { (pi * fraction).sin() }
 
 // Each box swerves to its own right, so that the two don't collide.
-fn handed_across(from: Point, to: Point, share: F64) -> Point {
-  straight = from.toward(to, share)
-  swerve = 0.2 * arch(share)
+fn handed_across(from: Point, to: Point, fraction: F64) -> Point {
+  straight = from.toward(to, fraction)
+  swerve = 0.2 * arch(fraction)
   Point { x: straight.x - (to.y - from.y) * swerve, y: straight.y + (to.x - from.x) * swerve }
 }
 
 // `outward` is how far the runner has gone from the ring of mats toward the table's edge.
-fn running(run: Run, hop: Size, share: F64, outward: F64, seat_count: Size) -> Pose {
-  place = place_in_hop(run, hop, share, seat_count)
+fn running(run: Run, hop: Size, fraction: F64, outward: F64, seat_count: Size) -> Pose {
+  place = place_in_hop(run, hop, fraction, seat_count)
   at = point_at(place, seat_count, gift_radius + (track_radius - gift_radius) * outward)
   is_on_far_side = at.y < 0.0
   Pose {
@@ -77,9 +77,9 @@ fn running(run: Run, hop: Size, share: F64, outward: F64, seat_count: Size) -> P
 }
 
 // A gift that has sleepers to get past goes round them, on the inside.
-fn shuffling_back(run: Run, hop: Size, share: F64, seat_count: Size) -> Point {
+fn shuffling_back(run: Run, hop: Size, fraction: F64, seat_count: Size) -> Point {
   length = (place_in_hop(run, hop, 1.0, seat_count) - F64(run.path[hop])).abs()
   detour = if length > 1.0 { 100.0 } else { 12.0 }
-  place = place_in_hop(run, hop, 1.0 - share, seat_count)
-  point_at(place, seat_count, gift_radius - detour * arch(share))
+  place = place_in_hop(run, hop, 1.0 - fraction, seat_count)
+  point_at(place, seat_count, gift_radius - detour * arch(fraction))
 }

@@ -10,11 +10,11 @@ pub const second_lane = 81.0
 pub const starter_radius = 19.0
 pub const count_radius = 11.0
 
-// The place that's a share of the way through one of a run's hops, which count from 0. Sleepers
+// The place that's a fraction of the way through one of a run's hops, which count from 0. Sleepers
 // make a hop longer, and the place can be below 0 or past the last seat.
-pub fn place_in_hop(run: Run, hop: Size, share: F64, seat_count: Size) -> F64 {
+pub fn place_in_hop(run: Run, hop: Size, fraction: F64, seat_count: Size) -> F64 {
   length = F64(distance(run.path[hop], run.path[hop + 1], run.direction, seat_count))
-  F64(run.path[hop]) + share * if run.direction == :clockwise { length } else { -length }
+  F64(run.path[hop]) + fraction * if run.direction == :clockwise { length } else { -length }
 }
 
 // Each hop is drawn in two halves, since one of SVG's arcs takes the short way round.
@@ -22,8 +22,8 @@ pub fn route_line(run: Run, seat_count: Size, radius: F64) -> Text {
   sweep = if run.direction == :clockwise { 1 } else { 0 }
   var line = "M{point_at(F64(run.start()), seat_count, radius).text()}"
   for hop in 0..run.path.size - 1 {
-    for share in [0.5, 1.0] {
-      to = point_at(place_in_hop(run, hop, share, seat_count), seat_count, radius)
+    for fraction in [0.5, 1.0] {
+      to = point_at(place_in_hop(run, hop, fraction, seat_count), seat_count, radius)
       line.add(" A{radius} {radius} 0 0 {sweep} {to.text()}")
     }
   }

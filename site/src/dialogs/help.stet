@@ -1,6 +1,6 @@
 // The rules of the game, in full.
 import widgets/shortcuts
-import ../art/directions { Way }
+import ../art/directions { DirectionLabel }
 import ../art/gift_art { GiftIcon }
 import ../board/arrival { TagKey }
 import ../keys { listed_commands }
@@ -77,8 +77,8 @@ view Rules() {
     <li><b>"Pick two guests."</b> " They exchange boxes, and both gifts escape."</li>
     <li>
       <b>"They run opposite ways."</b>
-      " The first guest’s gift goes " <Way direction={:clockwise}/>
-      " and the second’s " <Way direction={:counterclockwise}/>
+      " The first guest’s gift goes " <DirectionLabel direction={:clockwise}/>
+      " and the second’s " <DirectionLabel direction={:counterclockwise}/>
       ", each for the number of seats on its box."
     </li>
     <li>

@@ -1,5 +1,5 @@
 // Tells the player what to do next.
-import ../art/directions { Way }
+import ../art/directions { DirectionLabel }
 import ../board/arrival { TagKey }
 import ../game { game }
 import ../guests { name_at }
@@ -7,7 +7,7 @@ import ../rules/invitation { Invitation }
 import ../rules/seating { Seating }
 import ./hint_note { HintNote }
 import ./story { Runs, Story }
-import ./victory { Onward, Verdict }
+import ./victory { Onward, Victory }
 
 pub view Coach(play: game, invitation: Invitation, par: Int) {
   <section class="coach" tabindex="-1">
@@ -16,7 +16,7 @@ pub view Coach(play: game, invitation: Invitation, par: Int) {
         <h3>"They’re loose!"</h3>
         <Runs exchange={scene.exchange}/>
       } else if play.is_won {
-        <Verdict stars={play.stars} exchange_count={play.exchange_count} par={par}/>
+        <Victory stars={play.stars} exchange_count={play.exchange_count} par={par}/>
       } else {
         if play.disturbed is some(seat) { <Shush seating={play.seating} seat={seat}/> }
         <HintNote play={play}/>
@@ -61,14 +61,14 @@ view NextStep(play: game) {
     <Story exchange={exchange}/>
   } else if play.choice is :one(seat) {
     <h3>"Who will {name_at(seat)} exchange with?"</h3>
-    <p>"That guest’s gift will run " <Way direction={:counterclockwise}/> "."</p>
+    <p>"That guest’s gift will run " <DirectionLabel direction={:counterclockwise}/> "."</p>
   } else {
     <h3>"Pick two guests to exchange boxes"</h3>
     <p>
       "Both gifts will bolt, each for the number of seats on its box. The first guest’s runs "
-      <Way direction={:clockwise}/>
+      <DirectionLabel direction={:clockwise}/>
       " and the second’s "
-      <Way direction={:counterclockwise}/>
+      <DirectionLabel direction={:counterclockwise}/>
       ". Every gift that they pass shuffles one place back."
     </p>
   }

@@ -1,5 +1,5 @@
 // Says in words what an exchange would do.
-import ../art/directions { Way }
+import ../art/directions { DirectionLabel }
 import ../art/gift_art { GiftIcon }
 import ../guests { name_at }
 import ../rules/run { Run }
@@ -31,7 +31,7 @@ view Leg(run: Run, opening: Str) {
     <GiftIcon gift={run.gift} class="runner"/>
     <span>
       "{opening} the {run.gift.label} runs {run.gift.seats.with_noun("seat", "seats")} "
-      <Way direction={run.direction}/>
+      <DirectionLabel direction={run.direction}/>
       ", from {name_at(run.start())} to {name_at(run.finish())}."
     </span>
   </li>

@@ -1,4 +1,4 @@
-.verdict {
+.victory {
   text-align: center;
 }
 

@@ -7,10 +7,10 @@ import ../rules/invitation { Invitation }
 import ../rules/party { Stars }
 import ../travel { go_to_surprise }
 
-pub view Verdict(stars: Stars, exchange_count: Int, par: Int) {
+pub view Victory(stars: Stars, exchange_count: Int, par: Int) {
   exchanges = exchange_count.with_noun("exchange", "exchanges")
 
-  <div class="verdict">
+  <div class="victory">
     <StarRow stars={stars} class="earned"/>
     <h3>"Everyone’s happy!"</h3>
     if exchange_count > par {

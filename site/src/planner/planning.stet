@@ -7,7 +7,7 @@ import ../address { address_of, address_of_plan }
 import ../rules/hosted { check }
 import ../rules/invitation { Invitation }
 import ../rules/plan { Plan }
-import ../rules/plan_code { code_of, plan_from }
+import ../rules/plan_code { code_of_plan, plan_from }
 import ../rules/title { title_from }
 import ../your_parties
 
@@ -32,10 +32,10 @@ pub helper planning(given: Plan, given_title: Str) {
   var last_pick: (Plan, Size)? = none
   pub live picked = if @last_pick is some((at, seat)) and at == @plan { seat } else { none }
 
-  live steps: List<Text> = if @trail.value.codes.last() == code_of(@plan) {
+  live steps: List<Text> = if @trail.value.codes.last() == code_of_plan(@plan) {
     @trail.value.codes
   } else {
-    [code_of(@plan)]
+    [code_of_plan(@plan)]
   }
 
   live earlier = if @steps.size > 1 { plan_from(@steps[@steps.size - 2]) } else { none }
@@ -50,7 +50,7 @@ pub helper planning(given: Plan, given_title: Str) {
 
   pub fn change_to(next: Plan) {
     drop_pick()
-    if next != @plan { show(next, @steps + [code_of(next)]) }
+    if next != @plan { show(next, @steps + [code_of_plan(next)]) }
   }
 
   pub fn undo() {

@@ -2,7 +2,7 @@ import random
 import ./campaign { PartyNumber, parties }
 import ./model { table_of }
 import ./plan { changed, plan_of_party, sketch_of }
-import ./plan_code { code_of, plan_from }
+import ./plan_code { code_of_plan, plan_from }
 
 fn verdict_on(code: Str) -> Verdict { check(plan_from(code) else panic("no plan")) }
 
@@ -30,7 +30,7 @@ test "a plan's par is the model's, and its code reads back" (number: PartyNumber
     plan = changed(plan, sketch_of(plan).random_change(edit rng))
   }
 
-  expect plan_from(code_of(plan)) == plan
+  expect plan_from(code_of_plan(plan)) == plan
 
   // The model tries everything, so it's asked to go no deeper than two exchanges.
   start = table_of(plan.seating.wishes, plan.seating.gifts, plan.sleep())

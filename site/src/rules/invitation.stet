@@ -4,7 +4,7 @@ import ./campaign { Chapter, PartyNumber, chapter_of, parties }
 import ./hosted { Hosted, check, checks_the_same }
 import ./party { Party }
 import ./plan { Plan }
-import ./plan_code { code_of, plan_from, plan_reads_back }
+import ./plan_code { code_of_plan, plan_from, plan_reads_back }
 import ./seating { Pair }
 import ./solver { is_shortest_solution }
 import ./surprise { make_up }
@@ -21,7 +21,7 @@ pub fn Invitation.code(self) -> Text {
     :numbered(number) => "{number}"
     :daily(date) => "{date}"
     :surprise(chapter, seed) => "{chapter.name}-{seed}"
-    :hosted(hosted) => "{hosted_prefix}{code_of(hosted.plan)}"
+    :hosted(hosted) => "{hosted_prefix}{code_of_plan(hosted.plan)}"
   }
 }
 

@@ -25,7 +25,7 @@ fn spell(gifts: [Gift], asleep: [Bool]) -> Text {
   text
 }
 
-pub fn code_of(plan: Plan) -> Text {
+pub fn code_of_plan(plan: Plan) -> Text {
   seating = plan.seating
   "{plan.chapter.name}-{spell(seating.wishes, [])}-{spell(seating.gifts, seating.asleep)}"
 }
@@ -57,7 +57,7 @@ pub fn plan_from(code: Str) -> Plan? {
 }
 
 pub proof fn plan_reads_back(plan: Plan) {
-  claim plan_from(code_of(plan)) == plan
+  claim plan_from(code_of_plan(plan)) == plan
 
   seating = plan.seating
   (wanted, held) = (spell(seating.wishes, []), spell(seating.gifts, seating.asleep))

@@ -77,7 +77,7 @@ fn exchanges_in(code: Str) -> List<Pair>? {
 }
 
 // None if there's nothing for a friend to finish. Exchanges that were undone are left out.
-pub fn code_of(attempt: Attempt) -> Text? {
+pub fn code_of_game(attempt: Attempt) -> Text? {
   claim (result is not none) == (attempt.can_undo() and not attempt.round().seating.is_solved())
   claim if result is some(code) {
     spells_game(code, attempt.exchanges[..attempt.made_count], attempt.was_hinted)
@@ -118,7 +118,7 @@ pub fn game_from(start: Seating, code: Str) -> Attempt? {
 // A friend is never refused a game that was shared, and sees what its sender saw. It's sent with
 // the cost of any hint in the game that's kept at its party, which may be some other game.
 pub proof fn arrives_as_sent(sent: Attempt, kept: Attempt) {
-  claim if code_of(sent.with_cost_of(kept)) is some(code) {
+  claim if code_of_game(sent.with_cost_of(kept)) is some(code) {
     game_from(sent.start, code) is some(game)
       and game.round().seating == sent.round().seating
       and game.exchanges == sent.exchanges[..sent.made_count]

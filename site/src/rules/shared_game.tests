@@ -6,16 +6,16 @@ fn pair_of(clockwise: Size, counterclockwise: Size) -> Pair { Pair { clockwise, 
 
 test "a code has the initials of each exchange that wasn't undone, first pick first" {
   var attempt = Attempt(parties[15].start())
-  expect code_of(attempt) is none
+  expect code_of_game(attempt) is none
   for pair in [pair_of(0, 3), pair_of(1, 0), pair_of(2, 4)] { attempt.play(pair) }
   attempt.undo()
-  expect code_of(attempt) == "ad-ba"
+  expect code_of_game(attempt) == "ad-ba"
   var kept = Attempt(attempt.start)
-  expect code_of(attempt.with_cost_of(kept)) == "ad-ba"
+  expect code_of_game(attempt.with_cost_of(kept)) == "ad-ba"
   kept.ask_for_hint()
-  expect code_of(attempt.with_cost_of(kept)) == "hinted-ad-ba"
+  expect code_of_game(attempt.with_cost_of(kept)) == "hinted-ad-ba"
   attempt.ask_for_hint()
-  expect code_of(attempt) == "hinted-ad-ba"
+  expect code_of_game(attempt) == "hinted-ad-ba"
 }
 
 test "a code that's malformed gives no game" {
@@ -62,6 +62,6 @@ test "a code written by hand gives the table that the model does" (seed: u32) {
   expect (game is not none) == is_playable
   if game is some(attempt) {
     expect attempt.round().seating.gifts == table.gifts and attempt.made_count == written.size
-    expect code_of(attempt) == written.join("-")
+    expect code_of_game(attempt) == written.join("-")
   }
 }

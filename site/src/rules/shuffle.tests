@@ -2,7 +2,7 @@ import ./campaign { PartyNumber }
 import ./hosted { check }
 import ./model { Table, fewest_exchanges }
 import ./plan { changed, plan_of_party, sketch_of }
-import ./plan_code { code_of, plan_from }
+import ./plan_code { code_of_plan, plan_from }
 
 // The model's answer: the gifts of each arrangement that would do, and its par.
 fn fitting_by_model(plan: Plan) -> Map<List<Gift>, Int> {
@@ -66,7 +66,7 @@ test "every arrangement that would do turns up" {
   plan = plan_from("tea_time-0251-0251") else panic("no plan")
   var rng = random.new(1), seen = Set<Text>()
   for _ in 0..200 {
-    _ = seen.add(code_of(shuffled(plan, 2, edit rng) else panic("none")))
+    _ = seen.add(code_of_plan(shuffled(plan, 2, edit rng) else panic("none")))
   }
 
   expect seen.size == fitting_by_model(plan).count((_, fewest) => fewest == 2) and seen.size > 1

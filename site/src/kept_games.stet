@@ -33,17 +33,21 @@ pub fn open_if_hinted(invitation: Invitation, start: Seating) -> Attempt? {
   if kept.game.was_hinted { resume(start, kept.game) } else { none }
 }
 
-// This takes the place of any game that was kept at the party.
-pub fn keep(invitation: Invitation, attempt: Attempt) {
+// None if the game is won, or there's nothing in it to come back to.
+pub fn worth_keeping(attempt: Attempt) -> Transcript? {
+  is_empty = attempt.exchanges.is_empty() and not attempt.was_hinted
+  if attempt.is_won() or is_empty { none } else { transcript_of(attempt) }
+}
+
+// This takes the place of any game that was kept at the party, and none just removes that. It's
+// given only a transcript, since passing a var's whole Attempt here is slow for a long game.
+pub fn keep(invitation: Invitation, take transcript: Transcript?) {
   code = invitation.code()
-  if is_worth_keeping(attempt) { save(code, transcript_of(attempt)) } else { games.set(code, none) }
-}
+  game = transcript else {
+    games.set(code, none)
+    return
+  }
 
-fn is_worth_keeping(attempt: Attempt) -> Bool {
-  not attempt.is_won() and (attempt.was_hinted or not attempt.exchanges.is_empty())
-}
-
-fn save(code: Str, take game: Transcript) {
   rivals = rivals_of(code)
   if games.set(code, Kept { turn: turn_after(rivals), game }) { make_room_among(rivals) }
 }

@@ -2,7 +2,7 @@
 // the address, the browser's history and the game that's kept there.
 import storage
 import ./bad_address
-import ./kept_games
+import ./kept_games { worth_keeping }
 import ./rules/attempt { Attempt }
 import ./rules/invitation { Invitation }
 import ./rules/seating { Pair, Seating }
@@ -109,7 +109,7 @@ pub helper shown_game(
     }
 
     take_on_kept_cost()
-    kept_games.keep(invitation, @attempt)
+    kept_games.keep(invitation, worth_keeping(@attempt))
     @whose = :own
   }
 
@@ -124,7 +124,7 @@ pub helper shown_game(
   pub fn ask_for_hint() {
     if @attempt.round().hint == :unasked { @attempt.ask_for_hint() }
     if @attempt.round().hint is :solution(_) {
-      kept_games.keep(invitation, kept_game().with_cost_of(@attempt))
+      kept_games.keep(invitation, worth_keeping(kept_game().with_cost_of(@attempt)))
     }
   }
 }

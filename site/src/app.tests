@@ -1,5 +1,8 @@
 import test_tabs { css, open_tab, wait }
-import ./playing { coach, exchange, gifts_drawn, open_quietly, pick, picked, score, start_exchange }
+import ./test_helpers/party_steps {
+  coach, exchange, gifts_drawn, pick, picked, score, start_exchange,
+}
+import ./test_helpers/tab_steps { open_quietly }
 
 with test_tabs
 

@@ -1,5 +1,6 @@
 import test_tabs { css }
-import ./playing { coach, open_quietly, pick, score }
+import ./test_helpers/party_steps { coach, pick, score }
+import ./test_helpers/tab_steps { open_quietly }
 
 with test_tabs
 

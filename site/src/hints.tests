@@ -1,11 +1,12 @@
 import test_tabs { BrowserTab, css }
-import ./playing {
-  choose_party, coach, exchange, open_quietly, pick, picked, picks_shown, score, solve_by_hints,
-  stars_shown, start_exchange,
-}
 import ./rules/campaign { parties }
 import ./rules/invitation { Invitation }
 import ./rules/solver { solve }
+import ./test_helpers/party_steps {
+  choose_party, coach, exchange, pick, picked, picks_shown, score, solve_by_hints, stars_shown,
+  start_exchange,
+}
+import ./test_helpers/tab_steps { open_quietly }
 
 with test_tabs
 

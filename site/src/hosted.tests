@@ -1,6 +1,8 @@
 // Hosted parties, opened by their addresses.
 import test_tabs { css, role }
-import ./playing { exchange, gifts_drawn, open_quietly, score, sleepers, stars_shown }
+import ./test_helpers/party_steps { exchange, gifts_drawn, score, sleepers, stars_shown }
+import ./test_helpers/tab_steps { notices, open_quietly }
+import ./test_helpers/words
 
 with test_tabs
 
@@ -43,7 +45,7 @@ test "an address that's malformed, or that the planner would refuse, gets the no
     "{address}&title=Zo%C3",
   ] {
     tab.visit(refused)
-    expect tab.texts(role(:alert)) == ["That address names no party, so here’s another."]
+    expect notices(tab) == [words.no_party]
     expect tab.address() == "/?party=1" and tab.texts(css("h2")) == ["Just one swap"]
   }
 }

@@ -1,8 +1,8 @@
 import test_tabs { BrowserTab, css }
-import ./playing {
-  choose_party, exchange, gifts_drawn, open_quietly, score, sleepers, solve_by_hints, stars_shown,
-  start_exchange,
+import ./test_helpers/party_steps {
+  choose_party, exchange, gifts_drawn, score, sleepers, solve_by_hints, stars_shown, start_exchange,
 }
+import ./test_helpers/tab_steps { open_quietly }
 
 with test_tabs
 

@@ -1,5 +1,6 @@
 import test_tabs { BrowserTab, becomes_true, css }
-import ./playing { exchange, open_quietly, picked, picks_shown, score }
+import ./test_helpers/party_steps { exchange, picked, picks_shown, score }
+import ./test_helpers/tab_steps { open_quietly }
 
 with test_tabs
 

@@ -1,5 +1,6 @@
 import test_tabs { BrowserTab, css, role }
-import ./playing { open_quietly, pick, score }
+import ./test_helpers/party_steps { pick, score }
+import ./test_helpers/tab_steps { expect_no_sideways_scroll, is_in_window, open_quietly }
 
 with test_tabs
 
@@ -8,7 +9,7 @@ test "the largest party fits a small phone, with its guests large enough to tap"
   tab.resize(340, 640)
   pick(tab, 0)
   pick(tab, 4)
-  expect not tab.overflows_horizontally(css("html"))
+  expect_no_sideways_scroll(tab)
   expect tab.bounding_boxes(css(".mat")).all(mat => mat.width >= 44.0)
   expect tab.bounding_box("Go!").width >= 44.0
 }
@@ -31,19 +32,13 @@ test "each gift in a forecast is drawn on the mat that it's coming to" {
   }
 }
 
-// A box's edge can fall between pixels, where a window scrolls by whole ones.
-fn is_in_window(tab: BrowserTab, target: Str, window_height: Int) -> Bool {
-  box = tab.bounding_box(target)
-  box.y.round() >= 0.0 and (box.y + box.height).round() <= F64(window_height)
-}
-
 test "on a phone, the news that a hint found nothing is on the screen" {
   tab = open_quietly("/?party=13")
   tab.resize(360, 640)
   for pressed in ["b", "a", "l", "escape"] { tab.press(pressed) }
   tab.click("Hint")
   expect tab.has_text(css(".hint"), "No solution was found")
-  expect is_in_window(tab, css(".hint"), 640)
+  expect is_in_window(tab, css(".hint"), 640, was_scrolled: true)
 }
 
 test "every answer to a hint is on the screen, whatever its size and however it's asked for" {
@@ -60,7 +55,7 @@ test "every answer to a hint is on the screen, whatever its size and however it'
       for _ in 0..2 {
         tab.scroll_by(css(".board"), 0.0, -2000.0)
         if is_by_key { tab.press("t") } else { tab.click("Hint") }
-        expect is_in_window(tab, css(".hint"), height)
+        expect is_in_window(tab, css(".hint"), height, was_scrolled: true)
       }
     }
   }
@@ -73,7 +68,8 @@ test "the notice of a mangled link is on the screen without scrolling" {
     tab.resize(width, height)
     for code in ["19", "bedtime-", "2027-02-30"] {
       tab.visit("/?party={code}")
-      expect is_in_window(tab, role(:alert), height) and not tab.overflows_horizontally(css("html"))
+      expect is_in_window(tab, role(:alert), height)
+      expect_no_sideways_scroll(tab)
     }
   }
 }
@@ -114,7 +110,8 @@ test "no notice moves the buttons or leaves a gap, and each is on the screen and
   for rest in ["shared-1#ab", "shared-1#hinted-ab", "shared-1#aa", "19"] {
     tab.visit("/?party={rest}")
     expect tab.bounding_boxes(css(".tools button")) == buttons
-    expect is_in_window(tab, css(".notice"), height) and not tab.overflows_horizontally(css("html"))
+    expect is_in_window(tab, css(".notice"), height)
+    expect_no_sideways_scroll(tab)
     expect not tab.bounding_box(css(".notice")).overlaps(tab.bounding_box(css(".board")))
     for pressed in ["a", "b", "l", "escape"] { tab.press(pressed) }
     expect not tab.is_visible(css(".notice")) and tab.bounding_boxes(parts) == usual

@@ -1,10 +1,10 @@
 // Measures what Chromium draws on the table, to see that nothing there hides anything else.
 import test_tabs { BoundingBox, BrowserTab, css }
 import ./guests { guest_at }
-import ./playing { open_quietly }
 import ./rules/campaign { Chapter, parties }
 import ./rules/invitation { Invitation }
 import ./rules/solver { allowed_pairs }
+import ./test_helpers/tab_steps { open_quietly }
 
 with test_tabs
 

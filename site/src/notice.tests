@@ -1,17 +1,16 @@
-import test_tabs { css, role, wait }
-import ./playing { choose_party, exchange, open_quietly, start_exchange }
+import test_tabs { css, wait }
+import ./test_helpers/party_steps { choose_party, exchange, start_exchange }
+import ./test_helpers/tab_steps { notices, open_quietly }
+import ./test_helpers/words
 
 with test_tabs
-
-const notice = "That address names no party, so here’s another."
-const refusal = "That game can’t be played, so here’s the party."
 
 test "a mangled link opens the usual party and says so, until the first exchange" {
   tab = open_quietly("/?party={each("19", "bedtime-", "2027-02-30")}")
   expect tab.is_visible("Tea time · Party 1 of 18") and tab.address() == "/?party=1"
-  expect tab.texts(role(:alert)) == [notice]
+  expect notices(tab) == [words.no_party]
   exchange(tab, 3, 4)
-  expect not tab.is_visible(notice)
+  expect not tab.is_visible(words.no_party)
 }
 
 test "the page says so just when it doesn't give the party that the address asks for" {
@@ -22,14 +21,14 @@ test "the page says so just when it doesn't give the party that the address asks
     "", "0", "-1", "two", "2.", "%20", "noon-4", "bedtime-1000000", "2027-13-01", "2027-1",
   ] {
     tab.visit("/?party={code}")
-    expect tab.is_visible(notice) and tab.is_visible("Tea time · Party 2 of 18")
+    expect tab.is_visible(words.no_party) and tab.is_visible("Tea time · Party 2 of 18")
   }
 
   for query in [
     "", "?from=mail", "?party=1", "?party=2", "?party=18", "?party=tea_time-0", "?party=9999-12-31",
   ] {
     tab.visit("/{query}")
-    expect tab.is_visible(css(".board")) and not tab.is_visible(notice)
+    expect tab.is_visible(css(".board")) and not tab.is_visible(words.no_party)
   }
 }
 
@@ -38,19 +37,19 @@ test "the notice stays until an exchange is made or the party is left, and never
   for pressed in ["t", "a", "r", "escape", "l", "ctrl+z", "?", "escape"] { tab.press(pressed) }
   choose_party(tab, 1)
   wait(1m)
-  expect tab.texts(role(:alert)) == [notice]
+  expect notices(tab) == [words.no_party]
 
   if each(true, false) {
     start_exchange(tab, 0, 1)
-    expect not tab.is_visible(notice)
+    expect not tab.is_visible(words.no_party)
     tab.click("Undo")
   } else {
     choose_party(tab, 2)
-    expect not tab.is_visible(notice)
+    expect not tab.is_visible(words.no_party)
     tab.back()
   }
 
-  expect tab.is_visible("Tea time · Party 1 of 18") and not tab.is_visible(notice)
+  expect tab.is_visible("Tea time · Party 1 of 18") and not tab.is_visible(words.no_party)
 }
 
 // This entry in Your parties is damaged, since everyone at its table is happy already.
@@ -59,7 +58,7 @@ test "a second bad address at the same party leaves the first one's notice" {
   key = "gifts-got-loose.yours.hosted-tea_time-1850-1850"
   tab.store(:local, key, `{"turn":1,"title":"","par":1,"stars":0}`)
   for target in ["Parties", css("#your-parties a")] { tab.click(target) }
-  expect tab.texts(role(:alert)) == [notice, refusal] and tab.address() == "/?party=1"
+  expect notices(tab) == [words.no_party, words.refusal] and tab.address() == "/?party=1"
   start_exchange(tab, 0, 1)
-  expect tab.texts(role(:alert)) == []
+  expect notices(tab) == []
 }

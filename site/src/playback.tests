@@ -1,5 +1,6 @@
 import test_tabs { becomes_true, css, wait }
-import ./playing { gifts_drawn, open_quietly, pick, picked, score, start_exchange }
+import ./test_helpers/party_steps { gifts_drawn, pick, picked, score, start_exchange }
+import ./test_helpers/tab_steps { open_quietly }
 
 with test_tabs
 

@@ -1,8 +1,8 @@
 import test_tabs { BrowserTab, css }
-import ./playing {
-  coach, exchange, gifts_drawn, open_quietly, pick, picked, score, solve_by_hints, stars_shown,
-  start_exchange,
+import ./test_helpers/party_steps {
+  coach, exchange, gifts_drawn, pick, picked, score, solve_by_hints, stars_shown, start_exchange,
 }
+import ./test_helpers/tab_steps { open_quietly }
 
 with test_tabs
 

@@ -1,10 +1,12 @@
 // Plays the page at random beside a plain model of a party, and compares them after each step.
 import random { Rng }
 import test_tabs { BrowserTab, css }
-import ./playing { choose_party, gifts_drawn, open_quietly, picks_shown, score, stars_shown }
 import ./rules/campaign { parties }
 import ./rules/gifts { Gift }
 import ./rules/model { Table, fewest_exchanges, table_of }
+import ./test_helpers/party_steps { choose_party, gifts_drawn, picks_shown, score, stars_shown }
+import ./test_helpers/tab_steps { open_quietly }
+import ./test_helpers/words
 
 with test_tabs
 
@@ -183,7 +185,7 @@ fn Session.expect_shown(self, tab: BrowserTab) {
   expect picks_shown(tab) == @picks
   expect tab.is_disabled("Undo") == (@exchange_count == 0)
   expect tab.is_disabled("Redo") == (@exchange_count + 1 == @tables.size)
-  expect tab.is_enabled("Share my game") == (@exchange_count > 0 and not @now().is_won())
+  expect tab.is_enabled(words.share_game) == (@exchange_count > 0 and not @now().is_won())
   saved = tab.stored(:local, "gifts-got-loose.progress")
   expect saved == if @best_stars > 0 { "\{\"stars\":\{\"{@number}\":{@best_stars}}}" } else { none }
   expect tab.is_visible("They’re loose!") == @is_running

@@ -1,20 +1,22 @@
 import test_tabs { BrowserTab, css, role, wait }
-import ./playing {
-  copied_address, exchange, gifts_drawn, open_on_phone, tab_to_and_press, open_quietly, picked,
-  score, send_to_friend, sleepers, stars_shown, start_exchange,
+import ./test_helpers/party_steps {
+  exchange, gifts_drawn, picked, score, sleepers, stars_shown, start_exchange,
 }
+import ./test_helpers/tab_steps {
+  copied_address, expect_no_sideways_scroll, friends_origin, is_in_window, notices, open_on_phone,
+  open_quietly, send_game, send_to_friend, tab_to_and_press,
+}
+import ./test_helpers/words
 
 with test_tabs
-
-const copied = "The address is copied."
 
 test "every kind of party has Share, which copies its address and says so" {
   code = each("16", "2027-01-09", "nap_time-42", "hosted-tea_time-1850-5180")
   tab = open_quietly("/?from=mail&party={code}")
-  expect not tab.is_visible(copied)
+  expect not tab.is_visible(words.copied)
   tab.click("Share")
   expect tab.copied() == "https://page.test/?party={code}"
-  expect tab.is_visible(copied) and not tab.is_visible(role(:dialog))
+  expect tab.is_visible(words.copied) and not tab.is_visible(role(:dialog))
 }
 
 test "a shared address has the title, whatever is in it" {
@@ -37,19 +39,7 @@ test "a browser that can't copy shows the address" with Copier = NoClipboard {} 
   tab.click("Share")
   expect tab.value(role(:field)) == "https://page.test/?party=16" and tab.is_focused(role(:field))
   for pressed in ["a", "escape"] { tab.press(pressed) }
-  expect not tab.is_visible(copied) and picked(tab) == [] and tab.is_focused("Share")
-}
-
-const share_game = "Share my game"
-const welcome = "A friend got this far. Can you finish?"
-const cost = "A hint was used, so two stars is the most."
-
-// A test serves each of its browsers from an origin of its own.
-const friends_origin = "https://browser-2.page.test"
-
-fn send_game(tab: BrowserTab) -> BrowserTab {
-  tab.click(share_game)
-  send_to_friend(tab)
+  expect not tab.is_visible(words.copied) and picked(tab) == [] and tab.is_focused("Share")
 }
 
 test "a friend can finish a shared game at par, for three stars unless its sender took a hint" {
@@ -61,11 +51,13 @@ test "a friend can finish a shared game at par, for three stars unless its sende
 
   exchange(tab, 0, 3)
   friend = send_game(tab)
-  expect tab.is_visible(copied) and tab.address() == "/?party=16" and not tab.is_visible(welcome)
-  expect friend.is_visible(welcome) and score(friend) == ["1", "3", "0 of 6"]
+  expect tab.is_visible(words.copied)
+    and tab.address() == "/?party=16"
+    and not tab.is_visible(words.welcome)
+  expect friend.is_visible(words.welcome) and score(friend) == ["1", "3", "0 of 6"]
   expect gifts_drawn(friend) == [:duckling, :puppy, :kitten, :mouse, :racer, :robot]
   exchange(friend, 1, 0)
-  expect not friend.is_visible(welcome)
+  expect not friend.is_visible(words.welcome)
   exchange(friend, 1, 0)
   expect score(friend)[0] == "3" and stars_shown(friend, ".coach") == "{stars} of 3 stars"
 }
@@ -75,14 +67,14 @@ test "a hint's cost is passed from friend to friend, until the party is won and 
   for pressed in ["t", "escape"] { tab.press(pressed) }
   exchange(tab, 0, 4)
   friend = send_game(tab)
-  expect score(friend)[0] == "1" and friend.texts(role(:alert)) == [welcome, cost]
+  expect score(friend)[0] == "1" and notices(friend) == [words.welcome, words.cost]
   exchange(friend, 0, 5)
-  expect not friend.is_visible(cost)
+  expect not friend.is_visible(words.cost)
 
-  friend.click(share_game)
+  friend.click(words.share_game)
   address = friend.copied()?.strip_prefix(friends_origin) else panic("no address was copied")
   third = open_quietly(address, browser: "third")
-  expect third.is_visible(cost)
+  expect third.is_visible(words.cost)
   exchange(third, 4, 7)
   expect score(third)[0] == "3" and stars_shown(third, ".coach") == "2 of 3 stars"
   third.click("Restart")
@@ -92,7 +84,7 @@ test "a hint's cost is passed from friend to friend, until the party is won and 
 
 test "an address from before hints were shared costs nothing" {
   tab = open_quietly("/?party=shared-18#ae-af")
-  expect tab.texts(role(:alert)) == [welcome]
+  expect notices(tab) == [words.welcome]
   exchange(tab, 4, 7)
   expect stars_shown(tab, ".coach") == "3 of 3 stars"
 }
@@ -102,7 +94,7 @@ test "a look at a game with a hint's cost costs your own game nothing" {
   for pressed in ["t", "escape"] { tab.press(pressed) }
   exchange(tab, 0, 2)
   friend = send_game(tab)
-  expect friend.is_visible(cost)
+  expect friend.is_visible(words.cost)
   friend.visit("/?party=4")
   for (first, second) in [(0, 2), (2, 3)] { exchange(friend, first, second) }
   expect stars_shown(friend, ".coach") == "3 of 3 stars"
@@ -113,7 +105,7 @@ test "a hint that found nothing costs a friend nothing" {
   exchange(tab, 1, 0)
   tab.click("Hint")
   friend = send_game(tab)
-  expect friend.texts(role(:alert)) == [welcome]
+  expect notices(friend) == [words.welcome]
   friend.click("Restart")
   for (first, second) in [(1, 3), (2, 0)] { exchange(friend, first, second) }
   expect stars_shown(friend, ".coach") == "3 of 3 stars"
@@ -145,17 +137,17 @@ test "exchanges that were undone aren't shared, and Share still gives the party'
 
 test "Share my game is enabled just while there's an exchange and no win" {
   tab = open_quietly("/?party=4")
-  expect tab.is_disabled(share_game)
+  expect tab.is_disabled(words.share_game)
   exchange(tab, 0, 2)
-  expect tab.is_enabled(share_game)
+  expect tab.is_enabled(words.share_game)
   tab.click("Undo")
-  expect tab.is_disabled(share_game)
+  expect tab.is_disabled(words.share_game)
   tab.click("Redo")
-  expect tab.is_enabled(share_game)
+  expect tab.is_enabled(words.share_game)
   start_exchange(tab, 2, 3)
-  expect tab.is_visible("They’re loose!") and tab.is_disabled(share_game)
+  expect tab.is_visible("They’re loose!") and tab.is_disabled(words.share_game)
   tab.click("Skip")
-  expect tab.is_visible("Everyone’s happy!") and tab.is_disabled(share_game)
+  expect tab.is_visible("Everyone’s happy!") and tab.is_disabled(words.share_game)
 }
 
 test "a hosted party's game is shared with its title" {
@@ -180,7 +172,7 @@ test "every kind of party's game can be shared, and passed on" {
   expect tab.copied() == "https://page.test/?party=shared-{code}{title}#bd"
   expect gifts_drawn(friend) == gifts_drawn(tab) and sleepers(friend) == sleepers(tab)
   expect score(friend) == score(tab) and friend.texts(css("h2")) == tab.texts(css("h2"))
-  friend.click(share_game)
+  friend.click(words.share_game)
   expect friend.copied() == "{friends_origin}/?party=shared-{code}{title}#bd"
 }
 
@@ -222,21 +214,19 @@ test "a game far too long for a server to take in an address is shared whole" {
   address = "/?party=shared-4#{List.filled(10_000, "ab").join("-")}"
   tab = open_quietly(address)
   expect score(tab)[0] == "10000"
-  tab.click(share_game)
+  tab.click(words.share_game)
   expect copied_address(tab) == address
 }
 
 test "a browser that can't copy shows the game's address" with Copier = NoClipboard {} {
   tab = open_quietly("/?party=16")
   exchange(tab, 0, 3)
-  tab.click(share_game)
+  tab.click(words.share_game)
   expect tab.value(role(:field)) == "https://page.test/?party=shared-16#ad"
   expect tab.is_visible("Share this game") and tab.is_focused(role(:field))
   tab.press("escape")
-  expect not tab.is_visible(copied) and tab.is_focused(share_game)
+  expect not tab.is_visible(words.copied) and tab.is_focused(words.share_game)
 }
-
-fn expect_no_sideways_scroll(tab: BrowserTab) { expect not tab.overflows_horizontally(css("html")) }
 
 fn exchange_by_touch(tab: BrowserTab, first: Int, second: Int) {
   for target in [css("#seat-{first} .portrait"), css("#seat-{second} .portrait"), "Go!"] {
@@ -252,16 +242,15 @@ test "a game can be shared and finished by touch on a small phone" {
   tab = open_on_phone("/?party=16", 360)
   tab.set_frame_rate(4)
   exchange_by_touch(tab, 0, 3)
-  tab.tap(share_game)
-  expect tab.is_visible(copied)
-  expect not tab.bounding_box(css(".toast")).overlaps(tab.bounding_box(share_game))
+  tab.tap(words.share_game)
+  expect tab.is_visible(words.copied)
+  expect not tab.bounding_box(css(".toast")).overlaps(tab.bounding_box(words.share_game))
   expect_no_sideways_scroll(tab)
 
   friend = open_on_phone(copied_address(tab), 360, browser: "friend")
   friend.set_frame_rate(4)
-  expect friend.texts(role(:alert)) == [welcome]
-  words = friend.bounding_box(role(:alert))
-  expect words.y >= 0.0 and words.y + words.height <= 640.0
+  expect notices(friend) == [words.welcome]
+  expect is_in_window(friend, role(:alert), 640)
   expect_no_sideways_scroll(friend)
   for _ in 0..2 { exchange_by_touch(friend, 1, 0) }
   expect stars_shown(friend, ".coach") == "3 of 3 stars"
@@ -271,9 +260,9 @@ test "a game can be shared and finished by keyboard alone" {
   set_time_limit(120s)
   tab = open_quietly("/?party=16")
   for pressed in ["a", "d", "l", "escape"] { tab.press(pressed) }
-  tab_to_and_press(tab, share_game)
+  tab_to_and_press(tab, words.share_game)
   friend = send_to_friend(tab)
-  expect friend.is_visible(welcome)
+  expect friend.is_visible(words.welcome)
   for pressed in ["b", "a", "l", "b", "a", "l", "escape"] { friend.press(pressed) }
   expect stars_shown(friend, ".coach") == "3 of 3 stars"
 

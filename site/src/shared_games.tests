@@ -1,23 +1,18 @@
 // Opening a game that a friend has shared, and playing on from it.
-import test_tabs { BrowserTab, css, role, wait }
-import ./playing {
-  choose_party, exchange, gifts_drawn, open_quietly, picked, score, sleepers, stars_shown,
-  start_exchange, open_on_phone, tab_to_and_press,
+import test_tabs { css, wait }
+import ./test_helpers/party_steps {
+  choose_party, exchange, gifts_drawn, picked, score, sleepers, stars_shown, start_exchange,
 }
+import ./test_helpers/tab_steps {
+  expect_no_sideways_scroll, notices, open_on_phone, open_quietly, tab_to_and_press,
+}
+import ./test_helpers/words
 
 with test_tabs
 
-const welcome = "A friend got this far. Can you finish?"
-const refusal = "That game can’t be played, so here’s the party."
-const warning = "Playing on replaces your own game here."
-const offer = "Open my game"
-const no_party = "That address names no party, so here’s another."
-
-fn notices(tab: BrowserTab) -> List<Text> { tab.texts(role(:alert)) }
-
 test "a shared game opens with its exchanges made, and nothing running" {
   tab = open_quietly("/?party=shared-16#ad-ba")
-  expect notices(tab) == [welcome] and not tab.is_visible("They’re loose!")
+  expect notices(tab) == [words.welcome] and not tab.is_visible("They’re loose!")
   expect score(tab) == ["2", "3", "2 of 6"] and tab.is_disabled("Redo")
   expect sleepers(tab) == [
     "Dev is happy with the race car, which is asleep",
@@ -38,9 +33,9 @@ test "the welcome lasts until an exchange, Undo or Restart, and then a reload ke
 
   choose_party(tab, 16)
   wait(1m)
-  expect notices(tab) == [welcome] and score(tab)[0] == "1"
+  expect notices(tab) == [words.welcome] and score(tab)[0] == "1"
   tab.reload()
-  expect notices(tab) == [welcome] and score(tab)[0] == "1"
+  expect notices(tab) == [words.welcome] and score(tab)[0] == "1"
 
   (step, count) = each(("Go!", "2"), ("Undo", "0"), ("Restart", "0"))
   if step == "Go!" { start_exchange(tab, 1, 0) } else { tab.click(step) }
@@ -66,7 +61,7 @@ test "your own game outlasts a look at a friend's, and gives way once you play i
 
   expect score(tab)[0] == "3" and gifts_drawn(tab) == own
   for _ in 0..2 { tab.back() }
-  expect notices(tab) == [welcome, warning] and score(tab)[0] == "1"
+  expect notices(tab) == [words.welcome, words.warning] and score(tab)[0] == "1"
   exchange(tab, 0, 1)
   for number in [5, 4] { choose_party(tab, number) }
   expect score(tab)[0] == "2"
@@ -76,18 +71,18 @@ test "a friend's link says that you have a game of your own, and leads back to i
   (code, title) = each(("4", ""), ("hosted-tea_time-1850-5180", "&title=Zo%C3%AB"))
   link = "/?party=shared-{code}{title}#ab"
   tab = open_quietly(link)
-  expect notices(tab) == [welcome] and not tab.is_visible(offer)
+  expect notices(tab) == [words.welcome] and not tab.is_visible(words.offer)
   for _ in 0..3 { exchange(tab, 0, 1) }
   own = gifts_drawn(tab)
   tab.visit(link)
-  expect score(tab)[0] == "1" and notices(tab) == [welcome, warning]
-  tab.click(offer)
+  expect score(tab)[0] == "1" and notices(tab) == [words.welcome, words.warning]
+  tab.click(words.offer)
   expect tab.address() == "/?party={code}{title}"
     and score(tab)[0] == "4"
     and gifts_drawn(tab) == own
-  expect notices(tab) == [] and not tab.is_visible(offer)
+  expect notices(tab) == [] and not tab.is_visible(words.offer)
   tab.back()
-  expect score(tab)[0] == "1" and notices(tab) == [welcome, warning]
+  expect score(tab)[0] == "1" and notices(tab) == [words.welcome, words.warning]
 }
 
 test "your own game can be opened by touch on a small phone, and by keyboard alone" {
@@ -101,10 +96,10 @@ test "your own game can be opened by touch on a small phone, and by keyboard alo
 
   tab.visit(link)
   if is_phone {
-    expect not tab.overflows_horizontally(css("html"))
-    tab.tap(offer)
+    expect_no_sideways_scroll(tab)
+    tab.tap(words.offer)
   } else {
-    tab_to_and_press(tab, offer)
+    tab_to_and_press(tab, words.offer)
   }
 
   expect tab.address() == "/?party=4" and score(tab)[0] == "4" and notices(tab) == []
@@ -114,8 +109,8 @@ test "your own game can be opened by touch on a small phone, and by keyboard alo
   expect score(tab)[0] == "3"
   for _ in 0..2 {
     tab.back()
-    expect notices(tab) == [welcome, warning]
-    tab_to_and_press(tab, offer)
+    expect notices(tab) == [words.welcome, words.warning]
+    tab_to_and_press(tab, words.offer)
   }
 }
 
@@ -125,7 +120,7 @@ test "a kept game that's damaged isn't offered" {
   key = "gifts-got-loose.game.4"
   tab.store(:local, key, tab.stored(:local, key)?.replace(`"clockwise":0`, `"clockwise":1`))
   tab.visit("/?party=shared-4#ab")
-  expect notices(tab) == [welcome] and not tab.is_visible(offer)
+  expect notices(tab) == [words.welcome] and not tab.is_visible(words.offer)
 }
 
 // A test starts on 1 March 2027.
@@ -139,7 +134,7 @@ test "choosing the open party from the list leaves a shared game be, whatever ki
   for pressed in ["t", "t", "l", "ctrl+z"] { tab.press(pressed) }
   tab.visit("/?party=shared-{code}#bd")
   for target in ["Parties", css(link)] { tab.click(target) }
-  expect notices(tab) == [welcome, warning] and score(tab)[0] == "1"
+  expect notices(tab) == [words.welcome, words.warning] and score(tab)[0] == "1"
   expect tab.address() == "/?party=shared-{code}#bd"
 }
 
@@ -147,17 +142,17 @@ test "the game follows the address, even when the party stays the same" {
   tab = open_quietly("/?party=shared-4#ac")
   tab.press("a")
   tab.visit("/?party=shared-4#ab-ab")
-  expect notices(tab) == [welcome] and score(tab)[0] == "2" and picked(tab) == []
+  expect notices(tab) == [words.welcome] and score(tab)[0] == "2" and picked(tab) == []
   exchange(tab, 0, 1)
   tab.back()
-  expect notices(tab) == [welcome, warning] and score(tab) == ["1", "2", "2 of 4"]
+  expect notices(tab) == [words.welcome, words.warning] and score(tab) == ["1", "2", "2 of 4"]
   tab.forward()
   expect notices(tab) == [] and score(tab)[0] == "3"
   tab.back()
   tab.visit("/?party=shared-4#aa")
-  expect notices(tab) == [refusal] and score(tab)[0] == "3"
+  expect notices(tab) == [words.refusal] and score(tab)[0] == "3"
   tab.back()
-  expect notices(tab) == [welcome, warning] and score(tab)[0] == "1"
+  expect notices(tab) == [words.welcome, words.warning] and score(tab)[0] == "1"
 }
 
 test "a hint in a shared game, or in your own at that party, still costs the third star" {
@@ -209,7 +204,7 @@ test "exchanges that are malformed, break the rules or win aren't made, and the 
   start = gifts_drawn(tab)
   for exchanges in ["#ac", "#aa", "#ag", "#bf", "#ab-ac", "#ab-", "#AB", "#a%FF", "#", ""] {
     tab.visit("/?party=shared-7{exchanges}")
-    expect notices(tab) == [refusal] and tab.address() == "/?party=7"
+    expect notices(tab) == [words.refusal] and tab.address() == "/?party=7"
     expect gifts_drawn(tab) == start and score(tab)[0] == "0" and tab.is_disabled("Redo")
     tab.click("Parties")
     expect stars_shown(tab, "#party-7") == "0 of 3 stars"
@@ -224,7 +219,7 @@ test "a refused game gives your own, and its notice stays until an exchange or l
   for label in ["Hint", "Undo", "Redo", "Restart"] { tab.click(label) }
   choose_party(tab, 4)
   wait(1m)
-  expect notices(tab) == [refusal]
+  expect notices(tab) == [words.refusal]
 
   if each(true, false) {
     start_exchange(tab, 0, 1)
@@ -248,7 +243,7 @@ test "an address that names no party gets the usual notice, whatever its exchang
     "hosted-tea_time-1850-5180&title={"x".repeat(31)}#ab",
   ] {
     tab.visit("/?party=shared-{rest}")
-    expect notices(tab) == [no_party] and tab.address() == "/?party=1"
+    expect notices(tab) == [words.no_party] and tab.address() == "/?party=1"
     expect gifts_drawn(tab) == start and score(tab)[0] == "0"
   }
 }
@@ -260,7 +255,7 @@ test "a fragment means nothing in a party's own address" {
 
 test "a game that's refused brings no hint's cost" {
   tab = open_quietly("/?party=shared-4#hinted-ac-cd")
-  expect notices(tab) == [refusal] and tab.address() == "/?party=4" and score(tab)[0] == "0"
+  expect notices(tab) == [words.refusal] and tab.address() == "/?party=4" and score(tab)[0] == "0"
   for (first, second) in [(0, 2), (2, 3)] { exchange(tab, first, second) }
   expect stars_shown(tab, ".coach") == "3 of 3 stars"
 }
@@ -277,7 +272,7 @@ test "a friend's hint still costs the third star after Restart and a reload" {
 test "an address that's written oddly gives the usual party, and is passed on in the usual form" {
   tab = open_quietly("/?party=shared-016&title=Mine#ad")
   expect tab.texts(css("h2")) == ["Midnight feast"] and score(tab)[0] == "1"
-  tab.click("Share my game")
+  tab.click(words.share_game)
   expect tab.copied() == "https://page.test/?party=shared-16#ad"
   tab.click("Undo")
   expect tab.address() == "/?party=16"

@@ -1,5 +1,6 @@
 import test_tabs { BrowserTab, css, wait }
-import ./playing { gifts_drawn, open_quietly, solve_by_hints, stars_shown }
+import ./test_helpers/party_steps { gifts_drawn, solve_by_hints, stars_shown }
+import ./test_helpers/tab_steps { open_quietly }
 
 with test_tabs
 

@@ -1,8 +1,10 @@
 // Plays one party at random in two tabs and from friends' links, beside a plain model of which game
 // each tab shows and which is kept.
 import random { Rng }
-import test_tabs { BrowserTab, role }
-import ./playing { choose_party, copied_address, open_quietly, score, stars_shown }
+import test_tabs { BrowserTab }
+import ./test_helpers/party_steps { choose_party, score, stars_shown }
+import ./test_helpers/tab_steps { copied_address, notices, open_quietly }
+import ./test_helpers/words
 
 with test_tabs
 
@@ -79,7 +81,7 @@ fn Visitor.take_step(edit self, edit kept: Game, edit rng: Rng, turn: Int) {
       kept = Game {}
     }
     :own_link => {
-      if @hides(kept) { @tab.click("Open my game") } else { @tab.visit("/?party=4&turn={turn}") }
+      if @hides(kept) { @tab.click(words.offer) } else { @tab.visit("/?party=4&turn={turn}") }
       @friends_game = none
       @arrive(kept)
     }
@@ -89,7 +91,7 @@ fn Visitor.take_step(edit self, edit kept: Game, edit rng: Rng, turn: Int) {
       @arrive(kept)
     }
     :pass_on => if made > 0 {
-      @tab.click("Share my game")
+      @tab.click(words.share_game)
       @tab.visit(copied_address(@tab).replace("#", "&turn={turn}#"))
       @friends_game = Game { made, was_hinted: @shown.was_hinted or kept.was_hinted }
       @arrive(kept)
@@ -112,14 +114,14 @@ fn expect_game(tab: BrowserTab, game: Game) {
 
 fn Visitor.expect_shown(self, kept: Game) {
   expect_game(@tab, @shown)
-  var words = List<Text>()
+  var said = List<Text>()
   if @friends_game is some(game) {
-    words.push("A friend got this far. Can you finish?")
-    if game.was_hinted { words.push("A hint was used, so two stars is the most.") }
+    said.push(words.welcome)
+    if game.was_hinted { said.push(words.cost) }
   }
 
-  if @hides(kept) { words.push("Playing on replaces your own game here.") }
-  expect @tab.texts(role(:alert)) == words and @tab.is_visible("Open my game") == @hides(kept)
+  if @hides(kept) { said.push(words.warning) }
+  expect notices(@tab) == said and @tab.is_visible(words.offer) == @hides(kept)
 }
 
 test "only a move changes the kept exchanges, no link hides them, and no hint is ever free" {

@@ -1,6 +1,9 @@
 import test_tabs { BrowserTab, css }
-import ./planner/hosting { first_plan, give_title, guests, host, host_from, make_first_plan }
-import ./playing { exchange, open_quietly, score, send_to_friend, stars_shown }
+import ./test_helpers/party_steps { exchange, score, stars_shown }
+import ./test_helpers/planner_steps {
+  first_plan, give_title, guests, host, host_from, make_first_plan,
+}
+import ./test_helpers/tab_steps { open_quietly, send_to_friend }
 
 with test_tabs
 

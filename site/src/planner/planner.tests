@@ -1,12 +1,14 @@
 import test_tabs { css, role }
-import ../playing {
-  choose_party, exchange, gifts_drawn, open_quietly, pick, picked, score, sleepers,
+import ../test_helpers/party_steps {
+  choose_party, exchange, gifts_drawn, pick, picked, score, sleepers,
 }
-import ./hosting { first_plan, give_title, guests, host, host_from, swap, verdict, wish }
+import ../test_helpers/planner_steps {
+  first_plan, give_title, guests, host, host_from, swap, verdict, wish,
+}
+import ../test_helpers/tab_steps { notices, open_quietly }
+import ../test_helpers/words
 
 with test_tabs
-
-const notice = "That address names no party, so here’s another."
 
 test "guests, boxes and wishes can be changed, and the plan survives a reload" {
   tab = host_from(4)
@@ -36,7 +38,7 @@ test "a plan with no par says why, and can't be played from the planner or an ad
   expect tab.address() == "/?plan=bedtime-0251-z1z2"
 
   other = open_quietly("/?party=hosted-bedtime-0251-z1z2")
-  expect other.is_visible(notice) and other.is_visible("Tea time · Party 1 of 18")
+  expect other.is_visible(words.no_party) and other.is_visible("Tea time · Party 1 of 18")
 
   swap(tab, 1, 3)
   expect verdict(tab) == "Everyone’s happy already" and tab.is_disabled("Play it")
@@ -134,10 +136,10 @@ test "typing a title sets off no shortcut, and stops at thirty characters" {
 
 test "a mangled plan gets the notice, which hosting leaves behind" {
   tab = open_quietly("/?plan=tea_time-0251-512")
-  expect tab.is_visible(notice) and tab.address() == "/?party=1"
+  expect tab.is_visible(words.no_party) and tab.address() == "/?party=1"
   host(tab)
   tab.back()
-  expect not tab.is_visible(notice) and tab.address() == "/?party=1"
+  expect not tab.is_visible(words.no_party) and tab.address() == "/?party=1"
   tab.visit("/?party=5&plan=tea_time-0251-5120")
   expect tab.texts(css("h2")) == ["Pass the jelly"]
 }
@@ -151,5 +153,5 @@ test "the planner has no keys for playing, and can't be opened with too long a t
   expect tab.is_visible("You have 0 of 54 stars.")
   expect tab.count(css("button", text: "Host a party")) == 0
   tab.visit("/?plan=tea_time-1850-5180&title={"x".repeat(31)}")
-  expect tab.texts(role(:alert)) == [notice] and tab.address() == "/?party=1"
+  expect notices(tab) == [words.no_party] and tab.address() == "/?party=1"
 }

@@ -1,7 +1,10 @@
 // The planner on a small phone, and by keyboard alone.
 import test_tabs { css }
-import ../playing { open_on_phone, open_quietly, picked, tab_to_and_press }
-import ./hosting { first_plan, guests, host_from, verdict }
+import ../test_helpers/party_steps { picked }
+import ../test_helpers/planner_steps { first_plan, guests, host_from, verdict }
+import ../test_helpers/tab_steps {
+  expect_no_sideways_scroll, is_in_window, open_on_phone, open_quietly, tab_to_and_press,
+}
 
 with test_tabs
 
@@ -16,9 +19,8 @@ test "a plan can be made by touch on a small phone, with its par always on the s
     "Remove last guest",
   ] {
     tab.tap(target)
-    box = tab.bounding_box(css("#verdict"))
-    expect box.y >= 0.0 and box.y + box.height <= 640.0
-    expect not tab.overflows_horizontally(css("html"))
+    expect is_in_window(tab, css("#verdict"), 640)
+    expect_no_sideways_scroll(tab)
   }
 
   tab.reload()
@@ -30,7 +32,7 @@ test "the widest title and the largest plan fit a small phone" {
   tab = open_on_phone("/?plan=nap_time-069327184-128z0976z&title={"W".repeat(30)}", each(320, 360))
   for target in ["Tea time", "Undo", "Play it", "Share", "Parties"] {
     tab.tap(target)
-    expect not tab.overflows_horizontally(css("html, dialog, h2"))
+    expect_no_sideways_scroll(tab, of: "html, dialog, h2")
   }
 }
 

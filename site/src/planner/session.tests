@@ -1,10 +1,11 @@
 // Plans at random beside the plain model of planning, and compares them after each step.
 import random
 import test_tabs { BrowserTab, css }
-import ../playing { gifts_drawn, open_quietly, pick, picked }
 import ../rules/model { Table }
 import ../rules/plan_model { Change, Sketch, sketch_of_party }
-import ./hosting { host_from, swap, verdict, wish }
+import ../test_helpers/party_steps { gifts_drawn, pick, picked }
+import ../test_helpers/planner_steps { host_from, swap, verdict, wish }
+import ../test_helpers/tab_steps { open_quietly }
 
 with test_tabs
 

@@ -1,6 +1,7 @@
 import test_tabs { BrowserTab, css }
-import ../playing { gifts_drawn, open_quietly, sleepers }
-import ./hosting { guests, host_from, verdict }
+import ../test_helpers/party_steps { gifts_drawn, sleepers }
+import ../test_helpers/planner_steps { guests, host_from, verdict }
+import ../test_helpers/tab_steps { open_quietly }
 
 with test_tabs
 

@@ -1,6 +1,8 @@
 import ./campaign { parties }
 
-fn pair_of(clockwise: Size, counterclockwise: Size) -> Pair { Pair { clockwise, counterclockwise } }
+pub fn pair_of(clockwise: Size, counterclockwise: Size) -> Pair {
+  Pair { clockwise, counterclockwise }
+}
 
 test "a new exchange takes the place of those that were undone" {
   var attempt = Attempt(parties[3].start())

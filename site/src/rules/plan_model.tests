@@ -1,4 +1,4 @@
-// A plain model of planning, from the ticket's words. It calls none of the planner's code.
+// A plain model of planning, from the rules in README.md. It calls none of the planner's code.
 import random { Rng }
 import ./campaign { Chapter, chapter_of, parties }
 import ./gifts { Gift }

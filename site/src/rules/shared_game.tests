@@ -1,8 +1,7 @@
 import random
+import ./attempt { pair_of }
 import ./campaign { parties }
 import ./model { table_of }
-
-fn pair_of(clockwise: Size, counterclockwise: Size) -> Pair { Pair { clockwise, counterclockwise } }
 
 test "a code has the initials of each exchange that wasn't undone, first pick first" {
   var attempt = Attempt(parties[15].start())

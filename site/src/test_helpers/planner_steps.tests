@@ -1,6 +1,7 @@
-// Steps and questions that the planner's tests share.
+// Steps and questions for the planner.
 import test_tabs { BrowserTab, css }
-import ../playing { open_quietly, pick }
+import ./party_steps { pick }
+import ./tab_steps { open_quietly }
 
 pub fn host(tab: BrowserTab) {
   for label in ["Parties", "Host a party"] { tab.click(label) }
@@ -30,7 +31,7 @@ pub fn guests(tab: BrowserTab) -> List<Text> {
   List.filled_by(tab.count(css(".place")), seat => tab.name_of(css("#seat-{seat}")))
 }
 
-// The plan that the ticket's first case makes. Ada then Bo, and Cleo then Bo, wins it.
+// The plan that make_first_plan leaves on show. Ada then Bo, and Cleo then Bo, wins it.
 pub const first_plan: List<Text> = [
   "Ada has the tin mouse, which runs 3, and wants the robot",
   "Bo has the robot, which runs 1, and wants the hare",

@@ -1,42 +1,6 @@
-// Steps and questions that the page tests share.
-import test_tabs { BrowserTab, css, open_blank_tab }
-import ./rules/gifts { Gift }
-
-// Sound would move a test to Chromium, which is much slower, so most tests play with it off.
-pub fn open_quietly(address: Str, browser: Str = "tab", time_zone: Str = "UTC") -> BrowserTab {
-  tab = open_blank_tab(browser: browser)
-  tab.set_time_zone(time_zone)
-  tab.store(:local, "gifts-got-loose.muted", "true")
-  tab.visit(address)
-  tab
-}
-
-pub fn open_on_phone(address: Str, width: Int, browser: Str = "tab") -> BrowserTab {
-  tab = open_blank_tab(browser: browser)
-  tab.add_touch_screen()
-  tab.resize(width, 640)
-  tab.visit(address)
-  tab
-}
-
-// What Share or Share my game has copied, without its origin.
-pub fn copied_address(tab: BrowserTab) -> Text {
-  tab.copied()?.strip_prefix("https://page.test") else panic("no address was copied")
-}
-
-// Opens that address in a new browser.
-pub fn send_to_friend(tab: BrowserTab) -> BrowserTab {
-  open_quietly(copied_address(tab), browser: "friend")
-}
-
-pub fn tab_to_and_press(tab: BrowserTab, target: Str) {
-  for _ in 0..60 {
-    if tab.is_focused(target) { return tab.press("enter") }
-    tab.press("tab")
-  }
-
-  panic("Tab never got there")
-}
+// Steps and questions for a party's screen.
+import test_tabs { BrowserTab, css }
+import ../rules/gifts { Gift }
 
 pub fn pick(tab: BrowserTab, seat: Int) { tab.click(css("#seat-{seat} .portrait")) }
 

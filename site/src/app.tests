@@ -1,8 +1,8 @@
 import test_tabs { css, open_tab, wait }
 import ./test_helpers/party_steps {
-  coach, exchange, gifts_drawn, pick, picked, score, start_exchange,
+  coach, exchange, exchanges_made, gifts_drawn, pick, picked, score, start_exchange,
 }
-import ./test_helpers/tab_steps { open_quietly }
+import ./test_helpers/tab_steps { open_quietly, press_all }
 
 with test_tabs
 
@@ -62,13 +62,13 @@ test "an exchange can be undone and redone, and the party restarted" {
   expect score(tab) == ["1", "1", "2 of 5"]
   pick(tab, 0)
   tab.click("Undo")
-  expect gifts_drawn(tab) == start and score(tab)[0] == "0" and picked(tab) == []
+  expect gifts_drawn(tab) == start and exchanges_made(tab) == 0 and picked(tab) == []
   pick(tab, 1)
   tab.click("Redo")
   expect picked(tab) == []
   expect score(tab) == ["1", "1", "2 of 5"]
   tab.click("Restart")
-  expect gifts_drawn(tab) == start and score(tab)[0] == "0"
+  expect gifts_drawn(tab) == start and exchanges_made(tab) == 0
   expect tab.is_disabled("Undo") and tab.is_disabled("Redo")
 }
 
@@ -105,7 +105,7 @@ test "a double click on Go makes one exchange" {
   pick(tab, 0)
   pick(tab, 1)
   tab.double_click("Go!")
-  expect score(tab)[0] == "1"
+  expect exchanges_made(tab) == 1
 }
 
 test "pressing things at random breaks nothing" {
@@ -116,13 +116,11 @@ test "pressing things at random breaks nothing" {
 test "Undo goes all the way back, even after more than a thousand exchanges" {
   set_time_limit(300s)
   tab = open_quietly("/?party=4")
-  for _ in 0..1001 {
-    for pressed in ["a", "b", "l"] { tab.press(pressed) }
-  }
+  for _ in 0..1001 { press_all(tab, ["a", "b", "l"]) }
 
-  expect score(tab)[0] == "1001"
+  expect exchanges_made(tab) == 1001
   tab.reload()
-  expect score(tab)[0] == "1001"
+  expect exchanges_made(tab) == 1001
   for _ in 0..1001 { tab.press("ctrl+z") }
-  expect score(tab)[0] == "0"
+  expect exchanges_made(tab) == 0
 }

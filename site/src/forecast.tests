@@ -1,6 +1,6 @@
 import test_tabs { css }
 import ./test_helpers/party_steps { coach, pick, score }
-import ./test_helpers/tab_steps { open_quietly }
+import ./test_helpers/tab_steps { open_quietly, press_all }
 
 with test_tabs
 
@@ -48,7 +48,7 @@ test "pointing at a second guest gives a forecast, until the pointer leaves" {
 
 test "the forecast is still told after a sleeper has been picked in vain" {
   tab = open_quietly("/?party=7")
-  for pressed in ["f", "b", "c"] { tab.press(pressed) }
+  press_all(tab, ["f", "b", "c"])
   tab.click("Reverse")
   expect tab.is_visible("That would make everyone happy!")
 }

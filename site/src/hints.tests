@@ -3,10 +3,10 @@ import ./rules/campaign { parties }
 import ./rules/invitation { Invitation }
 import ./rules/solver { solve }
 import ./test_helpers/party_steps {
-  choose_party, coach, exchange, pick, picked, picks_shown, score, solve_by_hints, stars_shown,
-  start_exchange,
+  choose_party, coach, exchange, exchanges_made, pick, picked, picks_shown, score, solve_by_hints,
+  stars_shown, start_exchange, take_hint,
 }
-import ./test_helpers/tab_steps { open_quietly }
+import ./test_helpers/tab_steps { click_all, open_quietly }
 
 with test_tabs
 
@@ -40,7 +40,7 @@ test "following the hints solves every party at par" {
   for index, party in parties {
     tab = open_quietly("/?party={index + 1}")
     solve_by_hints(tab, party.par)
-    expect score(tab)[0] == "{party.par}"
+    expect exchanges_made(tab) == party.par
     tab.close()
   }
 }
@@ -57,7 +57,7 @@ test "a hint goes when the player does something else, and the next is for the n
   tab.click("Hint")
   for _ in 0..4 {
     if tab.is_visible("Everyone’s happy!") { break }
-    for label in ["Hint", "Hint", "Go!", "Skip"] { tab.click(label) }
+    click_all(tab, ["Hint", "Hint", "Go!", "Skip"])
   }
 
   expect tab.is_visible("Everyone’s happy!")
@@ -92,7 +92,7 @@ test "a hint still costs its star after undoing back onto the way to par" {
   expect tab.has_text(css(".hint"), "From here it can be done")
   tab.click("Undo")
   exchange(tab, 1, 3)
-  expect score(tab)[0] == "2" and stars_shown(tab, ".coach") == "2 of 3 stars"
+  expect exchanges_made(tab) == 2 and stars_shown(tab, ".coach") == "2 of 3 stars"
 }
 
 test "at a dead end the page says that it found no solution, and that costs nothing" {
@@ -140,9 +140,7 @@ test "choosing the open party from the list starts it afresh, unless it's partwa
   tab = open_quietly("/?party={code}")
   fresh = tab.screen()
   tab.click("Hint")
-  for _ in 0..exchange_count {
-    for label in ["Hint", "Hint", "Go!", "Skip"] { tab.click(label) }
-  }
+  for _ in 0..exchange_count { click_all(tab, ["Hint", "Hint", "Go!", "Skip"]) }
 
   if is_restarted { tab.click("Restart") }
   before = tab.screen()
@@ -208,7 +206,7 @@ test "a hint in a forgotten tab leaves the game in another, and costs it the thi
   busy.click("Undo")
   forgotten.click("Hint")
   busy.reload()
-  expect score(busy)[0] == "1" and busy.is_enabled("Redo")
+  expect exchanges_made(busy) == 1 and busy.is_enabled("Redo")
   busy.click("Redo")
   exchange(busy, 1, 0)
   expect stars_shown(busy, ".coach") == "2 of 3 stars"
@@ -244,7 +242,7 @@ fn try_dodge(tab: BrowserTab, dodge: Dodge) {
 test "whatever is done after a hint, that game never earns three stars" {
   set_time_limit(120s)
   tab = open_quietly("/?party=1")
-  for pressed in ["t", "escape"] { tab.press(pressed) }
+  take_hint(tab)
   for _ in 0..2 { try_dodge(tab, Dodge.all[each(0..Dodge.all.size)]) }
   back_to_start(tab)
   exchange(tab, 3, 4)

@@ -1,7 +1,9 @@
 // Hosted parties, opened by their addresses.
 import test_tabs { css, role }
-import ./test_helpers/party_steps { exchange, gifts_drawn, score, sleepers, stars_shown }
-import ./test_helpers/tab_steps { notices, open_quietly }
+import ./test_helpers/party_steps {
+  exchange, exchanges_made, gifts_drawn, score, sleepers, stars_shown,
+}
+import ./test_helpers/tab_steps { click_all, notices, open_quietly, press_all }
 import ./test_helpers/words
 
 with test_tabs
@@ -54,8 +56,8 @@ test "hosted parties that differ only in title have one game, and its stars aren
   tab = open_quietly("{address}&title=One")
   exchange(tab, 0, 1)
   tab.visit("{address}&title=Two")
-  expect tab.texts(css("h2")) == ["Two"] and score(tab)[0] == "1"
-  for label in ["Undo", "Redo"] { tab.click(label) }
+  expect tab.texts(css("h2")) == ["Two"] and exchanges_made(tab) == 1
+  click_all(tab, ["Undo", "Redo"])
   exchange(tab, 2, 1)
   expect stars_shown(tab, ".coach") == "3 of 3 stars"
   expect tab.stored(:local, "gifts-got-loose.progress") is none
@@ -66,15 +68,15 @@ test "a hosted party's game counts among the twenty" {
   tab = open_quietly("/")
   for code in ["hosted-tea_time-1850-5180"] + List.filled_by(19, seed => "tea_time-{seed}") {
     tab.visit("/?party={code}")
-    for pressed in ["a", "b", "l"] { tab.press(pressed) }
+    press_all(tab, ["a", "b", "l"])
   }
 
   tab.visit(address)
-  expect score(tab)[0] == "1"
+  expect exchanges_made(tab) == 1
   tab.visit("/?party=hosted-nap_time-1850-5180")
-  expect score(tab)[0] == "0"
+  expect exchanges_made(tab) == 0
   exchange(tab, 0, 1)
   expect tab.stored_keys(:local).count(key => key.contains(".game.")) == 20
   tab.visit(address)
-  expect score(tab)[0] == "0"
+  expect exchanges_made(tab) == 0
 }

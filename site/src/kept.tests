@@ -1,8 +1,9 @@
 import test_tabs { BrowserTab, css }
 import ./test_helpers/party_steps {
-  choose_party, exchange, gifts_drawn, score, sleepers, solve_by_hints, stars_shown, start_exchange,
+  choose_party, exchange, exchanges_made, gifts_drawn, score, sleepers, solve_by_hints, stars_shown,
+  start_exchange, take_hint,
 }
-import ./test_helpers/tab_steps { open_quietly }
+import ./test_helpers/tab_steps { click_all, open_quietly, press_all }
 
 with test_tabs
 
@@ -20,12 +21,12 @@ test "a reload keeps the game, with its Undo and Redo, until it's won" {
 
   tab.click("Undo")
   tab.reload()
-  expect score(tab)[0] == "1" and sleepers(tab) == []
+  expect exchanges_made(tab) == 1 and sleepers(tab) == []
   tab.click("Redo")
   exchange(tab, 1, 0)
   expect stars_shown(tab, ".coach") == "3 of 3 stars"
   tab.reload()
-  expect score(tab)[0] == "0" and tab.is_disabled("Undo") and tab.is_disabled("Redo")
+  expect exchanges_made(tab) == 0 and tab.is_disabled("Undo") and tab.is_disabled("Redo")
   tab.click("Parties")
   expect stars_shown(tab, "#party-16") == "3 of 3 stars"
 }
@@ -48,7 +49,7 @@ test "a look at another party keeps the game" {
   tab = open_quietly("/?party=4")
   exchange(tab, 0, 2)
   choose_party(tab, 5)
-  expect score(tab)[0] == "0"
+  expect exchanges_made(tab) == 0
   choose_party(tab, 4)
   expect score(tab) == ["1", "2", "2 of 4"]
 }
@@ -66,7 +67,7 @@ test "of two tabs at the same party, the later change is kept" {
 test "a tab that changes nothing leaves another's game alone" {
   (idle, busy) = (open_quietly("/?party=4"), open_quietly("/?party=4"))
   exchange(busy, 0, 2)
-  for pressed in ["ctrl+z", "ctrl+shift+z", "a", "l", "escape"] { idle.press(pressed) }
+  press_all(idle, ["ctrl+z", "ctrl+shift+z", "a", "l", "escape"])
   choose_party(idle, 4)
   idle.close()
   busy.reload()
@@ -122,7 +123,7 @@ test "a kept game that's damaged or breaks the rules is dropped, and no stars ar
 
   exchange(tab, 1, 3)
   tab.reload()
-  expect score(tab)[0] == "1"
+  expect exchanges_made(tab) == 1
   tab.click("Parties")
   expect stars_shown(tab, "#party-1") == "3 of 3 stars"
     and tab.is_visible("You have 3 of 54 stars.")
@@ -132,7 +133,7 @@ test "a kept game that goes on after a win is dropped" {
   tab = open_quietly("/?party=1")
   tab.store(:local, "gifts-got-loose.game.1", kept_text([(3, 4), (0, 1)], 2))
   tab.reload()
-  expect score(tab)[0] == "0"
+  expect exchanges_made(tab) == 0
 }
 
 test "a game that's dropped takes its hint's cost with it" {
@@ -145,7 +146,7 @@ test "a game that's dropped takes its hint's cost with it" {
 
 fn play_a_little(tab: BrowserTab, code: Str) {
   tab.visit("/?party={code}")
-  for pressed in ["t", "t", "l", "ctrl+z"] { tab.press(pressed) }
+  press_all(tab, ["t", "t", "l", "ctrl+z"])
 }
 
 fn has_game(tab: BrowserTab, code: Str) -> Bool {
@@ -186,14 +187,14 @@ test "a game is kept beside others that are damaged" {
   tab.store(:local, "gifts-got-loose.game.nap_time-1", last_turn)
   exchange(tab, 0, 1)
   tab.reload()
-  expect score(tab)[0] == "1"
+  expect exchanges_made(tab) == 1
   expect tab.stored_keys(:local).count(key => key.contains(".game.")) == 20
 }
 
 test "if the browser can't save, play goes on, and the game and its hint last as long as the page" {
   tab = open_quietly("/?party=1")
   tab.set_storage_full(true)
-  for pressed in ["t", "escape"] { tab.press(pressed) }
+  take_hint(tab)
   exchange(tab, 4, 3)
   for number in [2, 1] { choose_party(tab, number) }
   expect score(tab) == ["1", "1", "2 of 5"]
@@ -233,10 +234,10 @@ test "Back and Forward show the latest game, even where they don't load the page
   other = open_quietly("/?party=4")
   exchange(other, 0, 1)
   tab.back()
-  expect score(tab)[0] == "1"
+  expect exchanges_made(tab) == 1
   other.click("Undo")
   tab.forward()
-  expect score(tab)[0] == "0" and tab.is_enabled("Redo")
+  expect exchanges_made(tab) == 0 and tab.is_enabled("Redo")
 }
 
 test "a game that couldn't be saved doesn't hide one that was saved later" {
@@ -248,18 +249,18 @@ test "a game that couldn't be saved doesn't hide one that was saved later" {
   later = open_quietly("/?party=4")
   for _ in 0..3 { exchange(later, 0, 1) }
   tab.back()
-  expect score(tab)[0] == "3"
+  expect exchanges_made(tab) == 3
 }
 
 test "choosing the open party from the list takes up another tab's game, unless it's partway" {
   (one, other) = (open_quietly("/?party=16"), open_quietly("/?party=16"))
   for (first, second) in [(0, 3), (1, 0)] { exchange(other, first, second) }
-  expect score(one)[0] == "0"
+  expect exchanges_made(one) == 0
   choose_party(one, 16)
-  expect score(one)[0] == "2"
+  expect exchanges_made(one) == 2
   other.click("Undo")
   choose_party(one, 16)
-  expect score(one)[0] == "2"
+  expect exchanges_made(one) == 2
 }
 
 // The one at tea_time-1 is the oldest.
@@ -267,7 +268,7 @@ fn open_with_twenty_games() -> BrowserTab {
   tab = open_quietly("/")
   for seed in 1..=20 {
     tab.visit("/?party=tea_time-{seed}")
-    for pressed in ["a", "b", "l"] { tab.press(pressed) }
+    press_all(tab, ["a", "b", "l"])
   }
 
   tab
@@ -283,11 +284,11 @@ test "a hint in a friend's game counts among the twenty, and a look doesn't" {
   twenty = game_keys(tab)
   tab.visit("/?party=shared-hosted-tea_time-1850-5180#ab")
   expect game_keys(tab) == twenty and twenty.size == 20
-  for label in ["Hint", "Parties"] { tab.click(label) }
+  click_all(tab, ["Hint", "Parties"])
   expect tab.texts(css("#your-parties b")) == []
-  for (seed, count) in [(1, "0"), (2, "1")] {
+  for (seed, count) in [(1, 0), (2, 1)] {
     tab.visit("/?party=tea_time-{seed}")
-    expect score(tab)[0] == count
+    expect exchanges_made(tab) == count
   }
 }
 
@@ -295,13 +296,13 @@ test "a game that couldn't be saved isn't among the twenty, and pushes none of t
   set_time_limit(120s)
   tab = open_with_twenty_games()
   twenty = game_keys(tab)
-  for target in ["Parties", css("#daily")] { tab.click(target) }
+  click_all(tab, ["Parties", css("#daily")])
   tab.set_storage_full(true)
-  for pressed in ["t", "t", "l"] { tab.press(pressed) }
+  press_all(tab, ["t", "t", "l"])
   tab.set_storage_full(false)
   tab.back()
   tab.click("Undo")
   expect game_keys(tab) == twenty
   tab.forward()
-  expect score(tab)[0] == "1"
+  expect exchanges_made(tab) == 1
 }

@@ -1,12 +1,12 @@
 import test_tabs { BrowserTab, becomes_true, css }
-import ./test_helpers/party_steps { exchange, picked, picks_shown, score }
-import ./test_helpers/tab_steps { open_quietly }
+import ./test_helpers/party_steps { exchange, exchanges_made, picked, picks_shown, score }
+import ./test_helpers/tab_steps { open_quietly, press_all }
 
 with test_tabs
 
 test "a party can be played by its keys, and so can the next" {
   tab = open_quietly("/")
-  for pressed in ["e", "d", "r", "l", "escape"] { tab.press(pressed) }
+  press_all(tab, ["e", "d", "r", "l", "escape"])
   expect score(tab) == ["1", "1", "5 of 5"]
   tab.press("ctrl+z")
   expect score(tab) == ["0", "1", "0 of 5"]
@@ -19,8 +19,8 @@ test "a party can be played by its keys, and so can the next" {
 
 test "keys that don't apply do nothing" {
   tab = open_quietly("/")
-  for pressed in ["f", "l", "r", "ctrl+z", "a", "l"] { tab.press(pressed) }
-  expect score(tab)[0] == "0" and picked(tab) == ["Ada"]
+  press_all(tab, ["f", "l", "r", "ctrl+z", "a", "l"])
+  expect exchanges_made(tab) == 0 and picked(tab) == ["Ada"]
 }
 
 test "the focus gives a forecast, as the pointer does" {
@@ -69,7 +69,7 @@ test "a held key picks, reverses or hints just once" {
 fn twins() -> List<BrowserTab> {
   ["presser", "holder"].map(browser => {
     tab = open_quietly("/?party=4", browser: browser)
-    for pressed in ["a", "c"] { tab.press(pressed) }
+    press_all(tab, ["a", "c"])
     tab
   })
 }
@@ -109,7 +109,7 @@ test "holding Enter or Space on a control does what one press does" {
 
 test "Enter that's still held after a win doesn't go on to the next party" {
   tab = open_quietly("/?party=1")
-  for pressed in ["d", "e"] { tab.press(pressed) }
+  press_all(tab, ["d", "e"])
   tab.focus("Go!")
   tab.key_down("enter")
   expect becomes_true(10s, () => tab.is_visible("Next party"))
@@ -122,8 +122,8 @@ test "Undo and Redo repeat while they're held" {
   for _ in 0..4 { exchange(tab, 0, 1) }
   tab.key_down("ctrl")
   hold(tab, "z", 2)
-  expect score(tab)[0] == "1"
+  expect exchanges_made(tab) == 1
   tab.key_down("shift")
   hold(tab, "z", 1)
-  expect score(tab)[0] == "3"
+  expect exchanges_made(tab) == 3
 }

@@ -1,6 +1,6 @@
 import test_tabs { BrowserTab, css, role }
-import ./test_helpers/party_steps { pick, score }
-import ./test_helpers/tab_steps { expect_no_sideways_scroll, is_in_window, open_quietly }
+import ./test_helpers/party_steps { exchanges_made, pick }
+import ./test_helpers/tab_steps { expect_no_sideways_scroll, is_in_window, open_quietly, press_all }
 
 with test_tabs
 
@@ -35,7 +35,7 @@ test "each gift in a forecast is drawn on the mat that it's coming to" {
 test "on a phone, the news that a hint found nothing is on the screen" {
   tab = open_quietly("/?party=13")
   tab.resize(360, 640)
-  for pressed in ["b", "a", "l", "escape"] { tab.press(pressed) }
+  press_all(tab, ["b", "a", "l", "escape"])
   tab.click("Hint")
   expect tab.has_text(css(".hint"), "No solution was found")
   expect is_in_window(tab, css(".hint"), 640, was_scrolled: true)
@@ -51,7 +51,7 @@ test "every answer to a hint is on the screen, whatever its size and however it'
   for (first, second) in [("e", "d"), ("b", "a")] {
     for is_by_key in [true, false] {
       tab.reload()
-      for pressed in ["ctrl+z", first, second, "l", "escape"] { tab.press(pressed) }
+      press_all(tab, ["ctrl+z", first, second, "l", "escape"])
       for _ in 0..2 {
         tab.scroll_by(css(".board"), 0.0, -2000.0)
         if is_by_key { tab.press("t") } else { tab.click("Hint") }
@@ -94,7 +94,7 @@ test "two presses on Undo's spot undo two exchanges of a shared game" {
   tab.resize(width, height)
   expect tab.bounding_box("Undo").height > 20.0
   press_twice_on_spot(tab, "Undo")
-  expect score(tab)[0] == "0"
+  expect exchanges_made(tab) == 0
 }
 
 test "no notice moves the buttons or leaves a gap, and each is on the screen and off the table" {
@@ -113,7 +113,7 @@ test "no notice moves the buttons or leaves a gap, and each is on the screen and
     expect is_in_window(tab, css(".notice"), height)
     expect_no_sideways_scroll(tab)
     expect not tab.bounding_box(css(".notice")).overlaps(tab.bounding_box(css(".board")))
-    for pressed in ["a", "b", "l", "escape"] { tab.press(pressed) }
+    press_all(tab, ["a", "b", "l", "escape"])
     expect not tab.is_visible(css(".notice")) and tab.bounding_boxes(parts) == usual
     while tab.is_enabled("Undo") { tab.click("Undo") }
     tab.scroll_by(css(".board"), 0.0, -2000.0)
@@ -128,5 +128,5 @@ test "the buttons stay where they are when the welcome goes from a page that's s
   tab.scroll_by(css(".board"), 0.0, each(100.0, 170.0, 240.0))
   buttons = tab.bounding_boxes(css(".tools button"))
   tab.press("ctrl+z")
-  expect score(tab)[0] == "1" and tab.bounding_boxes(css(".tools button")) == buttons
+  expect exchanges_made(tab) == 1 and tab.bounding_boxes(css(".tools button")) == buttons
 }

@@ -4,7 +4,7 @@ import ./guests { guest_at }
 import ./rules/campaign { Chapter, parties }
 import ./rules/invitation { Invitation }
 import ./rules/solver { allowed_pairs }
-import ./test_helpers/tab_steps { open_quietly }
+import ./test_helpers/tab_steps { open_quietly, press_all }
 
 with test_tabs
 
@@ -85,9 +85,7 @@ test "at every size of table, each wish is in the clear and plainly its own gues
   expect_wishes_clear(tab)
 
   // A wish that's granted has a tick, which takes more room.
-  for _ in 0..parties[number - 1].par {
-    for pressed in ["t", "t", "l"] { tab.press(pressed) }
-  }
+  for _ in 0..parties[number - 1].par { press_all(tab, ["t", "t", "l"]) }
 
   expect tab.count(css(".wish .tick")) == tab.count(css(".wish"))
   expect_wishes_clear(tab)
@@ -105,7 +103,7 @@ fn expect_discs_apart(tab: BrowserTab, selector: Str) {
 
 test "a runner that laps the table has its picture and every count on show" {
   tab = open_still(8, each(desktop, phone))
-  for pressed in ["c", "e"] { tab.press(pressed) }
+  press_all(tab, ["c", "e"])
   expect tab.count(css(".starter")) == 2
   expect_discs_apart(tab, ".starter > circle, .count > circle")
 }
@@ -135,7 +133,7 @@ test "at every size of table, a forecast's counts and runners touch nothing that
 
 test "the gifts that would arrive leave the boxes' numbers clear" {
   tab = open_still(18, each(desktop, phone))
-  for pressed in ["a", "c"] { tab.press(pressed) }
+  press_all(tab, ["a", "c"])
   expect touching(tab, ".arrival", ".box-number") == []
 }
 

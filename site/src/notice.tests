@@ -1,6 +1,6 @@
 import test_tabs { css, wait }
 import ./test_helpers/party_steps { choose_party, exchange, start_exchange }
-import ./test_helpers/tab_steps { notices, open_quietly }
+import ./test_helpers/tab_steps { click_all, notices, open_quietly, press_all }
 import ./test_helpers/words
 
 with test_tabs
@@ -34,7 +34,7 @@ test "the page says so just when it doesn't give the party that the address asks
 
 test "the notice stays until an exchange is made or the party is left, and never comes back" {
   tab = open_quietly("/?party=19")
-  for pressed in ["t", "a", "r", "escape", "l", "ctrl+z", "?", "escape"] { tab.press(pressed) }
+  press_all(tab, ["t", "a", "r", "escape", "l", "ctrl+z", "?", "escape"])
   choose_party(tab, 1)
   wait(1m)
   expect notices(tab) == [words.no_party]
@@ -57,7 +57,7 @@ test "a second bad address at the same party leaves the first one's notice" {
   tab = open_quietly("/?party=shared-1#aa")
   key = "gifts-got-loose.yours.hosted-tea_time-1850-1850"
   tab.store(:local, key, `{"turn":1,"title":"","par":1,"stars":0}`)
-  for target in ["Parties", css("#your-parties a")] { tab.click(target) }
+  click_all(tab, ["Parties", css("#your-parties a")])
   expect notices(tab) == [words.no_party, words.refusal] and tab.address() == "/?party=1"
   start_exchange(tab, 0, 1)
   expect notices(tab) == []

@@ -1,5 +1,7 @@
 import test_tabs { becomes_true, css, wait }
-import ./test_helpers/party_steps { gifts_drawn, pick, picked, score, start_exchange }
+import ./test_helpers/party_steps {
+  exchanges_made, gifts_drawn, pick, picked, score, start_exchange,
+}
 import ./test_helpers/tab_steps { open_quietly }
 
 with test_tabs
@@ -25,7 +27,7 @@ test "Undo in the middle of a run puts everything back for good" {
   tab.click("Undo")
   expect gifts_drawn(tab) == start
   wait(5s)
-  expect gifts_drawn(tab) == start and score(tab)[0] == "0"
+  expect gifts_drawn(tab) == start and exchanges_made(tab) == 0
 }
 
 test "picking a guest in the middle of a run settles the gifts at once" {

@@ -5,7 +5,7 @@ import ./rules/campaign { parties }
 import ./rules/gifts { Gift }
 import ./rules/model { Table, fewest_exchanges, table_of }
 import ./test_helpers/party_steps { choose_party, gifts_drawn, picks_shown, score, stars_shown }
-import ./test_helpers/tab_steps { open_quietly }
+import ./test_helpers/tab_steps { open_quietly, press_all }
 import ./test_helpers/words
 
 with test_tabs
@@ -103,7 +103,7 @@ fn Session.come_back(edit self, tab: BrowserTab, edit rng: Rng) {
     else => {
       // What's played at another party mustn't reach this one.
       tab.visit("/?party=5")
-      for pressed in ["a", "b", "l", "ctrl+z"] { tab.press(pressed) }
+      press_all(tab, ["a", "b", "l", "ctrl+z"])
       tab.visit("/?party={@number}")
     }
   }

@@ -1,10 +1,11 @@
 import test_tabs { BrowserTab, css, role, wait }
 import ./test_helpers/party_steps {
-  exchange, gifts_drawn, picked, score, sleepers, stars_shown, start_exchange,
+  exchange, exchanges_made, gifts_drawn, picked, score, sleepers, stars_shown, start_exchange,
+  take_hint,
 }
 import ./test_helpers/tab_steps {
-  copied_address, expect_no_sideways_scroll, friends_origin, is_in_window, notices, open_on_phone,
-  open_quietly, send_game, send_to_friend, tab_to_and_press,
+  click_all, copied_address, expect_no_sideways_scroll, friends_origin, is_in_window, notices,
+  open_on_phone, open_quietly, press_all, send_game, send_to_friend, tab_to_and_press,
 }
 import ./test_helpers/words
 
@@ -38,16 +39,14 @@ test "a browser that can't copy shows the address" with Copier = NoClipboard {} 
   tab = open_quietly("/?party=16")
   tab.click("Share")
   expect tab.value(role(:field)) == "https://page.test/?party=16" and tab.is_focused(role(:field))
-  for pressed in ["a", "escape"] { tab.press(pressed) }
+  press_all(tab, ["a", "escape"])
   expect not tab.is_visible(words.copied) and picked(tab) == [] and tab.is_focused("Share")
 }
 
 test "a friend can finish a shared game at par, for three stars unless its sender took a hint" {
   tab = open_quietly("/?party=16")
   (was_hinted, stars) = each((false, 3), (true, 2))
-  if was_hinted {
-    for pressed in ["t", "escape"] { tab.press(pressed) }
-  }
+  if was_hinted { take_hint(tab) }
 
   exchange(tab, 0, 3)
   friend = send_game(tab)
@@ -59,15 +58,15 @@ test "a friend can finish a shared game at par, for three stars unless its sende
   exchange(friend, 1, 0)
   expect not friend.is_visible(words.welcome)
   exchange(friend, 1, 0)
-  expect score(friend)[0] == "3" and stars_shown(friend, ".coach") == "{stars} of 3 stars"
+  expect exchanges_made(friend) == 3 and stars_shown(friend, ".coach") == "{stars} of 3 stars"
 }
 
 test "a hint's cost is passed from friend to friend, until the party is won and started again" {
   tab = open_quietly("/?party=18")
-  for pressed in ["t", "escape"] { tab.press(pressed) }
+  take_hint(tab)
   exchange(tab, 0, 4)
   friend = send_game(tab)
-  expect score(friend)[0] == "1" and notices(friend) == [words.welcome, words.cost]
+  expect exchanges_made(friend) == 1 and notices(friend) == [words.welcome, words.cost]
   exchange(friend, 0, 5)
   expect not friend.is_visible(words.cost)
 
@@ -76,7 +75,7 @@ test "a hint's cost is passed from friend to friend, until the party is won and 
   third = open_quietly(address, browser: "third")
   expect third.is_visible(words.cost)
   exchange(third, 4, 7)
-  expect score(third)[0] == "3" and stars_shown(third, ".coach") == "2 of 3 stars"
+  expect exchanges_made(third) == 3 and stars_shown(third, ".coach") == "2 of 3 stars"
   third.click("Restart")
   for (first, second) in [(0, 4), (0, 5), (4, 7)] { exchange(third, first, second) }
   expect stars_shown(third, ".coach") == "3 of 3 stars"
@@ -91,7 +90,7 @@ test "an address from before hints were shared costs nothing" {
 
 test "a look at a game with a hint's cost costs your own game nothing" {
   tab = open_quietly("/?party=4")
-  for pressed in ["t", "escape"] { tab.press(pressed) }
+  take_hint(tab)
   exchange(tab, 0, 2)
   friend = send_game(tab)
   expect friend.is_visible(words.cost)
@@ -126,12 +125,14 @@ test "exchanges that were undone aren't shared, and Share still gives the party'
   exchange(tab, 0, 1)
   tab.click("Undo")
   friend = send_game(tab)
-  expect score(friend)[0] == "1" and gifts_drawn(friend)[0] == :robot and friend.is_disabled("Redo")
+  expect exchanges_made(friend) == 1
+    and gifts_drawn(friend)[0] == :robot
+    and friend.is_disabled("Redo")
   friend.click("Share")
   expect friend.copied() == "{friends_origin}/?party=4"
   friend.click("Undo")
-  expect score(friend)[0] == "0" and gifts_drawn(friend)[0] == :mouse
-  for label in ["Redo", "Share"] { friend.click(label) }
+  expect exchanges_made(friend) == 0 and gifts_drawn(friend)[0] == :mouse
+  click_all(friend, ["Redo", "Share"])
   expect friend.copied() == "{friends_origin}/?party=4"
 }
 
@@ -189,21 +190,20 @@ test "a dead end is shared with its sleepers, and Restart goes to the party's st
   friend.click("Hint")
   expect friend.has_text(css(".hint"), "No solution was found")
   friend.click("Restart")
-  expect score(friend)[0] == "0" and sleepers(friend) == []
+  expect exchanges_made(friend) == 0 and sleepers(friend) == []
   exchange(friend, 1, 3)
   exchange(friend, 2, 0)
-  expect friend.is_visible("Everyone’s happy!") and score(friend)[0] == "2"
+  expect friend.is_visible("Everyone’s happy!") and exchanges_made(friend) == 2
 }
 
 test "a game of 200 exchanges is shared whole" {
   set_time_limit(240s)
   tab = open_quietly("/?party=4")
-  for _ in 0..200 {
-    for pressed in ["a", "b", "l"] { tab.press(pressed) }
-  }
+  for _ in 0..200 { press_all(tab, ["a", "b", "l"]) }
 
   friend = send_game(tab)
-  expect score(friend)[0] == "200" and gifts_drawn(friend) == [:mouse, :duckling, :robot, :tortoise]
+  expect exchanges_made(friend) == 200
+    and gifts_drawn(friend) == [:mouse, :duckling, :robot, :tortoise]
   exchange(friend, 0, 2)
   exchange(friend, 2, 1)
   expect stars_shown(friend, ".coach") == "1 of 3 stars"
@@ -213,7 +213,7 @@ test "a game far too long for a server to take in an address is shared whole" {
   set_time_limit(120s)
   address = "/?party=shared-4#{List.filled(10_000, "ab").join("-")}"
   tab = open_quietly(address)
-  expect score(tab)[0] == "10000"
+  expect exchanges_made(tab) == 10000
   tab.click(words.share_game)
   expect copied_address(tab) == address
 }
@@ -259,16 +259,16 @@ test "a game can be shared and finished by touch on a small phone" {
 test "a game can be shared and finished by keyboard alone" {
   set_time_limit(120s)
   tab = open_quietly("/?party=16")
-  for pressed in ["a", "d", "l", "escape"] { tab.press(pressed) }
+  press_all(tab, ["a", "d", "l", "escape"])
   tab_to_and_press(tab, words.share_game)
   friend = send_to_friend(tab)
   expect friend.is_visible(words.welcome)
-  for pressed in ["b", "a", "l", "b", "a", "l", "escape"] { friend.press(pressed) }
+  press_all(friend, ["b", "a", "l", "b", "a", "l", "escape"])
   expect stars_shown(friend, ".coach") == "3 of 3 stars"
 
   // Undo disables the button that has the focus, and the keys have to go on working.
-  for pressed in ["ctrl+z", "ctrl+shift+z"] { tab.press(pressed) }
-  expect score(tab)[0] == "1"
+  press_all(tab, ["ctrl+z", "ctrl+shift+z"])
+  expect exchanges_made(tab) == 1
 }
 
 test "How to play explains Share my game" {

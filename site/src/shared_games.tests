@@ -1,10 +1,12 @@
 // Opening a game that a friend has shared, and playing on from it.
 import test_tabs { css, wait }
 import ./test_helpers/party_steps {
-  choose_party, exchange, gifts_drawn, picked, score, sleepers, stars_shown, start_exchange,
+  choose_party, exchange, exchanges_made, gifts_drawn, picked, score, sleepers, stars_shown,
+  start_exchange,
 }
 import ./test_helpers/tab_steps {
-  expect_no_sideways_scroll, notices, open_on_phone, open_quietly, tab_to_and_press,
+  click_all, expect_no_sideways_scroll, notices, open_on_phone, open_quietly, press_all,
+  tab_to_and_press,
 }
 import ./test_helpers/words
 
@@ -19,30 +21,28 @@ test "a shared game opens with its exchanges made, and nothing running" {
     "Finn is happy with the puppy, which is asleep",
   ]
 
-  for count in ["1", "0"] {
+  for count in [1, 0] {
     tab.click("Undo")
-    expect score(tab)[0] == count
+    expect exchanges_made(tab) == count
   }
 }
 
 test "the welcome lasts until an exchange, Undo or Restart, and then a reload keeps the change" {
   tab = open_quietly("/?party=shared-16#ad")
-  for pressed in ["t", "a", "r", "escape", "l", "ctrl+shift+z", "?", "escape"] {
-    tab.press(pressed)
-  }
+  press_all(tab, ["t", "a", "r", "escape", "l", "ctrl+shift+z", "?", "escape"])
 
   choose_party(tab, 16)
   wait(1m)
-  expect notices(tab) == [words.welcome] and score(tab)[0] == "1"
+  expect notices(tab) == [words.welcome] and exchanges_made(tab) == 1
   tab.reload()
-  expect notices(tab) == [words.welcome] and score(tab)[0] == "1"
+  expect notices(tab) == [words.welcome] and exchanges_made(tab) == 1
 
-  (step, count) = each(("Go!", "2"), ("Undo", "0"), ("Restart", "0"))
+  (step, count) = each(("Go!", 2), ("Undo", 0), ("Restart", 0))
   if step == "Go!" { start_exchange(tab, 1, 0) } else { tab.click(step) }
   expect notices(tab) == [] and tab.address() == "/?party=16"
   expect tab.is_visible("They’re loose!") == (step == "Go!")
   tab.reload()
-  expect notices(tab) == [] and score(tab)[0] == count
+  expect notices(tab) == [] and exchanges_made(tab) == count
   expect tab.is_enabled("Redo") == (step == "Undo")
 }
 
@@ -59,12 +59,12 @@ test "your own game outlasts a look at a friend's, and gives way once you play i
     expect notices(tab) == []
   }
 
-  expect score(tab)[0] == "3" and gifts_drawn(tab) == own
+  expect exchanges_made(tab) == 3 and gifts_drawn(tab) == own
   for _ in 0..2 { tab.back() }
-  expect notices(tab) == [words.welcome, words.warning] and score(tab)[0] == "1"
+  expect notices(tab) == [words.welcome, words.warning] and exchanges_made(tab) == 1
   exchange(tab, 0, 1)
   for number in [5, 4] { choose_party(tab, number) }
-  expect score(tab)[0] == "2"
+  expect exchanges_made(tab) == 2
 }
 
 test "a friend's link says that you have a game of your own, and leads back to it" {
@@ -75,14 +75,14 @@ test "a friend's link says that you have a game of your own, and leads back to i
   for _ in 0..3 { exchange(tab, 0, 1) }
   own = gifts_drawn(tab)
   tab.visit(link)
-  expect score(tab)[0] == "1" and notices(tab) == [words.welcome, words.warning]
+  expect exchanges_made(tab) == 1 and notices(tab) == [words.welcome, words.warning]
   tab.click(words.offer)
   expect tab.address() == "/?party={code}{title}"
-    and score(tab)[0] == "4"
+    and exchanges_made(tab) == 4
     and gifts_drawn(tab) == own
   expect notices(tab) == [] and not tab.is_visible(words.offer)
   tab.back()
-  expect score(tab)[0] == "1" and notices(tab) == [words.welcome, words.warning]
+  expect exchanges_made(tab) == 1 and notices(tab) == [words.welcome, words.warning]
 }
 
 test "your own game can be opened by touch on a small phone, and by keyboard alone" {
@@ -90,9 +90,7 @@ test "your own game can be opened by touch on a small phone, and by keyboard alo
   is_phone = each(true, false)
   link = "/?party=shared-4#ab"
   tab = if is_phone { open_on_phone(link, 360) } else { open_quietly(link) }
-  for _ in 0..3 {
-    for pressed in ["a", "b", "l", "escape"] { tab.press(pressed) }
-  }
+  for _ in 0..3 { press_all(tab, ["a", "b", "l", "escape"]) }
 
   tab.visit(link)
   if is_phone {
@@ -102,11 +100,11 @@ test "your own game can be opened by touch on a small phone, and by keyboard alo
     tab_to_and_press(tab, words.offer)
   }
 
-  expect tab.address() == "/?party=4" and score(tab)[0] == "4" and notices(tab) == []
+  expect tab.address() == "/?party=4" and exchanges_made(tab) == 4 and notices(tab) == []
 
   // The button that had the focus has gone, and the keys have to go on working.
   tab.press("ctrl+z")
-  expect score(tab)[0] == "3"
+  expect exchanges_made(tab) == 3
   for _ in 0..2 {
     tab.back()
     expect notices(tab) == [words.welcome, words.warning]
@@ -131,10 +129,10 @@ test "choosing the open party from the list leaves a shared game be, whatever ki
     ("hosted-tea_time-1850-5180", "#your-parties a"),
   )
   tab = open_quietly("/?party={code}")
-  for pressed in ["t", "t", "l", "ctrl+z"] { tab.press(pressed) }
+  press_all(tab, ["t", "t", "l", "ctrl+z"])
   tab.visit("/?party=shared-{code}#bd")
-  for target in ["Parties", css(link)] { tab.click(target) }
-  expect notices(tab) == [words.welcome, words.warning] and score(tab)[0] == "1"
+  click_all(tab, ["Parties", css(link)])
+  expect notices(tab) == [words.welcome, words.warning] and exchanges_made(tab) == 1
   expect tab.address() == "/?party=shared-{code}#bd"
 }
 
@@ -142,17 +140,17 @@ test "the game follows the address, even when the party stays the same" {
   tab = open_quietly("/?party=shared-4#ac")
   tab.press("a")
   tab.visit("/?party=shared-4#ab-ab")
-  expect notices(tab) == [words.welcome] and score(tab)[0] == "2" and picked(tab) == []
+  expect notices(tab) == [words.welcome] and exchanges_made(tab) == 2 and picked(tab) == []
   exchange(tab, 0, 1)
   tab.back()
   expect notices(tab) == [words.welcome, words.warning] and score(tab) == ["1", "2", "2 of 4"]
   tab.forward()
-  expect notices(tab) == [] and score(tab)[0] == "3"
+  expect notices(tab) == [] and exchanges_made(tab) == 3
   tab.back()
   tab.visit("/?party=shared-4#aa")
-  expect notices(tab) == [words.refusal] and score(tab)[0] == "3"
+  expect notices(tab) == [words.refusal] and exchanges_made(tab) == 3
   tab.back()
-  expect notices(tab) == [words.welcome, words.warning] and score(tab)[0] == "1"
+  expect notices(tab) == [words.welcome, words.warning] and exchanges_made(tab) == 1
 }
 
 test "a hint in a shared game, or in your own at that party, still costs the third star" {
@@ -171,23 +169,23 @@ test "a hint in a shared game leaves your own game's exchanges, and costs it the
   tab.click("Hint")
   expect tab.has_text(css(".hint"), "From here it can be done")
   tab.visit("/?party=16")
-  expect score(tab)[0] == "2"
+  expect exchanges_made(tab) == 2
   exchange(tab, 1, 0)
-  expect score(tab)[0] == "3" and stars_shown(tab, ".coach") == "2 of 3 stars"
+  expect exchanges_made(tab) == 3 and stars_shown(tab, ".coach") == "2 of 3 stars"
 }
 
 test "a hint in a shared game costs the third star of a game that you haven't begun" {
   tab = open_quietly("/?party=shared-4#ab")
   tab.click("Hint")
   tab.visit("/?party=4")
-  expect score(tab)[0] == "0" and tab.is_disabled("Redo")
+  expect exchanges_made(tab) == 0 and tab.is_disabled("Redo")
   for (first, second) in [(0, 2), (2, 3)] { exchange(tab, first, second) }
   expect stars_shown(tab, ".coach") == "2 of 3 stars"
 }
 
 test "a hosted party isn't listed for its shared exchanges, but only for one of your own" {
   tab = open_quietly("/?party=shared-hosted-tea_time-1850-5180&title=Zo%C3%AB#ab")
-  for label in ["Undo", "Redo", "Parties"] { tab.click(label) }
+  click_all(tab, ["Undo", "Redo", "Parties"])
   expect tab.texts(css("#your-parties b")) == []
   expect tab.address() == "/?party=hosted-tea_time-1850-5180&title=Zo%C3%AB"
   tab.click("Close")
@@ -205,7 +203,7 @@ test "exchanges that are malformed, break the rules or win aren't made, and the 
   for exchanges in ["#ac", "#aa", "#ag", "#bf", "#ab-ac", "#ab-", "#AB", "#a%FF", "#", ""] {
     tab.visit("/?party=shared-7{exchanges}")
     expect notices(tab) == [words.refusal] and tab.address() == "/?party=7"
-    expect gifts_drawn(tab) == start and score(tab)[0] == "0" and tab.is_disabled("Redo")
+    expect gifts_drawn(tab) == start and exchanges_made(tab) == 0 and tab.is_disabled("Redo")
     tab.click("Parties")
     expect stars_shown(tab, "#party-7") == "0 of 3 stars"
   }
@@ -216,7 +214,7 @@ test "a refused game gives your own, and its notice stays until an exchange or l
   exchange(tab, 0, 2)
   tab.visit("/?party=shared-4#aa")
   expect score(tab) == ["1", "2", "2 of 4"]
-  for label in ["Hint", "Undo", "Redo", "Restart"] { tab.click(label) }
+  click_all(tab, ["Hint", "Undo", "Redo", "Restart"])
   choose_party(tab, 4)
   wait(1m)
   expect notices(tab) == [words.refusal]
@@ -244,18 +242,20 @@ test "an address that names no party gets the usual notice, whatever its exchang
   ] {
     tab.visit("/?party=shared-{rest}")
     expect notices(tab) == [words.no_party] and tab.address() == "/?party=1"
-    expect gifts_drawn(tab) == start and score(tab)[0] == "0"
+    expect gifts_drawn(tab) == start and exchanges_made(tab) == 0
   }
 }
 
 test "a fragment means nothing in a party's own address" {
   tab = open_quietly(each("/?party=4#ac", "/?party=4#aa", "/#ab"))
-  expect notices(tab) == [] and score(tab)[0] == "0"
+  expect notices(tab) == [] and exchanges_made(tab) == 0
 }
 
 test "a game that's refused brings no hint's cost" {
   tab = open_quietly("/?party=shared-4#hinted-ac-cd")
-  expect notices(tab) == [words.refusal] and tab.address() == "/?party=4" and score(tab)[0] == "0"
+  expect notices(tab) == [words.refusal]
+    and tab.address() == "/?party=4"
+    and exchanges_made(tab) == 0
   for (first, second) in [(0, 2), (2, 3)] { exchange(tab, first, second) }
   expect stars_shown(tab, ".coach") == "3 of 3 stars"
 }
@@ -264,18 +264,18 @@ test "a friend's hint still costs the third star after Restart and a reload" {
   tab = open_quietly("/?party=shared-4#hinted-ab")
   tab.click("Restart")
   tab.reload()
-  expect notices(tab) == [] and tab.address() == "/?party=4" and score(tab)[0] == "0"
+  expect notices(tab) == [] and tab.address() == "/?party=4" and exchanges_made(tab) == 0
   for (first, second) in [(0, 2), (2, 3)] { exchange(tab, first, second) }
   expect stars_shown(tab, ".coach") == "2 of 3 stars"
 }
 
 test "an address that's written oddly gives the usual party, and is passed on in the usual form" {
   tab = open_quietly("/?party=shared-016&title=Mine#ad")
-  expect tab.texts(css("h2")) == ["Midnight feast"] and score(tab)[0] == "1"
+  expect tab.texts(css("h2")) == ["Midnight feast"] and exchanges_made(tab) == 1
   tab.click(words.share_game)
   expect tab.copied() == "https://page.test/?party=shared-16#ad"
   tab.click("Undo")
   expect tab.address() == "/?party=16"
   tab.visit("/?party=16")
-  expect score(tab)[0] == "0" and tab.is_enabled("Redo")
+  expect exchanges_made(tab) == 0 and tab.is_enabled("Redo")
 }

@@ -1,4 +1,5 @@
 import test_tabs { BrowserTab, open_tab, wait }
+import ./test_helpers/tab_steps { press_all }
 
 type Ear { notes: List<Note> = [] }
 
@@ -8,7 +9,7 @@ Ear is Speaker {
 
 // This makes every kind of sound: a sleeper's yawn, two picks, both runs and the fanfare.
 fn win_party_seven(tab: BrowserTab) {
-  for pressed in ["c", "b", "f", "l"] { tab.press(pressed) }
+  press_all(tab, ["c", "b", "f", "l"])
   wait(6s)
   expect tab.is_visible("Everyone’s happy!")
   tab.click("Restart")

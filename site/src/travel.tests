@@ -1,6 +1,6 @@
 import test_tabs { BrowserTab, css, wait }
 import ./test_helpers/party_steps { gifts_drawn, solve_by_hints, stars_shown }
-import ./test_helpers/tab_steps { open_quietly }
+import ./test_helpers/tab_steps { click_all, open_quietly }
 
 with test_tabs
 
@@ -52,7 +52,7 @@ test "ten surprises in a row are all different" {
   tab = open_quietly("/")
   var addresses = Set<Text>()
   for _ in 0..10 {
-    for label in ["Parties", "Surprise me at tea time"] { tab.click(label) }
+    click_all(tab, ["Parties", "Surprise me at tea time"])
     expect addresses.add(tab.address())
   }
 }
@@ -143,9 +143,9 @@ test "the address gives the party on show, however the player came to it" {
   solve_by_hints(tab, 1)
   match each(0..4) {
     0 => tab.click("Next party")
-    1 => for target in ["Parties", css("#party-9")] { tab.click(target) }
-    2 => for target in ["Parties", css("#daily")] { tab.click(target) }
-    else => for target in ["Parties", "Surprise me at nap time"] { tab.click(target) }
+    1 => click_all(tab, ["Parties", css("#party-9")])
+    2 => click_all(tab, ["Parties", css("#daily")])
+    else => click_all(tab, ["Parties", "Surprise me at nap time"])
   }
 
   expect_address_gives_party(tab, friend)

@@ -2,8 +2,8 @@
 // each tab shows and which is kept.
 import random { Rng }
 import test_tabs { BrowserTab }
-import ./test_helpers/party_steps { choose_party, score, stars_shown }
-import ./test_helpers/tab_steps { copied_address, notices, open_quietly }
+import ./test_helpers/party_steps { choose_party, exchanges_made, stars_shown, take_hint }
+import ./test_helpers/tab_steps { copied_address, notices, open_quietly, press_all }
 import ./test_helpers/words
 
 with test_tabs
@@ -26,10 +26,6 @@ data Game { made: Int = 0, undone: Int = 0, was_hinted: Bool = false }
 
 // The friend's game is the one that's in the address, if any.
 data Visitor { tab: BrowserTab, shown: Game = Game {}, friends_game: Game? = none }
-
-fn Visitor.press(self, keys: [Str]) {
-  for key in keys { @tab.press(key) }
-}
 
 fn Visitor.arrive(edit self, kept: Game) { @shown = @friends_game else kept }
 
@@ -54,26 +50,26 @@ fn Visitor.take_step(edit self, edit kept: Game, edit rng: Rng, turn: Int) {
   (made, undone) = (@shown.made, @shown.undone)
   match rng.choice(Step.all) else panic("no steps") {
     :exchange => {
-      @press(["a", "b", "l", "escape"])
+      press_all(@tab, ["a", "b", "l", "escape"])
       @move_to(edit kept, made + 1, 0)
     }
     :undo => {
-      @press(["ctrl+z"])
+      @tab.press("ctrl+z")
       if made > 0 { @move_to(edit kept, made - 1, undone + 1) }
     }
     :redo => {
-      @press(["ctrl+shift+z"])
+      @tab.press("ctrl+shift+z")
       if undone > 0 { @move_to(edit kept, made + 1, undone - 1) }
     }
     :restart => @restart(edit kept)
     :hint => {
-      @press(["t", "escape"])
+      take_hint(@tab)
       @shown.was_hinted = true
       kept.was_hinted = true
     }
     :win => {
       @restart(edit kept)
-      @press(["a", "c", "l", "c", "d", "l", "escape"])
+      press_all(@tab, ["a", "c", "l", "c", "d", "l", "escape"])
       stars = if @shown.was_hinted or kept.was_hinted { 2 } else { 3 }
       expect stars_shown(@tab, ".coach") == "{stars} of 3 stars"
       @tab.click("Restart")
@@ -109,7 +105,7 @@ fn Visitor.take_step(edit self, edit kept: Game, edit rng: Rng, turn: Int) {
 }
 
 fn expect_game(tab: BrowserTab, game: Game) {
-  expect score(tab)[0] == "{game.made}" and tab.is_enabled("Redo") == (game.undone > 0)
+  expect exchanges_made(tab) == game.made and tab.is_enabled("Redo") == (game.undone > 0)
 }
 
 fn Visitor.expect_shown(self, kept: Game) {

@@ -1,9 +1,9 @@
 import test_tabs { BrowserTab, css }
-import ./test_helpers/party_steps { exchange, score, stars_shown }
+import ./test_helpers/party_steps { exchange, exchanges_made, score, stars_shown, take_hint }
 import ./test_helpers/planner_steps {
   first_plan, give_title, guests, host, host_from, make_first_plan,
 }
-import ./test_helpers/tab_steps { open_quietly, send_to_friend }
+import ./test_helpers/tab_steps { click_all, open_quietly, press_all, send_to_friend }
 
 with test_tabs
 
@@ -28,14 +28,14 @@ fn rows(tab: BrowserTab) -> List<(Text, Int)> {
 fn titles(tab: BrowserTab) -> List<Text> { rows(tab).map(row => row.0) }
 
 fn remove_row(tab: BrowserTab, title: Str) {
-  for label in ["Parties", "Remove {title}", "Close"] { tab.click(label) }
+  click_all(tab, ["Parties", "Remove {title}", "Close"])
 }
 
 test "a friend gets the party that was shared, and it's listed once they've played" {
   title = "Zoë & <b>Bo</b> #1 🎂"
   tab = make_first_plan()
   give_title(tab, title)
-  for label in ["Play it", "Share"] { tab.click(label) }
+  click_all(tab, ["Play it", "Share"])
   expect rows(tab) == [(title, 0)]
 
   friend = send_to_friend(tab)
@@ -51,13 +51,13 @@ test "a friend gets the party that was shared, and it's listed once they've play
 test "a new title leaves the game and the hint's cost, and Remove lasts" {
   tab = make_first_plan()
   give_title(tab, "One")
-  for label in ["Play it", "Hint"] { tab.click(label) }
+  click_all(tab, ["Play it", "Hint"])
   tab.press("escape")
   exchange(tab, 0, 1)
   host(tab)
   give_title(tab, "Two")
   tab.click("Play it")
-  expect score(tab)[0] == "1"
+  expect exchanges_made(tab) == 1
   exchange(tab, 2, 1)
   expect stars_shown(tab, ".coach") == "2 of 3 stars" and rows(tab) == [("Two", 2)]
   remove_row(tab, "Two")
@@ -80,7 +80,7 @@ test "the list is in order of play, and a look changes nothing" {
 
 test "only an exchange lists a friend's party, and no other kind is ever listed" {
   tab = open_quietly(first)
-  for pressed in ["t", "t", "escape"] { tab.press(pressed) }
+  press_all(tab, ["t", "t", "escape"])
   tab.click("Share")
   for code in ["4", "2027-01-09", "tea_time-1"] {
     tab.visit("/?party={code}")
@@ -93,14 +93,14 @@ test "only an exchange lists a friend's party, and no other kind is ever listed"
 test "a row opens its party, or opens it again, and keeps its best stars" {
   tab = open_quietly("{first}&title=A")
   for (a, b) in [(0, 1), (2, 1)] { exchange(tab, a, b) }
-  for target in ["Parties", css("#your-parties a")] { tab.click(target) }
-  expect score(tab)[0] == "0"
-  for pressed in ["t", "escape"] { tab.press(pressed) }
+  click_all(tab, ["Parties", css("#your-parties a")])
+  expect exchanges_made(tab) == 0
+  take_hint(tab)
   for (a, b) in [(0, 1), (2, 1)] { exchange(tab, a, b) }
   expect stars_shown(tab, ".coach") == "2 of 3 stars" and rows(tab) == [("A", 3)]
 
   host(tab)
-  for target in ["Parties", css("#your-parties a")] { tab.click(target) }
+  click_all(tab, ["Parties", css("#your-parties a")])
   expect tab.address() == "{first}&title=A" and tab.texts(css("h2")) == ["A"]
 }
 
@@ -110,8 +110,8 @@ test "Remove forgets a party's stars and leaves its game, and only new play brin
   tab.click("Undo")
   remove_row(tab, "A")
   tab.reload()
-  expect score(tab)[0] == "1"
-  for label in ["Undo", "Redo"] { tab.click(label) }
+  expect exchanges_made(tab) == 1
+  click_all(tab, ["Undo", "Redo"])
   expect rows(tab) == []
   if each(true, false) {
     exchange(tab, 0, 3)
@@ -145,11 +145,11 @@ test "a party stays listed when its game is dropped, and beside entries that are
   exchange(tab, 0, 1)
   for seed in 0..20 {
     tab.visit("/?party=tea_time-{seed}")
-    for pressed in ["a", "b", "l"] { tab.press(pressed) }
+    press_all(tab, ["a", "b", "l"])
   }
 
   tab.visit(first)
-  expect score(tab)[0] == "0" and rows(tab) == [("A", 0)]
+  expect exchanges_made(tab) == 0 and rows(tab) == [("A", 0)]
 }
 
 test "if the browser can't save, the list lasts as long as the page" {
@@ -178,7 +178,7 @@ test "an entry and a game that an earlier version saved still open" {
   tab.click("Parties")
   expect tab.texts(css("#your-parties small")) == ["Par 2 · Tea time"]
   tab.click(css("#your-parties a"))
-  expect score(tab)[0] == "0"
+  expect exchanges_made(tab) == 0
   tab.click("Redo")
   exchange(tab, 2, 1)
   expect stars_shown(tab, ".coach") == "2 of 3 stars" and rows(tab) == [("Zoë", 3)]

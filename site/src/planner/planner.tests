@@ -1,11 +1,11 @@
 import test_tabs { css, role }
 import ../test_helpers/party_steps {
-  choose_party, exchange, gifts_drawn, pick, picked, score, sleepers,
+  choose_party, exchange, exchanges_made, gifts_drawn, pick, picked, score, sleepers,
 }
 import ../test_helpers/planner_steps {
   first_plan, give_title, guests, host, host_from, swap, verdict, wish,
 }
-import ../test_helpers/tab_steps { notices, open_quietly }
+import ../test_helpers/tab_steps { click_all, notices, open_quietly, press_all }
 import ../test_helpers/words
 
 with test_tabs
@@ -42,7 +42,7 @@ test "a plan with no par says why, and can't be played from the planner or an ad
 
   swap(tab, 1, 3)
   expect verdict(tab) == "Everyone’s happy already" and tab.is_disabled("Play it")
-  for label in ["Undo", "Tea time"] { tab.click(label) }
+  click_all(tab, ["Undo", "Tea time"])
   expect sleepers(tab) == [] and verdict(tab) == "Par 2"
 }
 
@@ -72,7 +72,7 @@ test "the plan is a copy of the party's start, and is separate from it" {
   tab.click("Play it")
   expect tab.texts(css("h2")) == ["A party for you"] and score(tab) == ["0", "3", "0 of 6"]
   choose_party(tab, 16)
-  expect score(tab)[0] == "1"
+  expect exchanges_made(tab) == 1
   tab.click("Share")
   expect tab.copied() == "https://page.test/?party=16"
 }
@@ -123,7 +123,7 @@ test "typing a title sets off no shortcut, and stops at thirty characters" {
   tab.click("Add a guest")
   before = guests(tab)
   give_title(tab, "a hat trick")
-  for pressed in ["p", "?", "ctrl+z"] { tab.press(pressed) }
+  press_all(tab, ["p", "?", "ctrl+z"])
   expect picked(tab) == [] and guests(tab) == before and not tab.is_visible(role(:dialog))
 
   pick(tab, 0)
@@ -147,7 +147,7 @@ test "a mangled plan gets the notice, which hosting leaves behind" {
 test "the planner has no keys for playing, and can't be opened with too long a title" {
   address = "/?plan=tea_time-1850-5180&title=Zo%C3%AB"
   tab = open_quietly(address)
-  for pressed in ["a", "l", "r", "t"] { tab.press(pressed) }
+  press_all(tab, ["a", "l", "r", "t"])
   expect picked(tab) == ["Ada"] and tab.address() == address
   tab.press("p")
   expect tab.is_visible("You have 0 of 54 stars.")

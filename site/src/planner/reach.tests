@@ -3,7 +3,7 @@ import test_tabs { css }
 import ../test_helpers/party_steps { picked }
 import ../test_helpers/planner_steps { first_plan, guests, host_from, verdict }
 import ../test_helpers/tab_steps {
-  expect_no_sideways_scroll, is_in_window, open_on_phone, open_quietly, tab_to_and_press,
+  expect_no_sideways_scroll, is_in_window, open_on_phone, open_quietly, press_all, tab_to_and_press,
 }
 
 with test_tabs
@@ -59,7 +59,7 @@ test "a plan can be made and played by keyboard alone" {
   tab.reload()
   expect guests(tab) == first_plan and verdict(tab) == "Par 2"
   tab_to_and_press(tab, "Play it")
-  for pressed in ["a", "b", "l", "c", "b", "l", "escape"] { tab.press(pressed) }
+  press_all(tab, ["a", "b", "l", "c", "b", "l", "escape"])
   expect tab.is_visible("Everyone’s happy!")
 }
 

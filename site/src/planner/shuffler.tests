@@ -1,13 +1,11 @@
 import test_tabs { BrowserTab, css }
 import ../test_helpers/party_steps { gifts_drawn, sleepers }
 import ../test_helpers/planner_steps { guests, host_from, verdict }
-import ../test_helpers/tab_steps { open_quietly }
+import ../test_helpers/tab_steps { click_all, open_quietly }
 
 with test_tabs
 
-fn shuffle_for(tab: BrowserTab, par: Int) {
-  for label in ["Choose par {par}", "Shuffle"] { tab.click(label) }
-}
+fn shuffle_for(tab: BrowserTab, par: Int) { click_all(tab, ["Choose par {par}", "Shuffle"]) }
 
 fn excuse(tab: BrowserTab) -> List<Text> { tab.texts(css("#excuse p")) }
 

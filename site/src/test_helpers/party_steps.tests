@@ -1,6 +1,7 @@
 // Steps and questions for a party's screen.
 import test_tabs { BrowserTab, css }
 import ../rules/gifts { Gift }
+import ./tab_steps { click_all, press_all }
 
 pub fn pick(tab: BrowserTab, seat: Int) { tab.click(css("#seat-{seat} .portrait")) }
 
@@ -14,6 +15,9 @@ pub fn exchange(tab: BrowserTab, first: Int, second: Int) {
   start_exchange(tab, first, second)
   tab.click("Skip")
 }
+
+// This drops the pick that the hint makes.
+pub fn take_hint(tab: BrowserTab) { press_all(tab, ["t", "escape"]) }
 
 pub fn picked(tab: BrowserTab) -> List<Text> { tab.texts(css(".place[aria-pressed=true]")) }
 
@@ -31,6 +35,13 @@ pub fn picks_shown(tab: BrowserTab) -> List<Size> {
 
 pub fn score(tab: BrowserTab) -> List<Text> { tab.texts(css(".score dd")) }
 
+pub fn exchanges_made(tab: BrowserTab) -> Int {
+  shown = score(tab)[0]
+  count = shown.to_int() else panic("the count isn't a number")
+  expect shown == "{count}"
+  count
+}
+
 pub fn coach(tab: BrowserTab) -> List<Text> { tab.texts(css(".coach :is(h3, p, li)")) }
 
 // The gift that's drawn on each seat's mat.
@@ -47,9 +58,7 @@ pub fn stars_shown(tab: BrowserTab, within: Str) -> Text? {
 }
 
 pub fn solve_by_hints(tab: BrowserTab, exchange_count: Int) {
-  for _ in 0..exchange_count {
-    for label in ["Hint", "Hint", "Go!", "Skip"] { tab.click(label) }
-  }
+  for _ in 0..exchange_count { click_all(tab, ["Hint", "Hint", "Go!", "Skip"]) }
 
   expect tab.is_visible("Everyone’s happy!")
 }

@@ -1,11 +1,9 @@
 // Steps and questions for the planner.
 import test_tabs { BrowserTab, css }
 import ./party_steps { pick }
-import ./tab_steps { open_quietly }
+import ./tab_steps { click_all, open_quietly }
 
-pub fn host(tab: BrowserTab) {
-  for label in ["Parties", "Host a party"] { tab.click(label) }
-}
+pub fn host(tab: BrowserTab) { click_all(tab, ["Parties", "Host a party"]) }
 
 pub fn host_from(number: Int) -> BrowserTab {
   tab = open_quietly("/?party={number}")

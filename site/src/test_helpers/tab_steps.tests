@@ -37,6 +37,14 @@ pub fn send_game(tab: BrowserTab) -> BrowserTab {
 // A test serves each of its browsers from an origin of its own.
 pub const friends_origin = "https://browser-2.page.test"
 
+pub fn press_all(tab: BrowserTab, keys: [Str]) {
+  for key in keys { tab.press(key) }
+}
+
+pub fn click_all(tab: BrowserTab, targets: [Text]) {
+  for target in targets { tab.click(target) }
+}
+
 pub fn tab_to_and_press(tab: BrowserTab, target: Str) {
   for _ in 0..60 {
     if tab.is_focused(target) { return tab.press("enter") }

@@ -1,8 +1,9 @@
 import test_tabs { css, open_tab, wait }
 import ./test_helpers/party_steps {
   coach, exchange, exchanges_made, gifts_drawn, pick, picked, score, start_exchange,
+  start_exchange_by_keys,
 }
-import ./test_helpers/tab_steps { open_quietly, press_all }
+import ./test_helpers/tab_steps { open_quietly }
 
 with test_tabs
 
@@ -18,7 +19,7 @@ test "the first party shows each guest's gift and wish" {
 
 test "the right exchange makes everyone happy, and then nobody can be picked" {
   tab = open_quietly("/")
-  exchange(tab, 3, 4)
+  exchange(tab, :dev, :esme)
   expect gifts_drawn(tab) == [:tortoise, :duckling, :robot, :puppy, :kitten]
   expect score(tab) == ["1", "1", "5 of 5"]
   expect tab.is_visible("Everyone’s happy!")
@@ -28,21 +29,21 @@ test "the right exchange makes everyone happy, and then nobody can be picked" {
 
 test "picks can be changed and taken back" {
   tab = open_quietly("/")
-  pick(tab, 1)
+  pick(tab, :bo)
   expect coach(tab)[0] == "Who will Bo exchange with?" and not tab.is_visible("Go!")
-  pick(tab, 2)
-  pick(tab, 4)
+  pick(tab, :cleo)
+  pick(tab, :esme)
   expect picked(tab) == ["Bo", "Esme"] and tab.is_visible("Go!")
-  pick(tab, 4)
+  pick(tab, :esme)
   expect picked(tab) == ["Bo"]
-  pick(tab, 1)
+  pick(tab, :bo)
   expect picked(tab) == []
 }
 
 test "Reverse sends each gift the other way" {
   tab = open_quietly("/")
-  pick(tab, 4)
-  pick(tab, 3)
+  pick(tab, :esme)
+  pick(tab, :dev)
   expect tab.texts(css(".place:has(.badge-clockwise)")) == ["Esme"]
   tab.click("Reverse")
   expect tab.texts(css(".place:has(.badge-clockwise)")) == ["Dev"]
@@ -57,13 +58,13 @@ test "an exchange can be undone and redone, and the party restarted" {
   tab = open_quietly("/")
   start = gifts_drawn(tab)
   expect tab.is_disabled("Undo") and tab.is_disabled("Redo") and tab.is_disabled("Restart")
-  exchange(tab, 4, 3)
+  exchange(tab, :esme, :dev)
   expect gifts_drawn(tab) == [:duckling, :robot, :tortoise, :puppy, :kitten]
   expect score(tab) == ["1", "1", "2 of 5"]
-  pick(tab, 0)
+  pick(tab, :ada)
   tab.click("Undo")
   expect gifts_drawn(tab) == start and exchanges_made(tab) == 0 and picked(tab) == []
-  pick(tab, 1)
+  pick(tab, :bo)
   tab.click("Redo")
   expect picked(tab) == []
   expect score(tab) == ["1", "1", "2 of 5"]
@@ -74,7 +75,7 @@ test "an exchange can be undone and redone, and the party restarted" {
 
 test "a party plays through with sound, and turning that off is remembered" {
   tab = open_tab("/")
-  start_exchange(tab, 3, 4)
+  start_exchange(tab, :dev, :esme)
   wait(4s)
   expect tab.is_visible("Everyone’s happy!")
   tab.click("Turn sound off")
@@ -85,7 +86,7 @@ test "a party plays through with sound, and turning that off is remembered" {
 
 test "just the guests who have their wish get a tick" {
   tab = open_quietly("/")
-  exchange(tab, 4, 3)
+  exchange(tab, :esme, :dev)
   expect tab.texts(css(".place:has(.tick)")) == ["Dev", "Esme"]
   expect tab.name_of(css("#seat-3")) == "Dev is happy with the puppy, which runs 4"
 }
@@ -102,8 +103,8 @@ test "How to play lists the gifts from slowest to fastest, with their numbers" {
 
 test "a double click on Go makes one exchange" {
   tab = open_quietly("/")
-  pick(tab, 0)
-  pick(tab, 1)
+  pick(tab, :ada)
+  pick(tab, :bo)
   tab.double_click("Go!")
   expect exchanges_made(tab) == 1
 }
@@ -116,7 +117,7 @@ test "pressing things at random breaks nothing" {
 test "Undo goes all the way back, even after more than a thousand exchanges" {
   set_time_limit(300s)
   tab = open_quietly("/?party=4")
-  for _ in 0..1001 { press_all(tab, ["a", "b", "l"]) }
+  for _ in 0..1001 { start_exchange_by_keys(tab, :ada, :bo) }
 
   expect exchanges_made(tab) == 1001
   tab.reload()

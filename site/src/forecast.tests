@@ -6,8 +6,8 @@ with test_tabs
 
 test "the forecast tells both runs, the faster first" {
   tab = open_quietly("/")
-  pick(tab, 4)
-  pick(tab, 0)
+  pick(tab, :esme)
+  pick(tab, :ada)
   expect coach(tab) == [
     "Esme and Ada exchange boxes",
     "First the kitten runs 3 seats counterclockwise, from Esme to Bo.",
@@ -22,8 +22,8 @@ test "the forecast tells both runs, the faster first" {
 
 test "the table shows each gift that would arrive, with a tick if it's wished for" {
   tab = open_quietly("/")
-  pick(tab, 4)
-  pick(tab, 3)
+  pick(tab, :esme)
+  pick(tab, :dev)
   expect coach(tab)[3] == "That would leave 2 of 5 guests happy."
   for (seat, gift, ticks) in [
     (0, "duckling", 0), (2, "tortoise", 0), (3, "puppy", 1), (4, "kitten", 1),
@@ -37,7 +37,7 @@ test "the table shows each gift that would arrive, with a tick if it's wished fo
 
 test "pointing at a second guest gives a forecast, until the pointer leaves" {
   tab = open_quietly("/")
-  pick(tab, 3)
+  pick(tab, :dev)
   expect tab.count(css(".forecast")) == 0
   tab.hover(css("#seat-4 .portrait"))
   expect coach(tab)[3] == "That would make everyone happy!"
@@ -57,9 +57,9 @@ test "the gifts that would arrive aren't in bubbles, and are explained here and 
   meaning =
     "A tag beside a box shows the gift that would arrive there. A tick means that it’s wished for."
   tab = open_quietly("/")
-  pick(tab, 4)
+  pick(tab, :esme)
   expect not tab.is_visible(meaning)
-  pick(tab, 3)
+  pick(tab, :dev)
   expect tab.has_text(css(".coach"), meaning)
   expect tab.count(css(".wish > circle")) == 5 and tab.count(css(".arrival > circle")) == 0
   tab.click("How to play")

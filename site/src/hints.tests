@@ -3,8 +3,8 @@ import ./rules/campaign { parties }
 import ./rules/invitation { Invitation }
 import ./rules/solver { solve }
 import ./test_helpers/party_steps {
-  choose_party, coach, exchange, exchanges_made, pick, picked, picks_shown, score, solve_by_hints,
-  stars_shown, start_exchange, take_hint,
+  Guest, choose_party, coach, exchange, exchange_all, exchanges_made, pick, picked, picks_shown,
+  score, solve_by_hints, stars_shown, start_exchange, take_hint,
 }
 import ./test_helpers/tab_steps { click_all, open_quietly }
 
@@ -29,7 +29,7 @@ test "a hint names one guest and then the other, and costs the third star" {
 test "picking some other pair doesn't give away the rest of a hint" {
   tab = open_quietly("/")
   tab.click("Hint")
-  pick(tab, 0)
+  pick(tab, :ada)
   expect picked(tab) == ["Ada", "Dev"]
   expect tab.texts(css(".hint"))
     == ["From here it can be done in 1 exchange. Dev is picked first. And then who?"]
@@ -49,7 +49,7 @@ test "a hint goes when the player does something else, and the next is for the n
   tab = open_quietly("/")
   tab.click("Hint")
   expect tab.count(css(".hint")) == 1
-  tab.click(css("#seat-0 .portrait"))
+  pick(tab, :ada)
   tab.click("Go!")
   expect tab.count(css(".hint")) == 0
 
@@ -65,61 +65,61 @@ test "a hint goes when the player does something else, and the next is for the n
 
 test "asking for a hint during the winning run just ends the run" {
   tab = open_quietly("/")
-  start_exchange(tab, 3, 4)
+  start_exchange(tab, :dev, :esme)
   tab.click("Hint")
   expect stars_shown(tab, ".coach") == "3 of 3 stars"
 }
 
 test "neither Undo nor Restart wins back the star that a hint cost, unless the party is won" {
   tab = open_quietly("/")
-  exchange(tab, 4, 3)
+  exchange(tab, :esme, :dev)
   tab.click("Hint")
   tab.click("Undo")
-  exchange(tab, 3, 4)
+  exchange(tab, :dev, :esme)
   expect stars_shown(tab, ".coach") == "2 of 3 stars"
   tab.click("Undo")
-  exchange(tab, 4, 3)
+  exchange(tab, :esme, :dev)
   tab.click("Restart")
-  exchange(tab, 3, 4)
+  exchange(tab, :dev, :esme)
   expect stars_shown(tab, ".coach") == "2 of 3 stars"
 }
 
 test "a hint still costs its star after undoing back onto the way to par" {
   tab = open_quietly("/?party=13")
-  exchange(tab, 4, 3)
-  exchange(tab, 3, 1)
+  exchange(tab, :esme, :dev)
+  exchange(tab, :dev, :bo)
   tab.click("Hint")
   expect tab.has_text(css(".hint"), "From here it can be done")
   tab.click("Undo")
-  exchange(tab, 1, 3)
+  exchange(tab, :bo, :dev)
   expect exchanges_made(tab) == 2 and stars_shown(tab, ".coach") == "2 of 3 stars"
 }
 
 test "at a dead end the page says that it found no solution, and that costs nothing" {
   tab = open_quietly("/?party=13")
-  exchange(tab, 1, 0)
+  exchange(tab, :bo, :ada)
   expect score(tab)[2] == "3 of 5"
   tab.click("Hint")
   expect tab.texts(css(".hint"))
     == ["No solution was found from this seating. Undo an exchange, or restart."]
   expect picked(tab) == []
   tab.click("Restart")
-  exchange(tab, 4, 3)
-  exchange(tab, 1, 3)
+  exchange(tab, :esme, :dev)
+  exchange(tab, :bo, :dev)
   expect stars_shown(tab, ".coach") == "3 of 3 stars"
 }
 
-// The only solution of the first party is Dev, in seat 3, and then Esme, in seat 4.
+// The only solution of the first party is Dev and then Esme.
 test "a hint's words are true of the picks, whichever guests are picked after it" {
   set_time_limit(120s)
   tab = open_quietly("/")
   for _ in 0..each(1, 2) { tab.click("Hint") }
   for seat in [each(0..5), each(0..5)] {
-    pick(tab, seat)
+    pick(tab, Guest.all[seat])
     (said, picks) = (tab.texts(css(".hint"))[0], picks_shown(tab))
-    expect said.contains("Dev is picked first") == (picks.first() == 3)
-    expect said.contains("Dev has to be picked first") == (picks.first() != 3)
-    expect said.contains("and then Esme") == (picks == [3, 4])
+    expect said.contains("Dev is picked first") == (picks.first() == :dev)
+    expect said.contains("Dev has to be picked first") == (picks.first() != :dev)
+    expect said.contains("and then Esme") == (picks == [:dev, :esme])
   }
 }
 
@@ -128,7 +128,7 @@ test "a party that was won with a hint can be opened again from the list, for th
   solve_by_hints(tab, 1)
   tab.click("Parties")
   tab.click(css("#party-1"))
-  exchange(tab, 3, 4)
+  exchange(tab, :dev, :esme)
   expect stars_shown(tab, ".coach") == "3 of 3 stars"
 }
 
@@ -152,7 +152,10 @@ test "choosing the open party from the list starts it afresh, unless it's partwa
   if is_partway { tab.click("Restart") }
   invitation = Invitation.from_code(code) else panic("no such party")
   exchanges = solve(invitation.party().start()) else panic("no solution")
-  for pair in exchanges { exchange(tab, pair.clockwise, pair.counterclockwise) }
+  for pair in exchanges {
+    exchange(tab, Guest.all[pair.clockwise], Guest.all[pair.counterclockwise])
+  }
+
   was_won = exchange_count == 2
   expect stars_shown(tab, ".coach") == if was_won { "3 of 3 stars" } else { "2 of 3 stars" }
 }
@@ -162,30 +165,30 @@ test "a hint's cost outlasts a reload and the list of parties, until a won party
   tab.click("Hint")
   tab.reload()
   choose_party(tab, 1)
-  exchange(tab, 3, 4)
+  exchange(tab, :dev, :esme)
   expect stars_shown(tab, ".coach") == "2 of 3 stars"
   tab.click("Restart")
-  exchange(tab, 3, 4)
+  exchange(tab, :dev, :esme)
   expect stars_shown(tab, ".coach") == "3 of 3 stars"
 }
 
 test "a hint that found nothing still costs nothing after a reload" {
   tab = open_quietly("/?party=13")
-  exchange(tab, 1, 0)
+  exchange(tab, :bo, :ada)
   tab.reload()
   tab.click("Hint")
   expect tab.has_text(css(".hint"), "No solution was found")
   tab.reload()
   tab.click("Undo")
-  exchange(tab, 1, 3)
-  exchange(tab, 2, 0)
+  exchange(tab, :bo, :dev)
+  exchange(tab, :cleo, :ada)
   expect stars_shown(tab, ".coach") == "3 of 3 stars"
 }
 
 test "a hint can't be copied into a second tab that was already open" {
   (reader, copier) = (open_quietly("/?party=1"), open_quietly("/?party=1"))
   reader.click("Hint")
-  exchange(copier, 3, 4)
+  exchange(copier, :dev, :esme)
   expect stars_shown(copier, ".coach") == "2 of 3 stars"
   expect copier.stored(:local, "gifts-got-loose.progress") == `{"stars":{"1":2}}`
 }
@@ -193,22 +196,22 @@ test "a hint can't be copied into a second tab that was already open" {
 test "a change in a second tab doesn't wipe out the cost of a hint" {
   (reader, other) = (open_quietly("/?party=1"), open_quietly("/?party=1"))
   reader.click("Hint")
-  exchange(other, 0, 1)
+  exchange(other, :ada, :bo)
   other.click("Restart")
   reader.reload()
-  exchange(reader, 3, 4)
+  exchange(reader, :dev, :esme)
   expect stars_shown(reader, ".coach") == "2 of 3 stars"
 }
 
 test "a hint in a forgotten tab leaves the game in another, and costs it the third star" {
   (forgotten, busy) = (open_quietly("/?party=16"), open_quietly("/?party=16"))
-  for (first, second) in [(0, 3), (1, 0)] { exchange(busy, first, second) }
+  exchange_all(busy, [(:ada, :dev), (:bo, :ada)])
   busy.click("Undo")
   forgotten.click("Hint")
   busy.reload()
   expect exchanges_made(busy) == 1 and busy.is_enabled("Redo")
   busy.click("Redo")
-  exchange(busy, 1, 0)
+  exchange(busy, :bo, :ada)
   expect stars_shown(busy, ".coach") == "2 of 3 stars"
 }
 
@@ -221,7 +224,7 @@ fn back_to_start(tab: BrowserTab) {
 
 fn try_dodge(tab: BrowserTab, dodge: Dodge) {
   match dodge {
-    :exchange => exchange(tab, 0, 1)
+    :exchange => exchange(tab, :ada, :bo)
     :undo => tab.press("ctrl+z")
     :redo => {
       tab.press("ctrl+shift+z")
@@ -230,7 +233,7 @@ fn try_dodge(tab: BrowserTab, dodge: Dodge) {
     :restart => if tab.is_enabled("Restart") { tab.click("Restart") }
     :win_and_undo => {
       back_to_start(tab)
-      exchange(tab, 3, 4)
+      exchange(tab, :dev, :esme)
       tab.click("Undo")
     }
     :reload => tab.reload()
@@ -245,7 +248,7 @@ test "whatever is done after a hint, that game never earns three stars" {
   take_hint(tab)
   for _ in 0..2 { try_dodge(tab, Dodge.all[each(0..Dodge.all.size)]) }
   back_to_start(tab)
-  exchange(tab, 3, 4)
+  exchange(tab, :dev, :esme)
   expect tab.stored(:local, "gifts-got-loose.progress") == `{"stars":{"1":2}}`
 }
 

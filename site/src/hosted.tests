@@ -1,9 +1,9 @@
 // Hosted parties, opened by their addresses.
 import test_tabs { css, role }
 import ./test_helpers/party_steps {
-  exchange, exchanges_made, gifts_drawn, score, sleepers, stars_shown,
+  exchange, exchanges_made, gifts_drawn, score, sleepers, stars_shown, start_exchange_by_keys,
 }
-import ./test_helpers/tab_steps { click_all, notices, open_quietly, press_all }
+import ./test_helpers/tab_steps { click_all, notices, open_quietly }
 import ./test_helpers/words
 
 with test_tabs
@@ -54,11 +54,11 @@ test "an address that's malformed, or that the planner would refuse, gets the no
 
 test "hosted parties that differ only in title have one game, and its stars aren't among the 54" {
   tab = open_quietly("{address}&title=One")
-  exchange(tab, 0, 1)
+  exchange(tab, :ada, :bo)
   tab.visit("{address}&title=Two")
   expect tab.texts(css("h2")) == ["Two"] and exchanges_made(tab) == 1
   click_all(tab, ["Undo", "Redo"])
-  exchange(tab, 2, 1)
+  exchange(tab, :cleo, :bo)
   expect stars_shown(tab, ".coach") == "3 of 3 stars"
   expect tab.stored(:local, "gifts-got-loose.progress") is none
 }
@@ -68,14 +68,14 @@ test "a hosted party's game counts among the twenty" {
   tab = open_quietly("/")
   for code in ["hosted-tea_time-1850-5180"] + List.filled_by(19, seed => "tea_time-{seed}") {
     tab.visit("/?party={code}")
-    press_all(tab, ["a", "b", "l"])
+    start_exchange_by_keys(tab, :ada, :bo)
   }
 
   tab.visit(address)
   expect exchanges_made(tab) == 1
   tab.visit("/?party=hosted-nap_time-1850-5180")
   expect exchanges_made(tab) == 0
-  exchange(tab, 0, 1)
+  exchange(tab, :ada, :bo)
   expect tab.stored_keys(:local).count(key => key.contains(".game.")) == 20
   tab.visit(address)
   expect exchanges_made(tab) == 0

@@ -1,7 +1,7 @@
 import test_tabs { BrowserTab, css }
 import ./test_helpers/party_steps {
-  choose_party, exchange, exchanges_made, gifts_drawn, score, sleepers, solve_by_hints, stars_shown,
-  start_exchange, take_hint,
+  choose_party, exchange, exchange_all, exchanges_made, follow_hint_by_keys, gifts_drawn, score,
+  sleepers, solve_by_hints, stars_shown, start_exchange, start_exchange_by_keys, take_hint,
 }
 import ./test_helpers/tab_steps { click_all, open_quietly, press_all }
 
@@ -9,8 +9,8 @@ with test_tabs
 
 test "a reload keeps the game, with its Undo and Redo, until it's won" {
   tab = open_quietly("/?party=16")
-  exchange(tab, 0, 3)
-  start_exchange(tab, 1, 0)
+  exchange(tab, :ada, :dev)
+  start_exchange(tab, :bo, :ada)
   expect tab.is_visible("They’re loose!")
   tab.reload()
   expect score(tab) == ["2", "3", "2 of 6"]
@@ -23,7 +23,7 @@ test "a reload keeps the game, with its Undo and Redo, until it's won" {
   tab.reload()
   expect exchanges_made(tab) == 1 and sleepers(tab) == []
   tab.click("Redo")
-  exchange(tab, 1, 0)
+  exchange(tab, :bo, :ada)
   expect stars_shown(tab, ".coach") == "3 of 3 stars"
   tab.reload()
   expect exchanges_made(tab) == 0 and tab.is_disabled("Undo") and tab.is_disabled("Redo")
@@ -33,9 +33,9 @@ test "a reload keeps the game, with its Undo and Redo, until it's won" {
 
 test "two tabs at different parties keep both games" {
   one = open_quietly("/?party=4")
-  exchange(one, 0, 2)
+  exchange(one, :ada, :cleo)
   other = open_quietly("/?party=bedtime-42")
-  exchange(other, 1, 3)
+  exchange(other, :bo, :dev)
   for tab in [one, other] { tab.close() }
 
   fourth = open_quietly("/?party=4")
@@ -47,7 +47,7 @@ test "two tabs at different parties keep both games" {
 
 test "a look at another party keeps the game" {
   tab = open_quietly("/?party=4")
-  exchange(tab, 0, 2)
+  exchange(tab, :ada, :cleo)
   choose_party(tab, 5)
   expect exchanges_made(tab) == 0
   choose_party(tab, 4)
@@ -56,17 +56,17 @@ test "a look at another party keeps the game" {
 
 test "of two tabs at the same party, the later change is kept" {
   (one, other) = (open_quietly("/?party=4"), open_quietly("/?party=4"))
-  exchange(one, 1, 3)
-  exchange(other, 0, 2)
+  exchange(one, :bo, :dev)
+  exchange(other, :ada, :cleo)
   expect gifts_drawn(open_quietly("/?party=4")) == gifts_drawn(other)
-  exchange(one, 0, 1)
+  exchange(one, :ada, :bo)
   expect gifts_drawn(open_quietly("/?party=4")) == gifts_drawn(one)
   expect gifts_drawn(one) != gifts_drawn(other)
 }
 
 test "a tab that changes nothing leaves another's game alone" {
   (idle, busy) = (open_quietly("/?party=4"), open_quietly("/?party=4"))
-  exchange(busy, 0, 2)
+  exchange(busy, :ada, :cleo)
   press_all(idle, ["ctrl+z", "ctrl+shift+z", "a", "l", "escape"])
   choose_party(idle, 4)
   idle.close()
@@ -76,7 +76,7 @@ test "a tab that changes nothing leaves another's game alone" {
 
 test "a win that was undone is kept, and Redo wins it again" {
   tab = open_quietly("/?party=1")
-  exchange(tab, 3, 4)
+  exchange(tab, :dev, :esme)
   tab.click("Undo")
   tab.reload()
   choose_party(tab, 1)
@@ -84,6 +84,8 @@ test "a win that was undone is kept, and Redo wins it again" {
   expect stars_shown(tab, ".coach") == "3 of 3 stars"
 }
 
+// The guests are given as they're saved, by their seats, so that a test can give a seat that no one
+// has.
 fn kept_text(exchanges: [(Int, Int)], made_count: Int) -> Text {
   pairs = exchanges.map(((a, b)) => "\{\"clockwise\":{a},\"counterclockwise\":{b}}")
   game = "\"exchanges\":[{pairs.join(",")}],\"made_count\":{made_count},\"was_hinted\":false"
@@ -95,10 +97,10 @@ test "a kept game that's damaged or breaks the rules is dropped, and no stars ar
   set_time_limit(120s)
   key = "gifts-got-loose.game.13"
   tab = open_quietly("/?party=1")
-  exchange(tab, 3, 4)
+  exchange(tab, :dev, :esme)
   tab.visit("/?party=13")
   fresh = tab.screen()
-  exchange(tab, 1, 3)
+  exchange(tab, :bo, :dev)
   expect tab.stored(:local, key) == kept_text([(1, 3)], 1)
 
   for damaged in [
@@ -121,7 +123,7 @@ test "a kept game that's damaged or breaks the rules is dropped, and no stars ar
     expect tab.screen() == fresh and tab.is_disabled("Undo") and tab.is_disabled("Redo")
   }
 
-  exchange(tab, 1, 3)
+  exchange(tab, :bo, :dev)
   tab.reload()
   expect exchanges_made(tab) == 1
   tab.click("Parties")
@@ -140,13 +142,14 @@ test "a game that's dropped takes its hint's cost with it" {
   tab = open_quietly("/?party=1")
   tab.store(:local, "gifts-got-loose.game.1", kept_text([(2, 2)], 1).replace("false", "true"))
   tab.reload()
-  exchange(tab, 3, 4)
+  exchange(tab, :dev, :esme)
   expect stars_shown(tab, ".coach") == "3 of 3 stars"
 }
 
 fn play_a_little(tab: BrowserTab, code: Str) {
   tab.visit("/?party={code}")
-  press_all(tab, ["t", "t", "l", "ctrl+z"])
+  follow_hint_by_keys(tab)
+  tab.press("ctrl+z")
 }
 
 fn has_game(tab: BrowserTab, code: Str) -> Bool {
@@ -169,7 +172,7 @@ test "games are kept for every numbered party, and the twenty others that were l
   tab.visit("/?party=2027-01-08")
   solve_by_hints(tab, 2)
   tab.visit("/?party=2027-01-09")
-  exchange(tab, 0, 1)
+  exchange(tab, :ada, :bo)
   tab.click("Undo")
 
   expect (numbered + dealt + ["2027-01-09"]).filter(code => not has_game(tab, code)) == [dealt[1]]
@@ -185,7 +188,7 @@ test "a game is kept beside others that are damaged" {
 
   last_turn = kept_text([], 0).replace(`"turn":1`, "\"turn\":{Int.max_value()}")
   tab.store(:local, "gifts-got-loose.game.nap_time-1", last_turn)
-  exchange(tab, 0, 1)
+  exchange(tab, :ada, :bo)
   tab.reload()
   expect exchanges_made(tab) == 1
   expect tab.stored_keys(:local).count(key => key.contains(".game.")) == 20
@@ -195,24 +198,24 @@ test "if the browser can't save, play goes on, and the game and its hint last as
   tab = open_quietly("/?party=1")
   tab.set_storage_full(true)
   take_hint(tab)
-  exchange(tab, 4, 3)
+  exchange(tab, :esme, :dev)
   for number in [2, 1] { choose_party(tab, number) }
   expect score(tab) == ["1", "1", "2 of 5"]
   tab.click("Undo")
   choose_party(tab, 1)
-  exchange(tab, 3, 4)
+  exchange(tab, :dev, :esme)
   expect stars_shown(tab, ".coach") == "2 of 3 stars"
   tab.click("Restart")
-  exchange(tab, 3, 4)
+  exchange(tab, :dev, :esme)
   expect stars_shown(tab, ".coach") == "3 of 3 stars"
 }
 
 test "once the browser can save again, the next change keeps the whole game" {
   tab = open_quietly("/?party=16")
   tab.set_storage_full(true)
-  exchange(tab, 0, 3)
+  exchange(tab, :ada, :dev)
   tab.set_storage_full(false)
-  exchange(tab, 1, 0)
+  exchange(tab, :bo, :ada)
   tab.reload()
   expect score(tab) == ["2", "3", "2 of 6"]
 }
@@ -220,7 +223,7 @@ test "once the browser can save again, the next change keeps the whole game" {
 test "a win that couldn't be saved gets its stars when it's redone on a later visit" {
   tab = open_quietly("/?party=1")
   tab.set_storage_full(true)
-  exchange(tab, 3, 4)
+  exchange(tab, :dev, :esme)
   tab.set_storage_full(false)
   tab.click("Undo")
   tab.reload()
@@ -232,7 +235,7 @@ test "Back and Forward show the latest game, even where they don't load the page
   tab = open_quietly("/?party=4")
   tab.visit("/?party=4#again")
   other = open_quietly("/?party=4")
-  exchange(other, 0, 1)
+  exchange(other, :ada, :bo)
   tab.back()
   expect exchanges_made(tab) == 1
   other.click("Undo")
@@ -243,18 +246,18 @@ test "Back and Forward show the latest game, even where they don't load the page
 test "a game that couldn't be saved doesn't hide one that was saved later" {
   tab = open_quietly("/?party=4")
   tab.set_storage_full(true)
-  exchange(tab, 0, 1)
+  exchange(tab, :ada, :bo)
   choose_party(tab, 5)
   tab.set_storage_full(false)
   later = open_quietly("/?party=4")
-  for _ in 0..3 { exchange(later, 0, 1) }
+  for _ in 0..3 { exchange(later, :ada, :bo) }
   tab.back()
   expect exchanges_made(tab) == 3
 }
 
 test "choosing the open party from the list takes up another tab's game, unless it's partway" {
   (one, other) = (open_quietly("/?party=16"), open_quietly("/?party=16"))
-  for (first, second) in [(0, 3), (1, 0)] { exchange(other, first, second) }
+  exchange_all(other, [(:ada, :dev), (:bo, :ada)])
   expect exchanges_made(one) == 0
   choose_party(one, 16)
   expect exchanges_made(one) == 2
@@ -268,7 +271,7 @@ fn open_with_twenty_games() -> BrowserTab {
   tab = open_quietly("/")
   for seed in 1..=20 {
     tab.visit("/?party=tea_time-{seed}")
-    press_all(tab, ["a", "b", "l"])
+    start_exchange_by_keys(tab, :ada, :bo)
   }
 
   tab
@@ -298,7 +301,7 @@ test "a game that couldn't be saved isn't among the twenty, and pushes none of t
   twenty = game_keys(tab)
   click_all(tab, ["Parties", css("#daily")])
   tab.set_storage_full(true)
-  press_all(tab, ["t", "t", "l"])
+  follow_hint_by_keys(tab)
   tab.set_storage_full(false)
   tab.back()
   tab.click("Undo")

@@ -55,10 +55,10 @@ test "a held key picks, reverses or hints just once" {
   repeat_count = each(1, 2, 7)
   tab = open_quietly("/?party=4")
   hold(tab, "a", repeat_count)
-  expect picks_shown(tab) == [0]
+  expect picks_shown(tab) == [:ada]
   tab.press("c")
   hold(tab, "r", repeat_count)
-  expect picks_shown(tab) == [2, 0]
+  expect picks_shown(tab) == [:cleo, :ada]
   hold(tab, "t", repeat_count)
   expect picks_shown(tab).size == 1 and tab.is_visible("And then who?")
   tab.press("t")
@@ -119,7 +119,7 @@ test "Enter that's still held after a win doesn't go on to the next party" {
 
 test "Undo and Redo repeat while they're held" {
   tab = open_quietly("/?party=4")
-  for _ in 0..4 { exchange(tab, 0, 1) }
+  for _ in 0..4 { exchange(tab, :ada, :bo) }
   tab.key_down("ctrl")
   hold(tab, "z", 2)
   expect exchanges_made(tab) == 1

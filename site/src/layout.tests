@@ -1,14 +1,14 @@
 import test_tabs { BrowserTab, css, role }
-import ./test_helpers/party_steps { exchanges_made, pick }
-import ./test_helpers/tab_steps { expect_no_sideways_scroll, is_in_window, open_quietly, press_all }
+import ./test_helpers/party_steps { Guest, exchange_by_keys, exchanges_made, pick }
+import ./test_helpers/tab_steps { expect_no_sideways_scroll, is_in_window, open_quietly }
 
 with test_tabs
 
 test "the largest party fits a small phone, with its guests large enough to tap" {
   tab = open_quietly("/?party=18")
   tab.resize(340, 640)
-  pick(tab, 0)
-  pick(tab, 4)
+  pick(tab, :ada)
+  pick(tab, :esme)
   expect_no_sideways_scroll(tab)
   expect tab.bounding_boxes(css(".mat")).all(mat => mat.width >= 44.0)
   expect tab.bounding_box("Go!").width >= 44.0
@@ -24,8 +24,8 @@ test "on a laptop, the whole table shows beside the panel" {
 
 test "each gift in a forecast is drawn on the mat that it's coming to" {
   tab = open_quietly("/")
-  pick(tab, 3)
-  pick(tab, 4)
+  pick(tab, :dev)
+  pick(tab, :esme)
   for seat in 0..5 {
     arrival = tab.bounding_box(css(".arrival[data-seat='{seat}']"))
     expect arrival.overlaps(tab.bounding_box(css("#seat-{seat} .mat")))
@@ -35,7 +35,7 @@ test "each gift in a forecast is drawn on the mat that it's coming to" {
 test "on a phone, the news that a hint found nothing is on the screen" {
   tab = open_quietly("/?party=13")
   tab.resize(360, 640)
-  press_all(tab, ["b", "a", "l", "escape"])
+  exchange_by_keys(tab, :bo, :ada)
   tab.click("Hint")
   expect tab.has_text(css(".hint"), "No solution was found")
   expect is_in_window(tab, css(".hint"), 640, was_scrolled: true)
@@ -48,10 +48,11 @@ test "every answer to a hint is on the screen, whatever its size and however it'
   tab.resize(width, height)
 
   // The first exchange leaves a solution to find, and the second is a dead end.
-  for (first, second) in [("e", "d"), ("b", "a")] {
+  for (first, second) in [(Guest.esme, Guest.dev), (:bo, :ada)] {
     for is_by_key in [true, false] {
       tab.reload()
-      press_all(tab, ["ctrl+z", first, second, "l", "escape"])
+      tab.press("ctrl+z")
+      exchange_by_keys(tab, first, second)
       for _ in 0..2 {
         tab.scroll_by(css(".board"), 0.0, -2000.0)
         if is_by_key { tab.press("t") } else { tab.click("Hint") }
@@ -113,7 +114,7 @@ test "no notice moves the buttons or leaves a gap, and each is on the screen and
     expect is_in_window(tab, css(".notice"), height)
     expect_no_sideways_scroll(tab)
     expect not tab.bounding_box(css(".notice")).overlaps(tab.bounding_box(css(".board")))
-    press_all(tab, ["a", "b", "l", "escape"])
+    exchange_by_keys(tab, :ada, :bo)
     expect not tab.is_visible(css(".notice")) and tab.bounding_boxes(parts) == usual
     while tab.is_enabled("Undo") { tab.click("Undo") }
     tab.scroll_by(css(".board"), 0.0, -2000.0)

@@ -1,9 +1,9 @@
 // Measures what Chromium draws on the table, to see that nothing there hides anything else.
 import test_tabs { BoundingBox, BrowserTab, css }
-import ./guests { guest_at }
 import ./rules/campaign { Chapter, parties }
 import ./rules/invitation { Invitation }
 import ./rules/solver { allowed_pairs }
+import ./test_helpers/party_steps { Guest, follow_hint_by_keys }
 import ./test_helpers/tab_steps { open_quietly, press_all }
 
 with test_tabs
@@ -85,7 +85,7 @@ test "at every size of table, each wish is in the clear and plainly its own gues
   expect_wishes_clear(tab)
 
   // A wish that's granted has a tick, which takes more room.
-  for _ in 0..parties[number - 1].par { press_all(tab, ["t", "t", "l"]) }
+  for _ in 0..parties[number - 1].par { follow_hint_by_keys(tab) }
 
   expect tab.count(css(".wish .tick")) == tab.count(css(".wish"))
   expect_wishes_clear(tab)
@@ -115,7 +115,7 @@ fn for_each_forecast(tab: BrowserTab, number: Int, look: fn()) {
     own = pairs.filter(it => it.clockwise == seat)
     pair = own.first_where(it => it.counterclockwise > seat) else own.first() else continue
     tab.press("escape")
-    for picked in [seat, pair.counterclockwise] { tab.press(guest_at(picked).name[..1]) }
+    for picked in [seat, pair.counterclockwise] { tab.press(Guest.all[picked].initial()) }
     look()
     tab.press("r")
     look()

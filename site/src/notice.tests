@@ -9,7 +9,7 @@ test "a mangled link opens the usual party and says so, until the first exchange
   tab = open_quietly("/?party={each("19", "bedtime-", "2027-02-30")}")
   expect tab.is_visible("Tea time · Party 1 of 18") and tab.address() == "/?party=1"
   expect notices(tab) == [words.no_party]
-  exchange(tab, 3, 4)
+  exchange(tab, :dev, :esme)
   expect not tab.is_visible(words.no_party)
 }
 
@@ -40,7 +40,7 @@ test "the notice stays until an exchange is made or the party is left, and never
   expect notices(tab) == [words.no_party]
 
   if each(true, false) {
-    start_exchange(tab, 0, 1)
+    start_exchange(tab, :ada, :bo)
     expect not tab.is_visible(words.no_party)
     tab.click("Undo")
   } else {
@@ -59,6 +59,6 @@ test "a second bad address at the same party leaves the first one's notice" {
   tab.store(:local, key, `{"turn":1,"title":"","par":1,"stars":0}`)
   click_all(tab, ["Parties", css("#your-parties a")])
   expect notices(tab) == [words.no_party, words.refusal] and tab.address() == "/?party=1"
-  start_exchange(tab, 0, 1)
+  start_exchange(tab, :ada, :bo)
   expect notices(tab) == []
 }

@@ -8,7 +8,7 @@ with test_tabs
 
 test "both gifts break loose, and the faster is back in its box first" {
   tab = open_quietly("/")
-  start_exchange(tab, 3, 4)
+  start_exchange(tab, :dev, :esme)
   expect becomes_true(2s, () => tab.count(css(".loose")) == 2)
   expect becomes_true(3s, () => tab.count(css(".loose")) == 1)
   expect tab.attribute(css(".loose"), "data-gift") == "tortoise"
@@ -22,7 +22,7 @@ test "both gifts break loose, and the faster is back in its box first" {
 test "Undo in the middle of a run puts everything back for good" {
   tab = open_quietly("/")
   start = gifts_drawn(tab)
-  start_exchange(tab, 2, 0)
+  start_exchange(tab, :cleo, :ada)
   wait(1500ms)
   tab.click("Undo")
   expect gifts_drawn(tab) == start
@@ -32,9 +32,9 @@ test "Undo in the middle of a run puts everything back for good" {
 
 test "picking a guest in the middle of a run settles the gifts at once" {
   tab = open_quietly("/")
-  start_exchange(tab, 4, 3)
+  start_exchange(tab, :esme, :dev)
   wait(1s)
-  pick(tab, 0)
+  pick(tab, :ada)
   expect gifts_drawn(tab) == [:duckling, :robot, :tortoise, :puppy, :kitten]
   expect picked(tab) == ["Ada"]
 }
@@ -42,13 +42,13 @@ test "picking a guest in the middle of a run settles the gifts at once" {
 test "with reduced motion, the gifts arrive without running" {
   tab = open_quietly("/")
   tab.set_reduced_motion(true)
-  start_exchange(tab, 3, 4)
+  start_exchange(tab, :dev, :esme)
   expect tab.is_visible("Everyone’s happy!")
 }
 
 test "a runner's tag counts down the seats that it has left" {
   tab = open_quietly("/")
-  start_exchange(tab, 0, 1)
+  start_exchange(tab, :ada, :bo)
   for to_go in ["3", "2", "1", "0"] {
     expect becomes_true(3s, () => tab.texts(css(".loose[data-gift=kitten] .number-tag")) == [to_go])
   }

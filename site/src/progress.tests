@@ -1,6 +1,7 @@
 import test_tabs { BrowserTab, css }
 import ./test_helpers/party_steps {
-  coach, exchange, gifts_drawn, pick, picked, score, solve_by_hints, stars_shown, start_exchange,
+  coach, exchange, exchange_all, gifts_drawn, pick, picked, score, solve_by_hints, stars_shown,
+  start_exchange,
 }
 import ./test_helpers/tab_steps { open_quietly }
 
@@ -15,7 +16,7 @@ fn stars_listed(tab: BrowserTab) -> List<Int> {
 
 test "par earns three stars, and the next party starts afresh" {
   tab = open_quietly("/")
-  exchange(tab, 3, 4)
+  exchange(tab, :dev, :esme)
   expect coach(tab) == ["Everyone’s happy!", "That took 1 exchange, and it can’t be done in fewer."]
   expect stars_shown(tab, ".coach") == "3 of 3 stars"
   tab.click("Next party")
@@ -27,7 +28,7 @@ test "par earns three stars, and the next party starts afresh" {
 
 test "stars are saved even if the player leaves before the gifts settle" {
   tab = open_quietly("/")
-  start_exchange(tab, 3, 4)
+  start_exchange(tab, :dev, :esme)
   tab.visit("/")
   expect tab.texts(css("h2")) == ["Mind the rush"]
   tab.click("Parties")
@@ -38,15 +39,15 @@ test "stars are saved even if the player leaves before the gifts settle" {
 
 test "two tabs keep each other's stars" {
   (one, other) = (open_quietly("/?party=1"), open_quietly("/?party=2"))
-  exchange(one, 3, 4)
-  exchange(other, 0, 5)
+  exchange(one, :dev, :esme)
+  exchange(other, :ada, :finn)
   one.click("Parties")
   expect one.is_visible("You have 6 of 54 stars.")
 }
 
 test "any party can be chosen from the list, even in the middle of a run" {
   tab = open_quietly("/")
-  start_exchange(tab, 0, 1)
+  start_exchange(tab, :ada, :bo)
   tab.click("Parties")
   tab.click(css("#party-7"))
   expect not tab.is_visible(css("dialog")) and tab.address() == "/?party=7"
@@ -55,7 +56,7 @@ test "any party can be chosen from the list, even in the middle of a run" {
 
 test "a sleeper can't be picked, and the page says why" {
   tab = open_quietly("/?party=7")
-  pick(tab, 0)
+  pick(tab, :ada)
   tab.press_in(css("#seat-2"), "enter")
   expect picked(tab) == ["Ada"]
   expect coach(tab)[1]
@@ -66,7 +67,7 @@ test "a sleeper can't be picked, and the page says why" {
 
 test "after bedtime, gifts that get home fall asleep, and Undo wakes them" {
   tab = open_quietly("/?party=13")
-  exchange(tab, 4, 3)
+  exchange(tab, :esme, :dev)
   expect tab.count(css(".asleep")) == 2 and score(tab)[2] == "2 of 5"
   tab.click("Undo")
   expect tab.count(css(".asleep")) == 0
@@ -81,20 +82,20 @@ test "a bad address or a damaged save still gives a party" {
 
 test "two over par earns two stars, and three over earns one" {
   tab = open_quietly("/?party=1")
-  for (first, second) in [(0, 1), (0, 1), (1, 3), (3, 4)] { exchange(tab, first, second) }
+  exchange_all(tab, [(:ada, :bo), (:ada, :bo), (:bo, :dev), (:dev, :esme)])
   expect coach(tab)[1] == "That took 4 exchanges. It can be done in 1."
   expect stars_shown(tab, ".coach") == "1 of 3 stars"
   tab.click("Restart")
-  for (first, second) in [(0, 1), (1, 3), (3, 4)] { exchange(tab, first, second) }
+  exchange_all(tab, [(:ada, :bo), (:bo, :dev), (:dev, :esme)])
   expect stars_shown(tab, ".coach") == "2 of 3 stars"
   expect tab.count(css(".coach .lit")) == 2
 }
 
 test "a worse result leaves the best one in the list" {
   tab = open_quietly("/?party=1")
-  exchange(tab, 3, 4)
+  exchange(tab, :dev, :esme)
   tab.click("Restart")
-  for (first, second) in [(0, 1), (1, 3), (3, 4)] { exchange(tab, first, second) }
+  exchange_all(tab, [(:ada, :bo), (:bo, :dev), (:dev, :esme)])
   tab.click("Parties")
   expect stars_shown(tab, "#party-1") == "3 of 3 stars"
 }
@@ -110,7 +111,7 @@ test "a win gives stars to that party alone" {
 
 test "an exchange that doesn't finish the party saves no stars" {
   tab = open_quietly("/?party=1")
-  exchange(tab, 4, 3)
+  exchange(tab, :esme, :dev)
   expect tab.stored(:local, progress_key) is none
 }
 

@@ -4,8 +4,10 @@ import test_tabs { BrowserTab, css }
 import ./rules/campaign { parties }
 import ./rules/gifts { Gift }
 import ./rules/model { Table, fewest_exchanges, table_of }
-import ./test_helpers/party_steps { choose_party, gifts_drawn, picks_shown, score, stars_shown }
-import ./test_helpers/tab_steps { open_quietly, press_all }
+import ./test_helpers/party_steps {
+  Guest, choose_party, gifts_drawn, picks_shown, score, stars_shown, start_exchange_by_keys,
+}
+import ./test_helpers/tab_steps { open_quietly }
 import ./test_helpers/words
 
 with test_tabs
@@ -37,6 +39,8 @@ data Session {
   best_stars: Int = 0,
 }
 
+fn seats_picked(tab: BrowserTab) -> List<Size> { picks_shown(tab).map(guest => guest.seat()) }
+
 fn Session.now(self) -> Table { @tables[@exchange_count] }
 
 fn Session.stars(self) -> Int {
@@ -50,7 +54,7 @@ fn Session.calm_down(edit self) {
 }
 
 fn Session.pick(edit self, tab: BrowserTab, seat: Size) {
-  tab.press(names[seat][..1].lower_ascii())
+  tab.press(Guest.all[seat].initial())
   @is_running = false
   if @now().is_won() or @now().is_asleep(seat) { return }
   match @picks.find(seat) {
@@ -87,7 +91,7 @@ fn Session.ask_twice_for_hint(edit self, tab: BrowserTab) {
   }
 
   @was_hinted = true
-  @picks = picks_shown(tab)
+  @picks = seats_picked(tab)
   (first, second) = (names[@picks[0]], names[@picks[1]])
   exchanges = if count == 1 { "1 exchange" } else { "{count} exchanges" }
   expect said
@@ -103,7 +107,8 @@ fn Session.come_back(edit self, tab: BrowserTab, edit rng: Rng) {
     else => {
       // What's played at another party mustn't reach this one.
       tab.visit("/?party=5")
-      press_all(tab, ["a", "b", "l", "ctrl+z"])
+      start_exchange_by_keys(tab, :ada, :bo)
+      tab.press("ctrl+z")
       tab.visit("/?party={@number}")
     }
   }
@@ -182,7 +187,7 @@ fn expect_forecast(tab: BrowserTab, now: Table, after: Table) {
 }
 
 fn Session.expect_shown(self, tab: BrowserTab) {
-  expect picks_shown(tab) == @picks
+  expect seats_picked(tab) == @picks
   expect tab.is_disabled("Undo") == (@exchange_count == 0)
   expect tab.is_disabled("Redo") == (@exchange_count + 1 == @tables.size)
   expect tab.is_enabled(words.share_game) == (@exchange_count > 0 and not @now().is_won())

@@ -1,8 +1,8 @@
 // Opening a game that a friend has shared, and playing on from it.
 import test_tabs { css, wait }
 import ./test_helpers/party_steps {
-  choose_party, exchange, exchanges_made, gifts_drawn, picked, score, sleepers, stars_shown,
-  start_exchange,
+  choose_party, exchange, exchange_all, exchange_by_keys, exchanges_made, follow_hint_by_keys,
+  gifts_drawn, picked, score, sleepers, stars_shown, start_exchange,
 }
 import ./test_helpers/tab_steps {
   click_all, expect_no_sideways_scroll, notices, open_on_phone, open_quietly, press_all,
@@ -38,7 +38,7 @@ test "the welcome lasts until an exchange, Undo or Restart, and then a reload ke
   expect notices(tab) == [words.welcome] and exchanges_made(tab) == 1
 
   (step, count) = each(("Go!", 2), ("Undo", 0), ("Restart", 0))
-  if step == "Go!" { start_exchange(tab, 1, 0) } else { tab.click(step) }
+  if step == "Go!" { start_exchange(tab, :bo, :ada) } else { tab.click(step) }
   expect notices(tab) == [] and tab.address() == "/?party=16"
   expect tab.is_visible("They’re loose!") == (step == "Go!")
   tab.reload()
@@ -48,7 +48,7 @@ test "the welcome lasts until an exchange, Undo or Restart, and then a reload ke
 
 test "your own game outlasts a look at a friend's, and gives way once you play in that" {
   tab = open_quietly("/?party=4")
-  for _ in 0..3 { exchange(tab, 0, 1) }
+  for _ in 0..3 { exchange(tab, :ada, :bo) }
   own = gifts_drawn(tab)
   tab.visit("/?party=shared-4#ac")
   expect score(tab) == ["1", "2", "2 of 4"]
@@ -62,7 +62,7 @@ test "your own game outlasts a look at a friend's, and gives way once you play i
   expect exchanges_made(tab) == 3 and gifts_drawn(tab) == own
   for _ in 0..2 { tab.back() }
   expect notices(tab) == [words.welcome, words.warning] and exchanges_made(tab) == 1
-  exchange(tab, 0, 1)
+  exchange(tab, :ada, :bo)
   for number in [5, 4] { choose_party(tab, number) }
   expect exchanges_made(tab) == 2
 }
@@ -72,7 +72,7 @@ test "a friend's link says that you have a game of your own, and leads back to i
   link = "/?party=shared-{code}{title}#ab"
   tab = open_quietly(link)
   expect notices(tab) == [words.welcome] and not tab.is_visible(words.offer)
-  for _ in 0..3 { exchange(tab, 0, 1) }
+  for _ in 0..3 { exchange(tab, :ada, :bo) }
   own = gifts_drawn(tab)
   tab.visit(link)
   expect exchanges_made(tab) == 1 and notices(tab) == [words.welcome, words.warning]
@@ -90,7 +90,7 @@ test "your own game can be opened by touch on a small phone, and by keyboard alo
   is_phone = each(true, false)
   link = "/?party=shared-4#ab"
   tab = if is_phone { open_on_phone(link, 360) } else { open_quietly(link) }
-  for _ in 0..3 { press_all(tab, ["a", "b", "l", "escape"]) }
+  for _ in 0..3 { exchange_by_keys(tab, :ada, :bo) }
 
   tab.visit(link)
   if is_phone {
@@ -114,7 +114,7 @@ test "your own game can be opened by touch on a small phone, and by keyboard alo
 
 test "a kept game that's damaged isn't offered" {
   tab = open_quietly("/?party=4")
-  exchange(tab, 0, 1)
+  exchange(tab, :ada, :bo)
   key = "gifts-got-loose.game.4"
   tab.store(:local, key, tab.stored(:local, key)?.replace(`"clockwise":0`, `"clockwise":1`))
   tab.visit("/?party=shared-4#ab")
@@ -129,7 +129,8 @@ test "choosing the open party from the list leaves a shared game be, whatever ki
     ("hosted-tea_time-1850-5180", "#your-parties a"),
   )
   tab = open_quietly("/?party={code}")
-  press_all(tab, ["t", "t", "l", "ctrl+z"])
+  follow_hint_by_keys(tab)
+  tab.press("ctrl+z")
   tab.visit("/?party=shared-{code}#bd")
   click_all(tab, ["Parties", css(link)])
   expect notices(tab) == [words.welcome, words.warning] and exchanges_made(tab) == 1
@@ -141,7 +142,7 @@ test "the game follows the address, even when the party stays the same" {
   tab.press("a")
   tab.visit("/?party=shared-4#ab-ab")
   expect notices(tab) == [words.welcome] and exchanges_made(tab) == 2 and picked(tab) == []
-  exchange(tab, 0, 1)
+  exchange(tab, :ada, :bo)
   tab.back()
   expect notices(tab) == [words.welcome, words.warning] and score(tab) == ["1", "2", "2 of 4"]
   tab.forward()
@@ -158,19 +159,19 @@ test "a hint in a shared game, or in your own at that party, still costs the thi
   tab.click("Hint")
   tab.visit("/?party=5")
   tab.visit("/?party=shared-4#ac")
-  exchange(tab, 2, 3)
+  exchange(tab, :cleo, :dev)
   expect stars_shown(tab, ".coach") == "2 of 3 stars"
 }
 
 test "a hint in a shared game leaves your own game's exchanges, and costs it the third star" {
   tab = open_quietly("/?party=16")
-  for (first, second) in [(0, 3), (1, 0)] { exchange(tab, first, second) }
+  exchange_all(tab, [(:ada, :dev), (:bo, :ada)])
   tab.visit("/?party=shared-16#ab")
   tab.click("Hint")
   expect tab.has_text(css(".hint"), "From here it can be done")
   tab.visit("/?party=16")
   expect exchanges_made(tab) == 2
-  exchange(tab, 1, 0)
+  exchange(tab, :bo, :ada)
   expect exchanges_made(tab) == 3 and stars_shown(tab, ".coach") == "2 of 3 stars"
 }
 
@@ -179,7 +180,7 @@ test "a hint in a shared game costs the third star of a game that you haven't be
   tab.click("Hint")
   tab.visit("/?party=4")
   expect exchanges_made(tab) == 0 and tab.is_disabled("Redo")
-  for (first, second) in [(0, 2), (2, 3)] { exchange(tab, first, second) }
+  exchange_all(tab, [(:ada, :cleo), (:cleo, :dev)])
   expect stars_shown(tab, ".coach") == "2 of 3 stars"
 }
 
@@ -189,7 +190,7 @@ test "a hosted party isn't listed for its shared exchanges, but only for one of 
   expect tab.texts(css("#your-parties b")) == []
   expect tab.address() == "/?party=hosted-tea_time-1850-5180&title=Zo%C3%AB"
   tab.click("Close")
-  exchange(tab, 2, 1)
+  exchange(tab, :cleo, :bo)
   tab.click("Parties")
   expect tab.texts(css("#your-parties b")) == ["Zoë"]
   expect stars_shown(tab, "#your-parties") == "3 of 3 stars"
@@ -211,7 +212,7 @@ test "exchanges that are malformed, break the rules or win aren't made, and the 
 
 test "a refused game gives your own, and its notice stays until an exchange or leaving" {
   tab = open_quietly("/?party=4")
-  exchange(tab, 0, 2)
+  exchange(tab, :ada, :cleo)
   tab.visit("/?party=shared-4#aa")
   expect score(tab) == ["1", "2", "2 of 4"]
   click_all(tab, ["Hint", "Undo", "Redo", "Restart"])
@@ -220,7 +221,7 @@ test "a refused game gives your own, and its notice stays until an exchange or l
   expect notices(tab) == [words.refusal]
 
   if each(true, false) {
-    start_exchange(tab, 0, 1)
+    start_exchange(tab, :ada, :bo)
   } else {
     choose_party(tab, 2)
     expect notices(tab) == []
@@ -256,7 +257,7 @@ test "a game that's refused brings no hint's cost" {
   expect notices(tab) == [words.refusal]
     and tab.address() == "/?party=4"
     and exchanges_made(tab) == 0
-  for (first, second) in [(0, 2), (2, 3)] { exchange(tab, first, second) }
+  exchange_all(tab, [(:ada, :cleo), (:cleo, :dev)])
   expect stars_shown(tab, ".coach") == "3 of 3 stars"
 }
 
@@ -265,7 +266,7 @@ test "a friend's hint still costs the third star after Restart and a reload" {
   tab.click("Restart")
   tab.reload()
   expect notices(tab) == [] and tab.address() == "/?party=4" and exchanges_made(tab) == 0
-  for (first, second) in [(0, 2), (2, 3)] { exchange(tab, first, second) }
+  exchange_all(tab, [(:ada, :cleo), (:cleo, :dev)])
   expect stars_shown(tab, ".coach") == "2 of 3 stars"
 }
 

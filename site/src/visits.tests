@@ -2,8 +2,10 @@
 // each tab shows and which is kept.
 import random { Rng }
 import test_tabs { BrowserTab }
-import ./test_helpers/party_steps { choose_party, exchanges_made, stars_shown, take_hint }
-import ./test_helpers/tab_steps { copied_address, notices, open_quietly, press_all }
+import ./test_helpers/party_steps {
+  choose_party, exchange_by_keys, exchanges_made, stars_shown, start_exchange_by_keys, take_hint,
+}
+import ./test_helpers/tab_steps { copied_address, notices, open_quietly }
 import ./test_helpers/words
 
 with test_tabs
@@ -50,7 +52,7 @@ fn Visitor.take_step(edit self, edit kept: Game, edit rng: Rng, turn: Int) {
   (made, undone) = (@shown.made, @shown.undone)
   match rng.choice(Step.all) else panic("no steps") {
     :exchange => {
-      press_all(@tab, ["a", "b", "l", "escape"])
+      exchange_by_keys(@tab, :ada, :bo)
       @move_to(edit kept, made + 1, 0)
     }
     :undo => {
@@ -69,7 +71,8 @@ fn Visitor.take_step(edit self, edit kept: Game, edit rng: Rng, turn: Int) {
     }
     :win => {
       @restart(edit kept)
-      press_all(@tab, ["a", "c", "l", "c", "d", "l", "escape"])
+      start_exchange_by_keys(@tab, :ada, :cleo)
+      exchange_by_keys(@tab, :cleo, :dev)
       stars = if @shown.was_hinted or kept.was_hinted { 2 } else { 3 }
       expect stars_shown(@tab, ".coach") == "{stars} of 3 stars"
       @tab.click("Restart")

@@ -1,5 +1,7 @@
 import test_tabs { BrowserTab, css }
-import ./test_helpers/party_steps { exchange, exchanges_made, score, stars_shown, take_hint }
+import ./test_helpers/party_steps {
+  exchange, exchange_all, exchanges_made, score, stars_shown, start_exchange_by_keys, take_hint,
+}
 import ./test_helpers/planner_steps {
   first_plan, give_title, guests, host, host_from, make_first_plan,
 }
@@ -41,7 +43,7 @@ test "a friend gets the party that was shared, and it's listed once they've play
   friend = send_to_friend(tab)
   expect guests(friend) == first_plan and friend.texts(css("h2")) == [title]
   expect score(friend)[1] == "2" and rows(friend) == []
-  for (a, b) in [(0, 1), (2, 1)] { exchange(friend, a, b) }
+  exchange_all(friend, [(:ada, :bo), (:cleo, :bo)])
   expect stars_shown(friend, ".coach") == "3 of 3 stars" and rows(friend) == [(title, 3)]
   friend.click("Parties")
   expect friend.texts(css("#your-parties small")) == ["Par 2 · Tea time"]
@@ -53,12 +55,12 @@ test "a new title leaves the game and the hint's cost, and Remove lasts" {
   give_title(tab, "One")
   click_all(tab, ["Play it", "Hint"])
   tab.press("escape")
-  exchange(tab, 0, 1)
+  exchange(tab, :ada, :bo)
   host(tab)
   give_title(tab, "Two")
   tab.click("Play it")
   expect exchanges_made(tab) == 1
-  exchange(tab, 2, 1)
+  exchange(tab, :cleo, :bo)
   expect stars_shown(tab, ".coach") == "2 of 3 stars" and rows(tab) == [("Two", 2)]
   remove_row(tab, "Two")
   tab.reload()
@@ -69,7 +71,7 @@ test "the list is in order of play, and a look changes nothing" {
   tab = open_quietly("/")
   for address in ["{second}&title=B", "{first}&title=A", third] {
     tab.visit(address)
-    exchange(tab, 0, 3)
+    exchange(tab, :ada, :dev)
   }
 
   tab.visit("{second}&title=C")
@@ -84,7 +86,7 @@ test "only an exchange lists a friend's party, and no other kind is ever listed"
   tab.click("Share")
   for code in ["4", "2027-01-09", "tea_time-1"] {
     tab.visit("/?party={code}")
-    exchange(tab, 0, 1)
+    exchange(tab, :ada, :bo)
   }
 
   expect rows(tab) == []
@@ -92,11 +94,11 @@ test "only an exchange lists a friend's party, and no other kind is ever listed"
 
 test "a row opens its party, or opens it again, and keeps its best stars" {
   tab = open_quietly("{first}&title=A")
-  for (a, b) in [(0, 1), (2, 1)] { exchange(tab, a, b) }
+  exchange_all(tab, [(:ada, :bo), (:cleo, :bo)])
   click_all(tab, ["Parties", css("#your-parties a")])
   expect exchanges_made(tab) == 0
   take_hint(tab)
-  for (a, b) in [(0, 1), (2, 1)] { exchange(tab, a, b) }
+  exchange_all(tab, [(:ada, :bo), (:cleo, :bo)])
   expect stars_shown(tab, ".coach") == "2 of 3 stars" and rows(tab) == [("A", 3)]
 
   host(tab)
@@ -106,7 +108,7 @@ test "a row opens its party, or opens it again, and keeps its best stars" {
 
 test "Remove forgets a party's stars and leaves its game, and only new play brings it back" {
   tab = open_quietly("{first}&title=A")
-  for (a, b) in [(0, 1), (2, 1)] { exchange(tab, a, b) }
+  exchange_all(tab, [(:ada, :bo), (:cleo, :bo)])
   tab.click("Undo")
   remove_row(tab, "A")
   tab.reload()
@@ -114,7 +116,7 @@ test "Remove forgets a party's stars and leaves its game, and only new play brin
   click_all(tab, ["Undo", "Redo"])
   expect rows(tab) == []
   if each(true, false) {
-    exchange(tab, 0, 3)
+    exchange(tab, :ada, :dev)
     expect rows(tab) == [("A", 0)]
   } else {
     tab.click("Redo")
@@ -125,12 +127,10 @@ test "Remove forgets a party's stars and leaves its game, and only new play brin
 test "two tabs never lose each other's entries or stars" {
   (one, other) = (open_quietly("{first}&title=A"), open_quietly("{second}&title=B"))
   (twin, planner) = (open_quietly("{first}&title=A"), host_from(7))
-  for (a, b) in [(0, 1), (2, 1)] {
-    for tab in [one, other] { exchange(tab, a, b) }
-  }
-
+  for tab in [one, other] { exchange(tab, :ada, :bo) }
+  for tab in [one, other] { exchange(tab, :cleo, :bo) }
   one.click("Parties")
-  exchange(twin, 0, 3)
+  exchange(twin, :ada, :dev)
   planner.click("Play it")
   expect one.texts(css("#your-parties b")) == ["A party for you", "A", "B"]
   one.click("Remove A party for you")
@@ -142,10 +142,10 @@ test "a party stays listed when its game is dropped, and beside entries that are
   tab = open_quietly("{first}&title=A")
   tab.store(:local, "{key_prefix}hosted-nap_time-1850-5180", "nonsense")
   tab.store(:local, "{key_prefix}nonsense", `{"turn":1,"title":"B","par":1,"stars":0}`)
-  exchange(tab, 0, 1)
+  exchange(tab, :ada, :bo)
   for seed in 0..20 {
     tab.visit("/?party=tea_time-{seed}")
-    press_all(tab, ["a", "b", "l"])
+    start_exchange_by_keys(tab, :ada, :bo)
   }
 
   tab.visit(first)
@@ -156,7 +156,7 @@ test "if the browser can't save, the list lasts as long as the page" {
   tab = make_first_plan()
   tab.set_storage_full(true)
   tab.click("Play it")
-  for (a, b) in [(0, 1), (2, 1)] { exchange(tab, a, b) }
+  exchange_all(tab, [(:ada, :bo), (:cleo, :bo)])
   expect rows(tab) == [("A party for you", 3)]
   remove_row(tab, "A party for you")
   expect rows(tab) == []
@@ -180,6 +180,6 @@ test "an entry and a game that an earlier version saved still open" {
   tab.click(css("#your-parties a"))
   expect exchanges_made(tab) == 0
   tab.click("Redo")
-  exchange(tab, 2, 1)
+  exchange(tab, :cleo, :bo)
   expect stars_shown(tab, ".coach") == "2 of 3 stars" and rows(tab) == [("Zoë", 3)]
 }

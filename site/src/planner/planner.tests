@@ -16,11 +16,11 @@ test "guests, boxes and wishes can be changed, and the plan survives a reload" {
   tab.click("Add a guest")
   expect guests(tab)[4] == "Esme is happy with the chatterbox, which runs 2"
   expect verdict(tab) == "Par 3"
-  swap(tab, 0, 4)
+  swap(tab, :ada, :esme)
   expect verdict(tab) == "Par 2"
-  wish(tab, 1, "hare")
+  wish(tab, :bo, "hare")
   expect gifts_drawn(tab)[2] == :hare
-  wish(tab, 0, "robot")
+  wish(tab, :ada, "robot")
   expect guests(tab)[3] == "Dev is happy with the tortoise, which runs 1"
   tab.click("Remove last guest")
   tab.reload()
@@ -30,17 +30,17 @@ test "guests, boxes and wishes can be changed, and the plan survives a reload" {
 test "a plan with no par says why, and can't be played from the planner or an address" {
   tab = host_from(4)
   tab.click("Bedtime")
-  swap(tab, 0, 3)
+  swap(tab, :ada, :dev)
   expect sleepers(tab) == ["Ada is happy with the tortoise, which is asleep"]
   expect verdict(tab) == "Par 1" and tab.is_enabled("Play it")
-  swap(tab, 2, 3)
+  swap(tab, :cleo, :dev)
   expect verdict(tab) == "This party can’t be solved" and tab.is_disabled("Play it")
   expect tab.address() == "/?plan=bedtime-0251-z1z2"
 
   other = open_quietly("/?party=hosted-bedtime-0251-z1z2")
   expect other.is_visible(words.no_party) and other.is_visible("Tea time · Party 1 of 18")
 
-  swap(tab, 1, 3)
+  swap(tab, :bo, :dev)
   expect verdict(tab) == "Everyone’s happy already" and tab.is_disabled("Play it")
   click_all(tab, ["Undo", "Tea time"])
   expect sleepers(tab) == [] and verdict(tab) == "Par 2"
@@ -50,23 +50,23 @@ test "at nap time, a gift that's home can be put to sleep or woken, and wakes if
   tab = host_from(7)
   asleep: List<Text> = ["Cleo is happy with the tortoise, which is asleep"]
   expect verdict(tab) == "Par 1" and sleepers(tab) == asleep
-  pick(tab, 0)
+  pick(tab, :ada)
   expect tab.is_disabled("Put it to sleep")
-  pick(tab, 2)
+  pick(tab, :cleo)
   expect sleepers(tab) == [] and verdict(tab) == "Par 3"
-  swap(tab, 0, 2)
+  swap(tab, :ada, :cleo)
   expect sleepers(tab) == [] and verdict(tab) == "Par 2"
-  pick(tab, 2)
+  pick(tab, :cleo)
   tab.click("Put it to sleep")
   expect sleepers(tab) == asleep and verdict(tab) == "Par 1"
-  pick(tab, 2)
+  pick(tab, :cleo)
   tab.click("Wake it up")
   expect sleepers(tab) == [] and verdict(tab) == "Par 2"
 }
 
 test "the plan is a copy of the party's start, and is separate from it" {
   tab = open_quietly("/?party=16")
-  exchange(tab, 0, 3)
+  exchange(tab, :ada, :dev)
   host(tab)
   expect gifts_drawn(tab) == [:robot, :puppy, :kitten, :mouse, :racer, :duckling]
   tab.click("Play it")
@@ -87,8 +87,8 @@ test "Undo takes back each change to the table, even after a reload, and leaves 
 
   // These change nothing, so they aren't steps.
   tab.click("Tea time")
-  wish(tab, 0, "hare")
-  swap(tab, 1, 1)
+  wish(tab, :ada, "hare")
+  swap(tab, :bo, :bo)
 
   tab.reload()
   tab.click("Undo")
@@ -126,7 +126,7 @@ test "typing a title sets off no shortcut, and stops at thirty characters" {
   press_all(tab, ["p", "?", "ctrl+z"])
   expect picked(tab) == [] and guests(tab) == before and not tab.is_visible(role(:dialog))
 
-  pick(tab, 0)
+  pick(tab, :ada)
   give_title(tab, "🎂".repeat(31))
   tab.press("escape")
   expect picked(tab) == ["Ada"] and tab.value(css("#title")) == "🎂".repeat(30)

@@ -1,22 +1,20 @@
 // The planner on a small phone, and by keyboard alone.
 import test_tabs { css }
-import ../test_helpers/party_steps { picked }
+import ../test_helpers/party_steps { exchange_by_keys, picked, portrait, start_exchange_by_keys }
 import ../test_helpers/planner_steps { first_plan, guests, host_from, verdict }
 import ../test_helpers/tab_steps {
-  expect_no_sideways_scroll, is_in_window, open_on_phone, open_quietly, press_all, tab_to_and_press,
+  expect_no_sideways_scroll, is_in_window, open_on_phone, open_quietly, tab_to_and_press,
 }
 
 with test_tabs
-
-fn seat(number: Int) -> Text { css("#seat-{number} .portrait") }
 
 test "a plan can be made by touch on a small phone, with its par always on the screen" {
   set_time_limit(120s)
   tab = open_on_phone("/?party=4", 360)
   for target in ["Parties", "Host a party"] { tab.tap(target) }
   for target in [
-    "Add a guest", seat(0), seat(4), seat(1), "Wish for the hare", seat(0), "Wish for the robot",
-    "Remove last guest",
+    "Add a guest", portrait(:ada), portrait(:esme), portrait(:bo), "Wish for the hare",
+    portrait(:ada), "Wish for the robot", "Remove last guest",
   ] {
     tab.tap(target)
     expect is_in_window(tab, css("#verdict"), 640)
@@ -59,7 +57,8 @@ test "a plan can be made and played by keyboard alone" {
   tab.reload()
   expect guests(tab) == first_plan and verdict(tab) == "Par 2"
   tab_to_and_press(tab, "Play it")
-  press_all(tab, ["a", "b", "l", "c", "b", "l", "escape"])
+  start_exchange_by_keys(tab, :ada, :bo)
+  exchange_by_keys(tab, :cleo, :bo)
   expect tab.is_visible("Everyone’s happy!")
 }
 

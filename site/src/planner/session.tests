@@ -3,7 +3,7 @@ import random
 import test_tabs { BrowserTab, css }
 import ../rules/model { Table }
 import ../rules/plan_model { Change, Sketch, sketch_of_party }
-import ../test_helpers/party_steps { gifts_drawn, pick, picked }
+import ../test_helpers/party_steps { Guest, gifts_drawn, pick, picked }
 import ../test_helpers/planner_steps { host_from, swap, verdict, wish }
 import ../test_helpers/tab_steps { open_quietly }
 
@@ -13,11 +13,11 @@ fn make(tab: BrowserTab, sketch: Sketch, change: Change) {
   match change {
     :add_guest => tab.click("Add a guest")
     :remove_guest => tab.click("Remove last guest")
-    :wish(seat, gift) => wish(tab, seat, gift.label)
-    :swap(a, b) => swap(tab, a, b)
+    :wish(seat, gift) => wish(tab, Guest.all[seat], gift.label)
+    :swap(a, b) => swap(tab, Guest.all[a], Guest.all[b])
     :switch_to(chapter) => tab.click(chapter.title)
     :toggle_nap(seat) => {
-      pick(tab, seat)
+      pick(tab, Guest.all[seat])
       can_nap = sketch.after(change) != sketch
       expect tab.count(css(".nap button:enabled")) == if can_nap { 1 } else { 0 }
       if can_nap { tab.click(css(".nap button")) } else { tab.press("escape") }

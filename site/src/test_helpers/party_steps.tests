@@ -3,30 +3,53 @@ import test_tabs { BrowserTab, css }
 import ../rules/gifts { Gift }
 import ./tab_steps { click_all, press_all }
 
-pub fn pick(tab: BrowserTab, seat: Int) { tab.click(css("#seat-{seat} .portrait")) }
+// These are in the order of their seats, and are written out apart from the page's own.
+pub type Guest = ada | bo | cleo | dev | esme | finn | gus | hana | ivo
 
-pub fn start_exchange(tab: BrowserTab, first: Int, second: Int) {
-  pick(tab, first)
-  pick(tab, second)
-  tab.click("Go!")
+pub fn Guest.seat(self) -> Size { Int(self) }
+
+pub fn Guest.initial(self) -> Text { @name[..1] }
+
+pub fn portrait(guest: Guest) -> Text { css("#seat-{guest.seat()} .portrait") }
+
+pub fn pick(tab: BrowserTab, guest: Guest) { tab.click(portrait(guest)) }
+
+// This leaves the gifts running.
+pub fn start_exchange(tab: BrowserTab, first: Guest, second: Guest) {
+  click_all(tab, [portrait(first), portrait(second), "Go!"])
 }
 
-pub fn exchange(tab: BrowserTab, first: Int, second: Int) {
+pub fn exchange(tab: BrowserTab, first: Guest, second: Guest) {
   start_exchange(tab, first, second)
   tab.click("Skip")
 }
+
+pub fn exchange_all(tab: BrowserTab, pairs: [(Guest, Guest)]) {
+  for (first, second) in pairs { exchange(tab, first, second) }
+}
+
+pub fn start_exchange_by_keys(tab: BrowserTab, first: Guest, second: Guest) {
+  press_all(tab, [first.initial(), second.initial(), "l"])
+}
+
+pub fn exchange_by_keys(tab: BrowserTab, first: Guest, second: Guest) {
+  start_exchange_by_keys(tab, first, second)
+  tab.press("escape")
+}
+
+pub fn follow_hint_by_keys(tab: BrowserTab) { press_all(tab, ["t", "t", "l"]) }
 
 // This drops the pick that the hint makes.
 pub fn take_hint(tab: BrowserTab) { press_all(tab, ["t", "escape"]) }
 
 pub fn picked(tab: BrowserTab) -> List<Text> { tab.texts(css(".place[aria-pressed=true]")) }
 
-// The seats that have a badge, the clockwise one first.
-pub fn picks_shown(tab: BrowserTab) -> List<Size> {
-  var picks = List<Size>()
+// The guests who have a badge, the clockwise one first.
+pub fn picks_shown(tab: BrowserTab) -> List<Guest> {
+  var picks = List<Guest>()
   for direction in ["clockwise", "counterclockwise"] {
     for seat in 0..tab.count(css(".place")) {
-      if tab.count(css("#seat-{seat} .badge-{direction}")) > 0 { picks.push(seat) }
+      if tab.count(css("#seat-{seat} .badge-{direction}")) > 0 { picks.push(Guest.all[seat]) }
     }
   }
 

@@ -1,6 +1,6 @@
 // Steps and questions for the planner.
 import test_tabs { BrowserTab, css }
-import ./party_steps { pick }
+import ./party_steps { Guest, pick }
 import ./tab_steps { click_all, open_quietly }
 
 pub fn host(tab: BrowserTab) { click_all(tab, ["Parties", "Host a party"]) }
@@ -11,12 +11,12 @@ pub fn host_from(number: Int) -> BrowserTab {
   tab
 }
 
-pub fn swap(tab: BrowserTab, a: Int, b: Int) {
-  for seat in [a, b] { pick(tab, seat) }
+pub fn swap(tab: BrowserTab, a: Guest, b: Guest) {
+  for guest in [a, b] { pick(tab, guest) }
 }
 
-pub fn wish(tab: BrowserTab, seat: Int, label: Str) {
-  pick(tab, seat)
+pub fn wish(tab: BrowserTab, guest: Guest, label: Str) {
+  pick(tab, guest)
   tab.click("Wish for the {label}")
 }
 
@@ -40,9 +40,9 @@ pub const first_plan: List<Text> = [
 pub fn make_first_plan() -> BrowserTab {
   tab = host_from(4)
   tab.click("Add a guest")
-  swap(tab, 0, 4)
-  wish(tab, 1, "hare")
-  wish(tab, 0, "robot")
+  swap(tab, :ada, :esme)
+  wish(tab, :bo, "hare")
+  wish(tab, :ada, "robot")
   tab.click("Remove last guest")
   tab
 }

@@ -37,7 +37,7 @@ pub fn send_game(tab: BrowserTab) -> BrowserTab {
 // A test serves each of its browsers from an origin of its own.
 pub const friends_origin = "https://browser-2.page.test"
 
-pub fn press_all(tab: BrowserTab, keys: [Str]) {
+pub fn press_all(tab: BrowserTab, keys: [Text]) {
   for key in keys { tab.press(key) }
 }
 

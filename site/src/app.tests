@@ -1,3 +1,4 @@
+// Picking, exchanging and undoing at one party.
 import test_tabs { css, open_tab, wait }
 import ./test_helpers/party_steps {
   coach, exchange, exchanges_made, gifts_drawn, pick, picked, score, start_exchange,

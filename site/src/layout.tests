@@ -1,3 +1,4 @@
+// How a party's screen fits windows of each size.
 import test_tabs { BrowserTab, css, role }
 import ./test_helpers/party_steps { Guest, exchange_by_keys, exchanges_made, pick }
 import ./test_helpers/tab_steps { expect_no_sideways_scroll, is_in_window, open_quietly }

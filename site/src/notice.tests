@@ -1,3 +1,4 @@
+// The notice of an address that names no party.
 import test_tabs { css, wait }
 import ./test_helpers/party_steps { choose_party, exchange, start_exchange }
 import ./test_helpers/tab_steps { click_all, notices, open_quietly, press_all }

@@ -1,3 +1,4 @@
+// Earning stars, and the list of numbered parties.
 import test_tabs { BrowserTab, css }
 import ./test_helpers/party_steps {
   coach, exchange, exchange_all, gifts_drawn, pick, picked, score, solve_by_hints, stars_shown,

@@ -1,3 +1,4 @@
+// Daily and surprise parties, and that the address gives the party on show.
 import test_tabs { BrowserTab, css, wait }
 import ./test_helpers/party_steps { gifts_drawn, solve_by_hints, stars_shown }
 import ./test_helpers/tab_steps { click_all, open_quietly }

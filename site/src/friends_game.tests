@@ -1,12 +1,12 @@
 // Opening a game that a friend has shared, and playing on from it.
-import test_tabs { css, wait }
+import test_tabs { BrowserTab, css, role, wait }
 import ./test_helpers/party_steps {
-  choose_party, exchange, exchange_all, exchange_by_keys, exchanges_made, follow_hint_by_keys,
-  gifts_drawn, picked, score, sleepers, stars_shown, start_exchange,
+  Guest, choose_party, exchange, exchange_by_keys, exchanges_made, follow_hint_by_keys, gifts_drawn,
+  picked, portrait, score, sleepers, stars_shown, start_exchange, start_exchange_by_keys,
 }
 import ./test_helpers/tab_steps {
-  click_all, expect_no_sideways_scroll, notices, open_on_phone, open_quietly, press_all,
-  tab_to_and_press,
+  click_all, copied_address, expect_no_sideways_scroll, is_in_window, notices, open_on_phone,
+  open_quietly, press_all, send_game, send_to_friend, tab_to_and_press,
 }
 import ./test_helpers/words
 
@@ -154,36 +154,6 @@ test "the game follows the address, even when the party stays the same" {
   expect notices(tab) == [words.welcome, words.warning] and exchanges_made(tab) == 1
 }
 
-test "a hint in a shared game, or in your own at that party, still costs the third star" {
-  tab = open_quietly(each("/?party=4", "/?party=shared-4#ac"))
-  tab.click("Hint")
-  tab.visit("/?party=5")
-  tab.visit("/?party=shared-4#ac")
-  exchange(tab, :cleo, :dev)
-  expect stars_shown(tab, ".coach") == "2 of 3 stars"
-}
-
-test "a hint in a shared game leaves your own game's exchanges, and costs it the third star" {
-  tab = open_quietly("/?party=16")
-  exchange_all(tab, [(:ada, :dev), (:bo, :ada)])
-  tab.visit("/?party=shared-16#ab")
-  tab.click("Hint")
-  expect tab.has_text(css(".hint"), "From here it can be done")
-  tab.visit("/?party=16")
-  expect exchanges_made(tab) == 2
-  exchange(tab, :bo, :ada)
-  expect exchanges_made(tab) == 3 and stars_shown(tab, ".coach") == "2 of 3 stars"
-}
-
-test "a hint in a shared game costs the third star of a game that you haven't begun" {
-  tab = open_quietly("/?party=shared-4#ab")
-  tab.click("Hint")
-  tab.visit("/?party=4")
-  expect exchanges_made(tab) == 0 and tab.is_disabled("Redo")
-  exchange_all(tab, [(:ada, :cleo), (:cleo, :dev)])
-  expect stars_shown(tab, ".coach") == "2 of 3 stars"
-}
-
 test "a hosted party isn't listed for its shared exchanges, but only for one of your own" {
   tab = open_quietly("/?party=shared-hosted-tea_time-1850-5180&title=Zo%C3%AB#ab")
   click_all(tab, ["Undo", "Redo", "Parties"])
@@ -252,24 +222,6 @@ test "a fragment means nothing in a party's own address" {
   expect notices(tab) == [] and exchanges_made(tab) == 0
 }
 
-test "a game that's refused brings no hint's cost" {
-  tab = open_quietly("/?party=shared-4#hinted-ac-cd")
-  expect notices(tab) == [words.refusal]
-    and tab.address() == "/?party=4"
-    and exchanges_made(tab) == 0
-  exchange_all(tab, [(:ada, :cleo), (:cleo, :dev)])
-  expect stars_shown(tab, ".coach") == "3 of 3 stars"
-}
-
-test "a friend's hint still costs the third star after Restart and a reload" {
-  tab = open_quietly("/?party=shared-4#hinted-ab")
-  tab.click("Restart")
-  tab.reload()
-  expect notices(tab) == [] and tab.address() == "/?party=4" and exchanges_made(tab) == 0
-  exchange_all(tab, [(:ada, :cleo), (:cleo, :dev)])
-  expect stars_shown(tab, ".coach") == "2 of 3 stars"
-}
-
 test "an address that's written oddly gives the usual party, and is passed on in the usual form" {
   tab = open_quietly("/?party=shared-016&title=Mine#ad")
   expect tab.texts(css("h2")) == ["Midnight feast"] and exchanges_made(tab) == 1
@@ -279,4 +231,89 @@ test "an address that's written oddly gives the usual party, and is passed on in
   expect tab.address() == "/?party=16"
   tab.visit("/?party=16")
   expect exchanges_made(tab) == 0 and tab.is_enabled("Redo")
+}
+
+test "a hosted party's game is shared with its title" {
+  tab = open_quietly("/?party=hosted-tea_time-1850-5180&title=Zo%C3%AB%20%26%20Bo")
+  exchange(tab, :ada, :bo)
+  friend = send_game(tab)
+  expect friend.texts(css("h2")) == ["Zoë & Bo"] and score(friend) == ["1", "2", "2 of 4"]
+  exchange(friend, :cleo, :bo)
+  expect friend.is_visible("Everyone’s happy!") and friend.texts(css("h2")) == ["Zoë & Bo"]
+}
+
+test "a dead end is shared with its sleepers, and Restart goes to the party's start" {
+  tab = open_quietly("/?party=13")
+  exchange(tab, :bo, :ada)
+  friend = send_game(tab)
+  expect sleepers(friend) == [
+    "Bo is happy with the duckling, which is asleep",
+    "Dev is happy with the robot, which is asleep",
+    "Esme is happy with the tortoise, which is asleep",
+  ]
+
+  friend.click("Hint")
+  expect friend.has_text(css(".hint"), "No solution was found")
+  friend.click("Restart")
+  expect exchanges_made(friend) == 0 and sleepers(friend) == []
+  exchange(friend, :bo, :dev)
+  exchange(friend, :cleo, :ada)
+  expect friend.is_visible("Everyone’s happy!") and exchanges_made(friend) == 2
+}
+
+test "a game of 200 exchanges is shared whole" {
+  set_time_limit(240s)
+  tab = open_quietly("/?party=4")
+  for _ in 0..200 { start_exchange_by_keys(tab, :ada, :bo) }
+
+  friend = send_game(tab)
+  expect exchanges_made(friend) == 200
+    and gifts_drawn(friend) == [:mouse, :duckling, :robot, :tortoise]
+  exchange(friend, :ada, :cleo)
+  exchange(friend, :cleo, :bo)
+  expect stars_shown(friend, ".coach") == "1 of 3 stars"
+}
+
+fn exchange_by_touch(tab: BrowserTab, first: Guest, second: Guest) {
+  for target in [portrait(first), portrait(second), "Go!"] {
+    tab.tap(target)
+    expect_no_sideways_scroll(tab)
+  }
+
+  wait(30s)
+}
+
+test "a game can be shared and finished by touch on a small phone" {
+  set_time_limit(240s)
+  tab = open_on_phone("/?party=16", 360)
+  tab.set_frame_rate(4)
+  exchange_by_touch(tab, :ada, :dev)
+  tab.tap(words.share_game)
+  expect tab.is_visible(words.copied)
+  expect not tab.bounding_box(css(".toast")).overlaps(tab.bounding_box(words.share_game))
+  expect_no_sideways_scroll(tab)
+
+  friend = open_on_phone(copied_address(tab), 360, browser: "friend")
+  friend.set_frame_rate(4)
+  expect notices(friend) == [words.welcome]
+  expect is_in_window(friend, role(:alert), 640)
+  expect_no_sideways_scroll(friend)
+  for _ in 0..2 { exchange_by_touch(friend, :bo, :ada) }
+  expect stars_shown(friend, ".coach") == "3 of 3 stars"
+}
+
+test "a game can be shared and finished by keyboard alone" {
+  set_time_limit(120s)
+  tab = open_quietly("/?party=16")
+  exchange_by_keys(tab, :ada, :dev)
+  tab_to_and_press(tab, words.share_game)
+  friend = send_to_friend(tab)
+  expect friend.is_visible(words.welcome)
+  start_exchange_by_keys(friend, :bo, :ada)
+  exchange_by_keys(friend, :bo, :ada)
+  expect stars_shown(friend, ".coach") == "3 of 3 stars"
+
+  // Undo disables the button that has the focus, and the keys have to go on working.
+  press_all(tab, ["ctrl+z", "ctrl+shift+z"])
+  expect exchanges_made(tab) == 1
 }

@@ -1,4 +1,4 @@
-// Plays the page at random beside a plain model of a party, and compares them after each step.
+// Plays at random in one tab, beside a plain model of the table, and compares them after each step.
 import random { Rng }
 import test_tabs { BrowserTab, css }
 import ./rules/campaign { parties }

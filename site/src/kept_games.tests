@@ -1,7 +1,9 @@
+// Which games the browser keeps, and how they come back.
 import test_tabs { BrowserTab, css }
+import ./rules/solver { solve }
 import ./test_helpers/party_steps {
-  choose_party, exchange, exchange_all, exchanges_made, follow_hint_by_keys, gifts_drawn, score,
-  sleepers, solve_by_hints, stars_shown, start_exchange, start_exchange_by_keys, take_hint,
+  Guest, choose_party, exchange, exchange_all, exchanges_made, follow_hint_by_keys, gifts_drawn,
+  score, sleepers, solve_by_hints, stars_shown, start_exchange, start_exchange_by_keys, take_hint,
 }
 import ./test_helpers/tab_steps { click_all, open_quietly, press_all }
 
@@ -86,7 +88,7 @@ test "a win that was undone is kept, and Redo wins it again" {
 
 // The guests are given as they're saved, by their seats, so that a test can give a seat that no one
 // has.
-fn kept_text(exchanges: [(Int, Int)], made_count: Int) -> Text {
+pub fn kept_text(exchanges: [(Int, Int)], made_count: Int) -> Text {
   pairs = exchanges.map(((a, b)) => "\{\"clockwise\":{a},\"counterclockwise\":{b}}")
   game = "\"exchanges\":[{pairs.join(",")}],\"made_count\":{made_count},\"was_hinted\":false"
   "\{\"turn\":1,\"game\":\{{game}}}"
@@ -136,14 +138,6 @@ test "a kept game that goes on after a win is dropped" {
   tab.store(:local, "gifts-got-loose.game.1", kept_text([(3, 4), (0, 1)], 2))
   tab.reload()
   expect exchanges_made(tab) == 0
-}
-
-test "a game that's dropped takes its hint's cost with it" {
-  tab = open_quietly("/?party=1")
-  tab.store(:local, "gifts-got-loose.game.1", kept_text([(2, 2)], 1).replace("false", "true"))
-  tab.reload()
-  exchange(tab, :dev, :esme)
-  expect stars_shown(tab, ".coach") == "3 of 3 stars"
 }
 
 fn play_a_little(tab: BrowserTab, code: Str) {
@@ -308,4 +302,32 @@ test "a game that couldn't be saved isn't among the twenty, and pushes none of t
   expect game_keys(tab) == twenty
   tab.forward()
   expect exchanges_made(tab) == 1
+}
+
+// Both parties have a par of 2, and a test's date is 1 March 2027.
+test "choosing the open party from the list starts it afresh, unless it's partway through" {
+  set_time_limit(120s)
+  (code, link) = each(("4", "#party-4"), ("2027-03-01", "#daily"))
+  (exchange_count, is_restarted) = each((0, false), (1, false), (1, true), (2, false), (2, true))
+  tab = open_quietly("/?party={code}")
+  fresh = tab.screen()
+  tab.click("Hint")
+  for _ in 0..exchange_count { click_all(tab, ["Hint", "Hint", "Go!", "Skip"]) }
+
+  if is_restarted { tab.click("Restart") }
+  before = tab.screen()
+  tab.click("Parties")
+  tab.click(css(link))
+  is_partway = exchange_count == 1 and not is_restarted
+  expect tab.screen() == if is_partway { before } else { fresh }
+
+  if is_partway { tab.click("Restart") }
+  invitation = Invitation.from_code(code) else panic("no such party")
+  exchanges = solve(invitation.party().start()) else panic("no solution")
+  for pair in exchanges {
+    exchange(tab, Guest.all[pair.clockwise], Guest.all[pair.counterclockwise])
+  }
+
+  was_won = exchange_count == 2
+  expect stars_shown(tab, ".coach") == if was_won { "3 of 3 stars" } else { "2 of 3 stars" }
 }

@@ -39,7 +39,7 @@ pub spec fn is_result_of(run: Run, before: [Gift], after: [Gift]) -> Bool {
     }
 }
 
-fn plan_path(asleep: [Bool], start: Size, direction: Direction, hops: Int) -> List<Size> {
+fn trace_path(asleep: [Bool], start: Size, direction: Direction, hops: Int) -> List<Size> {
   require start < asleep.size and not asleep[start] and hops >= 0
   claim result.size == hops + 1 and result[0] == start
   claim every seat in result { seat < asleep.size and not asleep[seat] }
@@ -63,7 +63,7 @@ pub fn let_loose(edit gifts: List<Gift>, asleep: [Bool], start: Size, direction:
   }
 
   gift = gifts[start]
-  path = plan_path(asleep, start, direction, gift.seats)
+  path = trace_path(asleep, start, direction, gift.seats)
   for hop in 1..path.size { gifts.swap(path[hop - 1], path[hop]) }
   Run { gift, direction, path }
 }
